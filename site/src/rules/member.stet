@@ -1,0 +1,35 @@
+// A member of parliament, and the dates that decide which votes they're measured on.
+import json { Json }
+import time { Date }
+import ./party_history { PartyHistory }
+import ./period { Period }
+
+pub data Leave { period: Period, reason: Text = "" }
+pub Leave is Json
+
+pub data Member {
+  key id: Int,
+  name: Text,
+  constituency: Text = "",
+  terms: List<Period> = [],
+  leaves: List<Leave> = [],
+  parties: PartyHistory = PartyHistory(),
+}
+
+pub Member is Json
+
+pub type Duty = out_of_office | on_leave | expected
+
+// Whether a member could have attended on a day, as the claims about figures put it.
+pub spec fn could_attend(member: Member, day: Date) -> Bool {
+  (any term in member.terms { term.covers(day) })
+    and (every leave in member.leaves { not leave.period.covers(day) })
+}
+
+pub fn Member.duty_on(self, day: Date) -> Duty {
+  claim (result == :expected) == could_attend(self, day)
+  claim (result == :out_of_office) == (every term in @terms { not term.covers(day) })
+
+  if not @terms.any(term => term.covers(day)) { return :out_of_office }
+  if @leaves.any(leave => leave.period.covers(day)) { :on_leave } else { :expected }
+}
