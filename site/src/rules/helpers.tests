@@ -1,7 +1,33 @@
 import time { Date }
+import ./member { Member }
+import ./party_history { Membership, PartyHistory }
 import ./period { Period }
+import ./vote { Vote }
 
 // A day in January 2025, which keeps the tests' dates short.
 pub fn jan(day: Int) -> Date { Date.of(2025, 1, day) else panic("January has 31 days") }
 
 pub fn days(first: Int, last: Int) -> Period { Period { first: jan(first), last: jan(last) } }
+
+// A member who serves all of January, in one party or none.
+pub fn member_of(id: Int, party: Int?) -> Member {
+  var parties = PartyHistory()
+  parties.add(Membership { since: jan(1), party }) catch _ { panic("the history is empty") }
+  Member { id, name: "Member {id}", terms: [days(1, 31)], parties }
+}
+
+// `ballots` has a letter for each member from id 0 on: Y for aye, N for no, A for an abstention,
+// and anything else for no ballot.
+pub fn vote_on(day: Int, ballots: Str) -> Vote {
+  var vote = Vote { id: 100 + day, bill: 50, question: "Vote {day}", day: jan(day) }
+  for id, letter in ballots.bytes {
+    match letter {
+      'Y' => vote.ballots[id] = :aye
+      'N' => vote.ballots[id] = :no
+      'A' => vote.ballots[id] = :abstain
+      else => {}
+    }
+  }
+
+  vote
+}

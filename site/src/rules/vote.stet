@@ -1,0 +1,153 @@
+// One vote of the chamber, and what it says about each member.
+import json { Json }
+import time { Date }
+import ./member { Duty, Member, could_attend }
+import ./tally { Choice, Tally }
+
+// `ballots` goes by the member's id. Someone who didn't vote has no entry.
+pub data Vote {
+  key id: Int,
+  bill: Int,
+  question: Text,
+  day: Date,
+  ballots: Map<Int, Choice> = Map(),
+}
+
+pub Vote is Json
+
+// Where a member stood on the day of a vote. `ballot` is none unless it counts.
+pub data Seat { party: Int?, duty: Duty, ballot: Choice? }
+
+pub table Verdict | label: Str {
+  out_of_office   | "Not in office"
+  on_leave        | "On leave"
+  absent          | "Absent"
+  independent     | "Independent"
+  no_position     | "No party position"
+  loyal           | "With party"
+  rebel           | "Rebelled"
+}
+
+// What one vote says about one member. `position` is that of their party on the day.
+pub data Mark { seat: Seat, position: Choice?, verdict: Verdict }
+
+// The specs below say what the figures mean, straight from the register's dates and ballots.
+pub spec fn cast(member: Member, vote: Vote, choice: Choice) -> Bool {
+  could_attend(member, vote.day) and vote.ballots.get(member.id) == choice
+}
+
+pub spec fn attended(member: Member, vote: Vote) -> Bool {
+  could_attend(member, vote.day) and vote.ballots.has(member.id)
+}
+
+spec fn party_ballots(members: [Member], vote: Vote, party: Int?, choice: Choice) -> Int {
+  members.count(member => member.parties.party_on(vote.day) == party and cast(member, vote, choice))
+}
+
+pub spec fn has_majority(members: [Member], vote: Vote, party: Int, choice: Choice) -> Bool {
+  2 * party_ballots(members, vote, party, choice)
+    > party_ballots(members, vote, party, :aye)
+      + party_ballots(members, vote, party, :no)
+      + party_ballots(members, vote, party, :abstain)
+}
+
+spec fn is_position(members: [Member], vote: Vote, party: Int, position: Choice?) -> Bool {
+  (position == Choice.aye) == has_majority(members, vote, party, :aye)
+    and (position == Choice.no) == has_majority(members, vote, party, :no)
+    and (position == Choice.abstain) == has_majority(members, vote, party, :abstain)
+}
+
+pub spec fn sided_with_party(members: [Member], member: Member, vote: Vote) -> Bool {
+  party = member.parties.party_on(vote.day) else return false
+  choice = vote.ballots.get(member.id) else return false
+  could_attend(member, vote.day) and has_majority(members, vote, party, choice)
+}
+
+pub spec fn rebelled(members: [Member], member: Member, vote: Vote) -> Bool {
+  party = member.parties.party_on(vote.day) else return false
+  choice = vote.ballots.get(member.id) else return false
+  could_attend(member, vote.day)
+    and ((choice != :aye and has_majority(members, vote, party, :aye))
+      or (choice != :no and has_majority(members, vote, party, :no))
+      or (choice != :abstain and has_majority(members, vote, party, :abstain)))
+}
+
+// A ballot that's recorded for a day on which the member couldn't attend is set aside.
+pub fn Vote.seat_of(self, member: Member) -> Seat {
+  duty = member.duty_on(@day)
+  ballot = if duty == :expected { @ballots.get(member.id) } else { none }
+  Seat { party: member.parties.party_on(@day), duty, ballot }
+}
+
+// Counts the ballots of one party, or with none, those of the independents.
+pub fn Vote.party_tally(self, members: [Member], party: Int?) -> Tally {
+  claim result.ayes == party_ballots(members, self, party, :aye)
+  claim result.noes == party_ballots(members, self, party, :no)
+  claim result.abstentions == party_ballots(members, self, party, :abstain)
+
+  var tally = Tally {}
+  for member in members {
+    seat = @seat_of(member)
+    if seat.party == party and seat.ballot is some(choice) { tally.add(choice) }
+  }
+
+  tally
+}
+
+fn verdict_on(seat: Seat, position: Choice?) -> Verdict {
+  if seat.duty == :out_of_office { return :out_of_office }
+  if seat.duty == :on_leave { return :on_leave }
+  if seat.ballot is none { return :absent }
+  if seat.party is none { return :independent }
+  if position is none { return :no_position }
+  if seat.ballot == position { :loyal } else { :rebel }
+}
+
+pub fn Mark.was_expected(self) -> Bool { @seat.duty == :expected }
+pub fn Mark.did_vote(self) -> Bool { @seat.ballot is not none }
+
+// Whether a mark says just what the specs do about this member and this vote.
+pub spec fn Mark.is_true_of(self, members: [Member], member: Member, vote: Vote) -> Bool {
+  @was_expected() == could_attend(member, vote.day)
+    and @seat.party == member.parties.party_on(vote.day)
+    and @seat.ballot == (if attended(member, vote) { vote.ballots.get(member.id) } else { none })
+    and (@verdict == :absent) == (could_attend(member, vote.day) and not attended(member, vote))
+    and (@verdict == :loyal) == sided_with_party(members, member, vote)
+    and (@verdict == :rebel) == rebelled(members, member, vote)
+}
+
+// Returns the position of each party that has members on the day.
+fn Vote.positions(self, members: [Member]) -> Map<Int, Choice?> {
+  claim every member in members {
+    if member.parties.party_on(@day) is some(party) { result.has(party) }
+  }
+
+  claim every party, position in result { is_position(members, self, party, position) }
+
+  var positions = Map<Int, Choice?>()
+  for at, member in members {
+    invariant every earlier in members[..at] {
+      if earlier.parties.party_on(@day) is some(party) { positions.has(party) }
+    }
+
+    invariant every party, position in positions { is_position(members, self, party, position) }
+
+    party = member.parties.party_on(@day) else continue
+    if not positions.has(party) { positions[party] = @party_tally(members, party).position() }
+  }
+
+  positions
+}
+
+// Returns a mark for each member, in their order.
+pub fn Vote.marks(self, members: [Member]) -> List<Mark> {
+  claim result.size == members.size
+  claim every at, member in members { result[at].is_true_of(members, member, self) }
+
+  positions = @positions(members)
+  members.map(member => {
+    seat = @seat_of(member)
+    position = if seat.party is some(party) { positions.get(party) else none } else { none }
+    Mark { seat, position, verdict: verdict_on(seat, position) }
+  })
+}
