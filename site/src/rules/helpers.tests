@@ -2,6 +2,7 @@ import time { Date }
 import ./member { Member }
 import ./party_history { Membership, PartyHistory }
 import ./period { Period }
+import ./register { Bill, Minimum, Party, Register }
 import ./vote { Vote }
 
 // A day in January 2025, which keeps the tests' dates short.
@@ -30,4 +31,22 @@ pub fn vote_on(day: Int, ballots: Str) -> Vote {
   }
 
   vote
+}
+
+// A register with the parties Red (1) and Blue (2) and one bill.
+pub fn register_of(members: [Member], votes: [Vote], minimum: Minimum = 1) -> Register {
+  var register = Register("Test Assembly")
+  register.minimum = minimum
+  register.put_party(Party { id: 1, name: "Red", color: :red })
+  register.put_party(Party { id: 2, name: "Blue", color: :blue })
+  register.put_bill(Bill { id: 50, title: "Roads Bill" })
+  for member in members {
+    register.put_member(member) catch e { panic("{e.message}") }
+  }
+
+  for vote in votes {
+    register.put_vote(vote) catch e { panic("{e.message}") }
+  }
+
+  register
 }

@@ -1,6 +1,7 @@
 // A member of parliament, and the dates that decide which votes they're measured on.
 import json { Json }
 import time { Date }
+import ./name { Name }
 import ./party_history { PartyHistory }
 import ./period { Period }
 
@@ -9,7 +10,7 @@ pub Leave is Json
 
 pub data Member {
   key id: Int,
-  name: Text,
+  name: Name,
   constituency: Text = "",
   terms: List<Period> = [],
   leaves: List<Leave> = [],

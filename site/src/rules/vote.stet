@@ -2,13 +2,14 @@
 import json { Json }
 import time { Date }
 import ./member { Duty, Member, could_attend }
+import ./name { Name }
 import ./tally { Choice, Tally }
 
 // `ballots` goes by the member's id. Someone who didn't vote has no entry.
 pub data Vote {
   key id: Int,
   bill: Int,
-  question: Text,
+  question: Name,
   day: Date,
   ballots: Map<Int, Choice> = Map(),
 }

@@ -1,0 +1,101 @@
+// Everything that the watchdog has recorded. No figure is stored here, since they're all derived.
+import json { Json }
+import ./member { Member }
+import ./name { Name }
+import ./vote { Vote }
+
+pub type Color = red | orange | gold | green | teal | blue | violet | pink | brown
+pub Color is Json
+
+pub data Party { key id: Int, name: Name, color: Color }
+pub Party is Json
+
+pub data Bill { key id: Int, title: Name, summary: Text = "" }
+pub Bill is Json
+
+// The fewest votes on which a member can be ranked.
+pub type Minimum = Int where it >= 1, "must be at least 1"
+
+pub table Refusal | message: Str {
+  unknown_member  | "That member is no longer in the register."
+  unknown_party   | "That party is no longer in the register."
+  unknown_bill    | "That bill is no longer in the register."
+  party_in_use    | "Members have belonged to this party, so it has to stay in the register."
+  bill_in_use     | "This bill has votes. Remove those first."
+}
+
+pub type Register {
+  pub name: Name,
+  pub minimum: Minimum,
+  pub readonly parties: Map<Int, Party>,
+  pub readonly members: Map<Int, Member>,
+  pub readonly bills: Map<Int, Bill>,
+  pub readonly votes: Map<Int, Vote>,
+}
+  claim every id, party in @parties { party.id == id }
+  claim every id, bill in @bills { bill.id == id }
+  // Nothing refers to a party, a bill or a member that isn't in the register.
+  // allow(slow-guard): The inner loop goes over only what's inside each member.
+  claim every id, member in @members { member.id == id and has_parties(@parties, member) }
+  // allow(slow-guard): The inner loop goes over only what's inside each vote.
+  claim every id, vote in @votes {
+    vote.id == id and @bills.has(vote.bill) and has_voters(@members, vote)
+  }
+
+pub Register is Json
+
+fn has_parties(parties: Map<Int, Party>, member: Member) -> Bool {
+  member.parties.memberships.all(it => if it.party is some(id) { parties.has(id) } else { true })
+}
+
+fn has_voters(members: Map<Int, Member>, vote: Vote) -> Bool {
+  vote.ballots.all((id, _) => members.has(id))
+}
+
+pub fn Register.new(name: Name) -> Register {
+  Register { name, minimum: 10, parties: Map(), members: Map(), bills: Map(), votes: Map() }
+}
+
+// Returns an id that none of these records has.
+pub fn unused_id<T>(records: Map<Int, T>) -> Int {
+  claim not records.has(result)
+
+  (records.keys().max() else 0) + 1
+}
+
+// Each `put` adds a record, or replaces the one that has its id.
+pub fn Register.put_party(edit self, party: Party) { @parties[party.id] = party }
+
+pub fn Register.put_bill(edit self, bill: Bill) { @bills[bill.id] = bill }
+
+pub fn Register.put_member(edit self, member: Member) {
+  if not has_parties(@parties, member) { fail Refusal.unknown_party }
+  @members[member.id] = member
+}
+
+pub fn Register.put_vote(edit self, vote: Vote) {
+  if not @bills.has(vote.bill) { fail Refusal.unknown_bill }
+  if not has_voters(@members, vote) { fail Refusal.unknown_member }
+  @votes[vote.id] = vote
+}
+
+pub fn Register.remove_party(edit self, id: Int) {
+  if @members.any((_, member) => member.parties.memberships.any(it => it.party == id)) {
+    fail Refusal.party_in_use
+  }
+
+  @parties.retain((other, _) => other != id)
+}
+
+pub fn Register.remove_bill(edit self, id: Int) {
+  if @votes.any((_, vote) => vote.bill == id) { fail Refusal.bill_in_use }
+  @bills.retain((other, _) => other != id)
+}
+
+// Their ballots go with them.
+pub fn Register.remove_member(edit self, id: Int) {
+  for _, edit vote in @votes { _ = vote.ballots.swap_remove(id) }
+  @members.retain((other, _) => other != id)
+}
+
+pub fn Register.remove_vote(edit self, id: Int) { @votes.retain((other, _) => other != id) }
