@@ -1,0 +1,35 @@
+// All the figures that follow from a register.
+import ./companions { Companion, closest_count, companions }
+import ./register { Minimum, Register }
+import ./standing { Standing, standings }
+import ./vote { Mark, Vote }
+
+// The votes are in order of date, and the members in order of name.
+pub type Analysis {
+  pub readonly votes: List<Vote>,
+  pub readonly standings: List<Standing>,
+  pub readonly minimum: Minimum,
+}
+
+pub fn analyze(register: Register) -> Analysis {
+  claim is_permutation(result.votes, register.votes.values())
+  claim result.standings.size == register.members.size
+
+  members = register.members.values().sorted_by(member => (member.name[..], member.id))
+  votes = register.votes.values().sorted_by(vote => (vote.day, vote.id))
+  found = standings(members, votes, register.minimum)
+  Analysis { votes, standings: found, minimum: register.minimum }
+}
+
+pub fn Analysis.standing(self, member: Int) -> read Standing? {
+  @standings.first_where(it => it.member.id == member)
+}
+
+pub fn Analysis.closest_to(self, own: Standing) -> List<Companion> {
+  companions(own, @standings, @minimum).first_items(closest_count).list()
+}
+
+// Returns each of a member's marks with its vote.
+pub fn Analysis.history(self, own: Standing) -> List<(Vote, Mark)> {
+  List.filled_by(@votes.size, at => (@votes[at], own.marks[at]))
+}
