@@ -2,7 +2,8 @@
 import ./companions { Companion, closest_count, companions }
 import ./register { Minimum, Register }
 import ./standing { Standing, standings }
-import ./vote { Mark, Vote }
+import ./tally { Tally }
+import ./vote { Mark, Seat, Vote }
 
 // The votes are in order of date, and the members in order of name.
 pub type Analysis {
@@ -32,4 +33,22 @@ pub fn Analysis.closest_to(self, own: Standing) -> List<Companion> {
 // Returns each of a member's marks with its vote.
 pub fn Analysis.history(self, own: Standing) -> List<(Vote, Mark)> {
   List.filled_by(@votes.size, at => (@votes[at], own.marks[at]))
+}
+
+// Counts the ballots in the vote at this place in `votes`, from the seats that are `is_included`.
+fn Analysis.tally_where(self, at: Size, is_included: fn(Seat) -> Bool) -> Tally {
+  var tally = Tally {}
+  for standing in @standings {
+    seat = standing.marks[at].seat
+    if is_included(seat) and seat.ballot is some(choice) { tally.add(choice) }
+  }
+
+  tally
+}
+
+pub fn Analysis.tally(self, at: Size) -> Tally { @tally_where(at, _ => true) }
+
+// With no party, this counts the independents.
+pub fn Analysis.party_tally(self, at: Size, party: Int?) -> Tally {
+  @tally_where(at, seat => seat.party == party)
 }

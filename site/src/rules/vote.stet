@@ -41,7 +41,7 @@ pub spec fn attended(member: Member, vote: Vote) -> Bool {
   could_attend(member, vote.day) and vote.ballots.has(member.id)
 }
 
-spec fn party_ballots(members: [Member], vote: Vote, party: Int?, choice: Choice) -> Int {
+spec fn party_ballots(members: [Member], vote: Vote, party: Int, choice: Choice) -> Int {
   members.count(member => member.parties.party_on(vote.day) == party and cast(member, vote, choice))
 }
 
@@ -80,8 +80,7 @@ pub fn Vote.seat_of(self, member: Member) -> Seat {
   Seat { party: member.parties.party_on(@day), duty, ballot }
 }
 
-// Counts the ballots of one party, or with none, those of the independents.
-pub fn Vote.party_tally(self, members: [Member], party: Int?) -> Tally {
+fn Vote.party_tally(self, members: [Member], party: Int) -> Tally {
   claim result.ayes == party_ballots(members, self, party, :aye)
   claim result.noes == party_ballots(members, self, party, :no)
   claim result.abstentions == party_ballots(members, self, party, :abstain)

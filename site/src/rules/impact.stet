@@ -1,0 +1,112 @@
+// What a change to a member's dates does to everyone's figures. The two analyses that are compared
+// have the same members and the same votes.
+import ./analysis { Analysis }
+import ./share { Share }
+import ./standing { Standing }
+import ./tally { Tally }
+import ./vote { Mark, Vote }
+
+pub data Figures { attendance: Share, loyalty: Share, attendance_rank: Int?, loyalty_rank: Int? }
+
+// A vote that now says something else about a member.
+pub data Remark { vote: Vote, before: Mark, after: Mark }
+
+pub data Effect {
+  key member: Int,
+  name: Text,
+  before: Figures,
+  after: Figures,
+  changes_companions: Bool,
+  remarks: List<Remark>,
+}
+
+// A party whose position on a vote has changed.
+pub data Shift { vote: Vote, party: Int, before: Tally, after: Tally }
+
+fn figures_of(standing: Standing) -> Figures {
+  Figures {
+    attendance: standing.attendance,
+    loyalty: standing.loyalty,
+    attendance_rank: standing.attendance_rank,
+    loyalty_rank: standing.loyalty_rank,
+  }
+}
+
+// Whether the member's own counts have changed, and not just their place among the others.
+pub fn Effect.changes_counts(self) -> Bool {
+  @before.attendance != @after.attendance or @before.loyalty != @after.loyalty
+}
+
+fn remarks(votes: [Vote], before: Standing, after: Standing) -> List<Remark> {
+  var found = List<Remark>()
+  for at, vote in votes {
+    (was, now) = (before.marks[at], after.marks[at])
+    if was.verdict != now.verdict { found.push(Remark { vote, before: was, after: now }) }
+  }
+
+  found
+}
+
+// Says of each member whether their closest companions, or their agreement with any of those, have
+// changed. Comparing every pair is slow, so it's skipped if the same ballots count as before.
+fn companion_changes(before: Analysis, after: Analysis) -> List<Bool> {
+  claim result.size == before.standings.size
+
+  if counted_ballots(before) == counted_ballots(after) { return before.standings.map(_ => false) }
+  List.filled_by(
+    before.standings.size,
+    at => before.closest_to(before.standings[at]) != after.closest_to(after.standings[at]),
+  )
+}
+
+fn counted_ballots(analysis: Analysis) -> List<List<Bool>> {
+  analysis.standings.map(it => it.marks.map(Mark.did_vote))
+}
+
+// Returns the members whose figures have changed.
+pub fn effects(before: Analysis, after: Analysis) -> List<Effect> {
+  require before.standings.size == after.standings.size
+
+  // Nobody whose attendance, loyalty or rank has changed is left out.
+  claim every at, was in before.standings {
+    now = after.standings[at]
+    if was.attendance != now.attendance
+        or was.loyalty != now.loyalty
+        or was.attendance_rank != now.attendance_rank
+        or was.loyalty_rank != now.loyalty_rank {
+      any effect in result { effect.member == was.member.id }
+    }
+  }
+
+  claim every effect in result { effect.before != effect.after or effect.changes_companions }
+
+  changes_companions = companion_changes(before, after)
+  all = List.filled_by(before.standings.size, at => {
+    (was, now) = (before.standings[at], after.standings[at])
+    Effect {
+      member: was.member.id,
+      name: was.member.name,
+      before: figures_of(was),
+      after: figures_of(now),
+      changes_companions: changes_companions[at],
+      remarks: remarks(before.votes, was, now),
+    }
+  })
+
+  all.filter(effect => effect.before != effect.after or effect.changes_companions)
+}
+
+// Returns each change in the position of one of these parties, in order of date.
+pub fn shifts(before: Analysis, after: Analysis, parties: [Int]) -> List<Shift> {
+  var found = List<Shift>()
+  for at, vote in before.votes {
+    for party in parties {
+      (was, now) = (before.party_tally(at, party), after.party_tally(at, party))
+      if was.position() != now.position() {
+        found.push(Shift { vote, party, before: was, after: now })
+      }
+    }
+  }
+
+  found
+}
