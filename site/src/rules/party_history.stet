@@ -37,6 +37,8 @@ pub fn PartyHistory.party_on(self, day: Date) -> Int? {
   @memberships[at].party
 }
 
+pub fn PartyHistory.latest(self) -> Int? { (try @memberships.last()).party }
+
 pub fn PartyHistory.add(edit self, added: Membership) {
   claim fails == (old @memberships).any(membership => membership.since == added.since)
   claim if fails { identical(self, old self) } else { @party_on(added.since) == added.party }

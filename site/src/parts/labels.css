@@ -1,0 +1,17 @@
+.party { white-space: nowrap; }
+
+.party::before {
+  content: "";
+  display: inline-block;
+  width: 0.65em;
+  height: 0.65em;
+  margin-inline-end: 0.45em;
+  border-radius: 50%;
+  background: var(--party);
+}
+
+.name { color: inherit; font-weight: 600; text-decoration: none; }
+.name:hover { text-decoration: underline; }
+
+.meter { display: block; height: 4px; border-radius: 2px; background: var(--accent); overflow: hidden; }
+.meter span { display: block; height: 100%; background: var(--party); }

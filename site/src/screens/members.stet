@@ -1,0 +1,103 @@
+// The league table of every member.
+import fields
+import extra/data_table { DataTable, column }
+import ../layout { Layout }
+import ../parts/labels { MemberLink, Meter, PartyLabel, party_class }
+import ../rules/share { Share }
+import ../rules/standing { Standing }
+import ../state
+import ../words { fraction, party_name, percent, rank_text }
+
+// What the table sorts and searches by. An unranked member's share is blank here, so that they
+// come last whichever way it's sorted.
+pub data Row {
+  id: Int,
+  name: Text,
+  constituency: Text,
+  party: Text,
+  attendance: Int?,
+  attendance_rank: Int?,
+  simple: Int?,
+  rebellions: Int,
+  loyalty: Int?,
+  loyalty_rank: Int?,
+}
+
+pub Row is fields.Fields
+
+fn row_of(standing: Standing) -> Row {
+  Row {
+    id: standing.member.id,
+    name: standing.member.name,
+    constituency: standing.member.constituency,
+    party: party_name(state.register, standing.member.parties.latest()),
+    attendance: if standing.attendance_rank is none {
+      none
+    } else {
+      standing.attendance.permille()
+    },
+    attendance_rank: standing.attendance_rank,
+    simple: standing.simple_attendance().permille(),
+    rebellions: standing.rebellions(),
+    loyalty: if standing.loyalty_rank is none { none } else { standing.loyalty.permille() },
+    loyalty_rank: standing.loyalty_rank,
+  }
+}
+
+pub view Members() at "/members" in Layout {
+  live columns = [
+    column("name", "Member", also_shows: ["constituency"]),
+    column("party", "Latest party", filter: true),
+    column("attendance", "Attendance", searchable: false),
+    column("attendance_rank", "Attendance rank", searchable: false),
+    column("simple", "Simple table", searchable: false),
+    column("rebellions", "Rebellions", searchable: false),
+    column("loyalty", "Loyalty", searchable: false),
+    column("loyalty_rank", "Loyalty rank", searchable: false),
+  ]
+  live rows = state.analysis.standings.map(row_of)
+  live table = data_table.table(@rows, row => "{row.id}", @columns, default_sort: "attendance_rank")
+
+  <title>"Members · Voting Record"</title>
+  <header>
+    <hgroup>
+      <h1>"Members"</h1>
+      <p>
+        "Attendance counts only the votes that a member could have attended, where a simple table "
+        "counts them all. It takes {state.register.minimum.with_noun("vote", "votes")} to be ranked."
+      </p>
+    </hgroup>
+  </header>
+  <DataTable table={@table} label="Members" empty="There are no members yet.">
+    view cell(row, field) {
+      if state.analysis.standing(row.id) is some(standing) {
+        <Cell standing={standing} field={field}/>
+      }
+    }
+  </DataTable>
+}
+
+view Cell(standing: Standing, field: Str) {
+  party = standing.member.parties.latest()
+
+  match field {
+    "name" => <div>
+      <MemberLink id={standing.member.id}/><small>{standing.member.constituency}</small>
+    </div>
+    "party" => <PartyLabel party={party}/>
+    "attendance" => <Gauge share={standing.attendance} party={party}/>
+    "attendance_rank" => "{rank_text(standing.attendance_rank)}"
+    "simple" => <span class="muted">{percent(standing.simple_attendance())}</span>
+    "rebellions" => "{standing.rebellions()}"
+    "loyalty" => <Gauge share={standing.loyalty} party={party}/>
+    else => "{rank_text(standing.loyalty_rank)}"
+  }
+}
+
+view Gauge(share: Share, party: Int?) {
+  <span class="gauge {party_class(party)}">
+    <small>"{fraction(share)} "</small>
+    <strong>{percent(share)}</strong>
+    <Meter share={share}/>
+  </span>
+}
