@@ -1,6 +1,7 @@
 // The frame around every screen.
 import icons { Icon }
 import router
+import ./parts/figure { OpenFigure }
 
 pub view Layout(children: view()) {
   live section = router.segments().first() else ""
@@ -15,5 +16,6 @@ pub view Layout(children: view()) {
       </nav>
     </header>
     <main class="flow">children()</main>
+    <OpenFigure/>
   </div>
 }

@@ -1,6 +1,8 @@
 // How figures and records are put into words.
 import ./rules/register { Register }
 import ./rules/share { Share }
+import ./rules/tally { Choice }
+import ./rules/vote { Mark, Vote }
 
 pub fn percent(share: Share) -> Text {
   permille = share.permille() else return "–"
@@ -28,6 +30,31 @@ pub fn party_name(register: Register, party: Int?) -> Text {
   } else {
     "Independent"
   }
+}
+
+pub fn bill_title(register: Register, vote: Vote) -> Text {
+  (register.bills.get(vote.bill) else panic("every vote has a bill")).title
+}
+
+// The member's ballot, or why there's none.
+pub fn ballot_text(mark: Mark) -> Text {
+  if mark.seat.ballot is some(choice) { choice.label } else { mark.verdict.label }
+}
+
+table past_tense(choice: Choice) -> Str {
+  :aye     => "voted aye"
+  :no      => "voted no"
+  :abstain => "abstained"
+}
+
+// Says what a member did in a vote, and how that stands with their party.
+pub fn explain(register: Register, mark: Mark) -> Text {
+  choice = mark.seat.ballot else return "{mark.verdict.label}."
+  party = party_name(register, mark.seat.party)
+  if mark.verdict == :independent { return "{choice.label}, as an independent." }
+  position = mark.position else return "{choice.label}, and {party} had no position."
+  if mark.verdict == :loyal { return "{choice.label}, with {party}." }
+  "{choice.label}, while {party} {past_tense(position)}."
 }
 
 expect percent(Share { part: 2, whole: 3 }) == "66.7%"

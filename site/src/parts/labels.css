@@ -15,3 +15,6 @@
 
 .meter { display: block; height: 4px; border-radius: 2px; background: var(--accent); overflow: hidden; }
 .meter span { display: block; height: 100%; background: var(--party); }
+
+.vote { display: flex; justify-content: space-between; align-items: baseline; gap: 1rem; }
+.vote time { color: var(--muted-foreground); font-size: 0.87rem; white-space: nowrap; }

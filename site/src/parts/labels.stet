@@ -1,7 +1,9 @@
 // Small pieces that many screens draw.
+import locale
 import ../rules/share { Share }
+import ../rules/vote { Vote }
 import ../state
-import ../words { party_name }
+import ../words { bill_title, party_name }
 
 // The class that gives an element its party's color.
 pub fn party_class(party: Int?) -> HtmlName {
@@ -20,6 +22,16 @@ pub view MemberLink(id: Int) {
   member = state.register.members.get(id) else return
 
   <a class="name" href="/members/{id}">{member.name}</a>
+}
+
+pub view VoteLink(vote: Vote) {
+  <div class="vote">
+    <a class="name" href="/votes/{vote.id}">
+      "{bill_title(state.register, vote)}: {vote.question}"
+    </a>
+    " "
+    <time>{locale.date(vote.day)}</time>
+  </div>
 }
 
 // A bar that's filled as far as the share goes.

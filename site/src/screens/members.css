@@ -2,8 +2,8 @@ small { display: block; color: var(--muted-foreground); font-weight: 400; }
 
 .gauge {
   display: inline-grid;
-  grid-template-columns: auto auto;
-  justify-content: space-between;
+  text-align: start;
+  grid-template-columns: 1fr auto;
   align-items: baseline;
   gap: 3px 0;
   width: 8.5rem;

@@ -2,6 +2,7 @@
 import fields
 import extra/data_table { DataTable, column }
 import ../layout { Layout }
+import ../parts/figure { Opens }
 import ../parts/labels { MemberLink, Meter, PartyLabel, party_class }
 import ../rules/share { Share }
 import ../rules/standing { Standing }
@@ -64,7 +65,8 @@ pub view Members() at "/members" in Layout {
       <h1>"Members"</h1>
       <p>
         "Attendance counts only the votes that a member could have attended, where a simple table "
-        "counts them all. It takes {state.register.minimum.with_noun("vote", "votes")} to be ranked."
+        "counts them all. It takes {state.register.minimum.with_noun("vote", "votes")} to be ranked. "
+        "Click any figure for the votes behind it."
       </p>
     </hgroup>
   </header>
@@ -78,19 +80,25 @@ pub view Members() at "/members" in Layout {
 }
 
 view Cell(standing: Standing, field: Str) {
-  party = standing.member.parties.latest()
+  (id, party) = (standing.member.id, standing.member.parties.latest())
 
   match field {
-    "name" => <div>
-      <MemberLink id={standing.member.id}/><small>{standing.member.constituency}</small>
-    </div>
+    "name" => <div><MemberLink id={id}/><small>{standing.member.constituency}</small></div>
     "party" => <PartyLabel party={party}/>
-    "attendance" => <Gauge share={standing.attendance} party={party}/>
-    "attendance_rank" => "{rank_text(standing.attendance_rank)}"
-    "simple" => <span class="muted">{percent(standing.simple_attendance())}</span>
-    "rebellions" => "{standing.rebellions()}"
-    "loyalty" => <Gauge share={standing.loyalty} party={party}/>
-    else => "{rank_text(standing.loyalty_rank)}"
+    "attendance" => <Opens figure={:attendance(id)}>
+      <Gauge share={standing.attendance} party={party}/>
+    </Opens>
+    "attendance_rank" => <Opens figure={:attendance(id)}>
+      {rank_text(standing.attendance_rank)}
+    </Opens>
+    "simple" => <Opens figure={:simple_attendance(id)} class="muted">
+      {percent(standing.simple_attendance())}
+    </Opens>
+    "rebellions" => <Opens figure={:loyalty(id)}>"{standing.rebellions()}"</Opens>
+    "loyalty" => <Opens figure={:loyalty(id)}>
+      <Gauge share={standing.loyalty} party={party}/>
+    </Opens>
+    else => <Opens figure={:loyalty(id)}>{rank_text(standing.loyalty_rank)}</Opens>
   }
 }
 
