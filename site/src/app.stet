@@ -1,12 +1,8 @@
 // Each screen has its own address, and is drawn because it's imported here.
 import calls { CallError }
 import ./layout { Layout }
+import ./parts/missing { Missing }
 import ./screens/members
+import ./screens/profile
 
-view NotFound(_error: CallError) at else in Layout {
-  <title>"Not found · Voting Record"</title>
-  <div class="empty">
-    <h1>"There's no such page"</h1>
-    <a href="/">"Go to the overview"</a>
-  </div>
-}
+view NotFound(_error: CallError) at else in Layout { <Missing what="page"/> }

@@ -1,6 +1,7 @@
 // The frame around every screen.
 import icons { Icon }
 import router
+import widgets/tooltips
 import ./parts/figure { OpenFigure }
 
 pub view Layout(children: view()) {
@@ -17,5 +18,6 @@ pub view Layout(children: view()) {
     </header>
     <main class="flow">children()</main>
     <OpenFigure/>
+    <tooltips.Tooltips delay={80ms}/>
   </div>
 }

@@ -1,4 +1,6 @@
 // How figures and records are put into words.
+import locale
+import ./rules/period { Period }
 import ./rules/register { Register }
 import ./rules/share { Share }
 import ./rules/tally { Choice }
@@ -34,6 +36,15 @@ pub fn party_name(register: Register, party: Int?) -> Text {
 
 pub fn bill_title(register: Register, vote: Vote) -> Text {
   (register.bills.get(vote.bill) else panic("every vote has a bill")).title
+}
+
+pub fn vote_title(register: Register, vote: Vote) -> Text {
+  "{bill_title(register, vote)}: {vote.question}"
+}
+
+pub fn period_text(period: Period) -> Text {
+  last = period.last else return "From {locale.date(period.first)}"
+  "{locale.date(period.first)} to {locale.date(last)}"
 }
 
 // The member's ballot, or why there's none.

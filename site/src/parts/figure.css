@@ -4,7 +4,7 @@
   padding: 0.2rem 0.35rem;
   border-radius: 5px;
   font-variant-numeric: tabular-nums;
-  text-decoration: underline dotted color-mix(in srgb, currentColor 50%, transparent);
+  text-decoration: underline dotted 1px color-mix(in srgb, currentColor 50%, transparent);
   text-underline-offset: 0.22em;
   cursor: pointer;
 }

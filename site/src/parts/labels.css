@@ -18,3 +18,15 @@
 
 .vote { display: flex; justify-content: space-between; align-items: baseline; gap: 1rem; }
 .vote time { color: var(--muted-foreground); font-size: 0.87rem; white-space: nowrap; }
+
+.gauge {
+  display: inline-grid;
+  grid-template-columns: 1fr auto;
+  align-items: baseline;
+  gap: 3px 0;
+  width: 8.5rem;
+  text-align: start;
+}
+
+.gauge small { color: var(--muted-foreground); }
+.gauge .meter { grid-column: 1 / -1; }

@@ -3,7 +3,7 @@ import locale
 import ../rules/share { Share }
 import ../rules/vote { Vote }
 import ../state
-import ../words { bill_title, party_name }
+import ../words { fraction, party_name, percent, vote_title }
 
 // The class that gives an element its party's color.
 pub fn party_class(party: Int?) -> HtmlName {
@@ -26,9 +26,7 @@ pub view MemberLink(id: Int) {
 
 pub view VoteLink(vote: Vote) {
   <div class="vote">
-    <a class="name" href="/votes/{vote.id}">
-      "{bill_title(state.register, vote)}: {vote.question}"
-    </a>
+    <a class="name" href="/votes/{vote.id}">{vote_title(state.register, vote)}</a>
     " "
     <time>{locale.date(vote.day)}</time>
   </div>
@@ -38,5 +36,13 @@ pub view VoteLink(vote: Vote) {
 pub view Meter(share: Share) {
   <span class="meter" aria-hidden="true">
     <span style.width="{F64(share.permille() else 0) / 10.0}%"></span>
+  </span>
+}
+
+pub view Gauge(share: Share) {
+  <span class="gauge">
+    <small>"{fraction(share)} "</small>
+    <strong>{percent(share)}</strong>
+    <Meter share={share}/>
   </span>
 }

@@ -3,11 +3,10 @@ import fields
 import extra/data_table { DataTable, column }
 import ../layout { Layout }
 import ../parts/figure { Opens }
-import ../parts/labels { MemberLink, Meter, PartyLabel, party_class }
-import ../rules/share { Share }
+import ../parts/labels { Gauge, MemberLink, PartyLabel, party_class }
 import ../rules/standing { Standing }
 import ../state
-import ../words { fraction, party_name, percent, rank_text }
+import ../words { party_name, percent, rank_text }
 
 // What the table sorts and searches by. An unranked member's share is blank here, so that they
 // come last whichever way it's sorted.
@@ -85,8 +84,8 @@ view Cell(standing: Standing, field: Str) {
   match field {
     "name" => <div><MemberLink id={id}/><small>{standing.member.constituency}</small></div>
     "party" => <PartyLabel party={party}/>
-    "attendance" => <Opens figure={:attendance(id)}>
-      <Gauge share={standing.attendance} party={party}/>
+    "attendance" => <Opens figure={:attendance(id)} class={party_class(party)}>
+      <Gauge share={standing.attendance}/>
     </Opens>
     "attendance_rank" => <Opens figure={:attendance(id)}>
       {rank_text(standing.attendance_rank)}
@@ -95,17 +94,9 @@ view Cell(standing: Standing, field: Str) {
       {percent(standing.simple_attendance())}
     </Opens>
     "rebellions" => <Opens figure={:loyalty(id)}>"{standing.rebellions()}"</Opens>
-    "loyalty" => <Opens figure={:loyalty(id)}>
-      <Gauge share={standing.loyalty} party={party}/>
+    "loyalty" => <Opens figure={:loyalty(id)} class={party_class(party)}>
+      <Gauge share={standing.loyalty}/>
     </Opens>
     else => <Opens figure={:loyalty(id)}>{rank_text(standing.loyalty_rank)}</Opens>
   }
-}
-
-view Gauge(share: Share, party: Int?) {
-  <span class="gauge {party_class(party)}">
-    <small>"{fraction(share)} "</small>
-    <strong>{percent(share)}</strong>
-    <Meter share={share}/>
-  </span>
 }

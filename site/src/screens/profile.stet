@@ -1,0 +1,92 @@
+// One member's figures, record and companions.
+import ../evidence { Figure }
+import ../layout { Layout }
+import ../parts/figure { Opens }
+import ../parts/labels { Gauge, MemberLink, PartyLabel, party_class }
+import ../parts/missing { Missing }
+import ../parts/timeline { Timeline, TimelineKey }
+import ../rules/standing { Standing }
+import ../state
+import ../words { fraction, percent, rank_text }
+import ./dates { Dates }
+
+pub view Profile(id: Int) at "/members/{id}" in Layout {
+  if state.analysis.standing(id) is some(standing) {
+    member = standing.member
+    <title>"{member.name} · Voting Record"</title>
+    <header>
+      <hgroup>
+        <h1>{member.name}</h1>
+        <p>
+          <PartyLabel party={member.parties.latest()}/>
+          if not member.constituency.is_blank() { " · {member.constituency}" }
+        </p>
+      </hgroup>
+    </header>
+    <Figures standing={standing}/>
+    <section>
+      <h2>"Vote by vote"</h2>
+      if standing.marks.is_empty() { <p class="muted">"No votes have been recorded yet."</p> }
+      <Timeline analysis={state.analysis} standing={standing}/>
+      <TimelineKey standing={standing}/>
+    </section>
+    <div class="columns">
+      <Dates member={member}/>
+      <Companions standing={standing}/>
+    </div>
+  } else {
+    <Missing what="member"/>
+  }
+}
+
+view Figures(standing: Standing) {
+  id = standing.member.id
+  simple = standing.simple_attendance()
+
+  <dl class="stats">
+    <Stat label="Attendance" figure={:attendance(id)} value={percent(standing.attendance)}>
+      "{fraction(standing.attendance)} votes · {rank_text(standing.attendance_rank)}"
+    </Stat>
+    <Stat label="A simple table would say" figure={:simple_attendance(id)} value={percent(simple)}>
+      "{fraction(simple)} votes"
+    </Stat>
+    <Stat label="Party loyalty" figure={:loyalty(id)} value={percent(standing.loyalty)}>
+      "{fraction(standing.loyalty)} votes · {rank_text(standing.loyalty_rank)}"
+    </Stat>
+    <Stat label="Rebellions" figure={:loyalty(id)} value="{standing.rebellions()}">
+      "against the party of the day"
+    </Stat>
+  </dl>
+}
+
+view Stat(label: Str, figure: Figure, value: Str, children: view()) {
+  <div>
+    <dt>{label}</dt>
+    <dd><Opens figure={figure}>{value}</Opens></dd>
+    <dd>children()</dd>
+  </div>
+}
+
+view Companions(standing: Standing) {
+  closest = state.analysis.closest_to(standing)
+
+  <section class="companions">
+    <h2>"Closest voting companions"</h2>
+    if closest.is_empty() {
+      <p class="muted">
+        "Nobody has yet taken part in {state.register.minimum.with_noun("vote", "votes")} with this member."
+      </p>
+    }
+    <ul class="list">
+      for companion in closest {
+        party = state.register.members.get(companion.id)?.parties.latest()
+        <li class={party_class(party)}>
+          <div><MemberLink id={companion.id}/><small><PartyLabel party={party}/></small></div>
+          <Opens figure={:agreement(standing.member.id, companion.id)}>
+            <Gauge share={companion.agreement}/>
+          </Opens>
+        </li>
+      }
+    </ul>
+  </section>
+}
