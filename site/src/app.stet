@@ -4,5 +4,6 @@ import ./layout { Layout }
 import ./parts/missing { Missing }
 import ./screens/members
 import ./screens/profile
+import ./screens/vote_page
 
 view NotFound(_error: CallError) at else in Layout { <Missing what="page"/> }

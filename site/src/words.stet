@@ -3,7 +3,7 @@ import locale
 import ./rules/period { Period }
 import ./rules/register { Register }
 import ./rules/share { Share }
-import ./rules/tally { Choice }
+import ./rules/tally { Choice, Tally }
 import ./rules/vote { Mark, Vote }
 
 pub fn percent(share: Share) -> Text {
@@ -45,6 +45,22 @@ pub fn vote_title(register: Register, vote: Vote) -> Text {
 pub fn period_text(period: Period) -> Text {
   last = period.last else return "From {locale.date(period.first)}"
   "{locale.date(period.first)} to {locale.date(last)}"
+}
+
+pub fn outcome(tally: Tally) -> Str {
+  if tally.total() == 0 { "No ballots" } else if tally.is_carried() { "Carried" } else { "Lost" }
+}
+
+pub fn tally_text(tally: Tally) -> Text {
+  sides = "{tally.ayes} aye, {tally.noes} no"
+  if tally.abstentions == 0 { sides } else { "{sides}, {tally.abstentions} abstained" }
+}
+
+// A party's position, or why it has none.
+pub fn position_text(tally: Tally) -> Str {
+  if tally.position() is some(choice) { return choice.label }
+  if tally.total() == 0 { return "Nobody voted" }
+  if tally.ayes == tally.noes { "Split evenly" } else { "No majority" }
 }
 
 // The member's ballot, or why there's none.

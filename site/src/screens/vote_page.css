@@ -1,0 +1,3 @@
+.benches small { display: block; }
+.rebels { color: var(--foreground); }
+.columns { align-items: center; }

@@ -1,0 +1,49 @@
+import test_tabs { css }
+import ../fixture { column_texts, open_small, open_with, small_parliament }
+import ../rules/helpers { vote_on }
+
+with test_tabs
+
+test "a vote shows its result, each party's position and every ballot" {
+  tab = open_small("/votes/105")
+  expect tab.texts(css(".score")) == ["4–2 Carried"]
+  expect tab.texts(css(".count")) == ["3 aye, 1 no", "0 aye, 1 no", "1 aye, 0 no"]
+  expect tab.texts(css(".position")) == ["Aye", "No"]
+  expect tab.texts(css(".rebels")) == ["Rebelled: Cat"]
+  expect column_texts(tab, 1) == ["Ann", "Bob", "Cat", "Dan", "Eve", "Gus"]
+  expect column_texts(tab, 2) == ["Red", "Red", "Red", "Red", "Blue", "Independent"]
+  expect column_texts(tab, 3) == ["Aye", "Aye", "No", "Aye", "No", "Aye"]
+  expect column_texts(tab, 4)
+    == ["With party", "With party", "Rebelled", "With party", "With party", "Independent"]
+}
+
+test "a party that split evenly has no position and no rebels" {
+  tab = open_small("/votes/105")
+  tab.click("Later")
+  expect tab.texts(css(".score")) == ["2–3 Lost"]
+  expect tab.texts(css(".position")) == ["Split evenly", "No"]
+  expect tab.count(css(".rebels")) == 0 and tab.count(css(".seat .rebel")) == 0
+}
+
+test "the chamber draws each seat in its party's color, with its ballot" {
+  tab = open_small("/votes/120")
+  drawn = [
+    ("red", "no"), ("red", "on_leave"), ("red", "absent"), ("blue", "aye"), ("blue", "abstain"),
+    ("none", "aye"),
+  ]
+  expect drawn.map(((color, look)) => tab.count(css(".seat.party-{color} [data-look={look}]")))
+    == [1, 1, 1, 2, 1, 1]
+  expect tab.attribute(css(".seat:has(.rebel)"), "data-tip")
+    == "Fay: Abstain, while Blue voted aye."
+}
+
+test "a ballot from someone on leave is pointed out, and isn't counted" {
+  var register = small_parliament()
+  register.put_vote(vote_on(15, "YYYNN-N"))
+  tab = open_with(register, "/votes/115")
+  expect tab.has_text(
+    css(".alert"),
+    "1 ballot is set aside, since the register says that Bob (on leave)",
+  )
+  expect tab.texts(css(".score")) == ["2–3 Lost"]
+}
