@@ -57,3 +57,6 @@ pub fn open_small(path: Str) -> BrowserTab { open_with(small_parliament(), path)
 pub fn column_texts(tab: BrowserTab, column: Int) -> List<Text> {
   tab.texts(css("tbody tr > :nth-child({column})"))
 }
+
+// On a member's page, returns their attendance, simple attendance, loyalty and rebellions.
+pub fn figures(tab: BrowserTab) -> List<Text> { tab.texts(css(".stats dd:first-of-type")) }

@@ -1,8 +1,10 @@
 // The frame around every screen.
 import icons { Icon }
 import router
+import widgets/toasts
 import widgets/tooltips
 import ./parts/figure { OpenFigure }
+import ./state
 
 pub view Layout(children: view()) {
   live section = router.segments().first() else ""
@@ -15,9 +17,30 @@ pub view Layout(children: view()) {
           <Icon name={icons.users}/>"Members"
         </a>
       </nav>
+      <div class="row">
+        <button
+          class="ghost icon"
+          aria-label="Undo"
+          data-tip="Undo"
+          disabled={not state.history.can_undo()}
+          on.click={state.undo()}
+        >
+          <Icon name={icons.undo_2}/>
+        </button>
+        <button
+          class="ghost icon"
+          aria-label="Redo"
+          data-tip="Redo"
+          disabled={not state.history.can_redo()}
+          on.click={state.redo()}
+        >
+          <Icon name={icons.redo_2}/>
+        </button>
+      </div>
     </header>
     <main class="flow">children()</main>
     <OpenFigure/>
+    <toasts.ToastList/>
     <tooltips.Tooltips delay={80ms}/>
   </div>
 }

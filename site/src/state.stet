@@ -1,9 +1,40 @@
 // The register as this browser has saved it, and the figures that follow from it.
 import storage
+import extra/undo { History }
+import widgets/toasts
 import ./rules/analysis { analyze }
+import ./rules/change { Change, changed }
+import ./rules/register { Register }
 import ./sample/sample { vellmark }
 
-live saved = storage.slot("register", vellmark)
+pub var history = History<Register>.new(max_steps: 50)
+
+// After another tab's change, Undo would erase that tab's work, so the history starts over.
+live saved = storage.slot("register", vellmark, on.outside_change: @history.clear())
 
 pub live register = @saved.value
 pub live analysis = analyze(@register)
+
+// Makes the change and says `done`, or else says why it can't be made and returns false.
+pub fn save(change: Change, done: Str) -> ignorable Bool {
+  before = @saved.change(it => replace(edit it, changed(it, change))) catch refused {
+    toasts.show(refused.message, kind: :warning)
+    return false
+  }
+
+  if before != @saved.value { @history.record(before) }
+
+  // The slot has its own notice for a save that failed.
+  if not @saved.has_failed { toasts.show(done, kind: :success) }
+  true
+}
+
+pub fn undo() {
+  var shown = copy @register
+  if @history.undo(edit shown) { @saved.set(shown) }
+}
+
+pub fn redo() {
+  var shown = copy @register
+  if @history.redo(edit shown) { @saved.set(shown) }
+}

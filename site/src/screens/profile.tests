@@ -1,12 +1,12 @@
 import test_tabs { css, in_row, role }
-import ../fixture { open_small }
+import ../fixture { figures, open_small }
 
 with test_tabs
 
 test "a member's page has their figures and their dates" {
   tab = open_small("/members")
   tab.click("Bob")
-  expect tab.texts(css(".stats dd:first-of-type")) == ["100%", "60.0%", "100%", "0"]
+  expect figures(tab) == ["100%", "60.0%", "100%", "0"]
   expect tab.texts(css(".stats dd + dd"))[..3]
     == ["3 of 3 votes · 1st", "3 of 5 votes", "2 of 2 votes · Unranked"]
   expect tab.texts(css(".dates li > div")) == [

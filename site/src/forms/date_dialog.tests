@@ -1,0 +1,92 @@
+import test_tabs { css, open_tab }
+import ../fixture { figures, open_small }
+
+with test_tabs
+
+const defection = "Correct Blue: From Jan 12, 2025"
+
+test "a corrected date changes the figures, lasts after a reload and can be undone" {
+  tab = open_small("/members/3")
+  tab.click(defection)
+  expect tab.is_disabled("Save")
+  tab.type("First day", "2025-01-16")
+  tab.click("Save")
+  expect figures(tab) == ["100%", "100%", "50.0%", "2"]
+  tab.click("Undo")
+  expect figures(tab) == ["100%", "100%", "75.0%", "1"] and tab.is_disabled("Undo")
+  tab.click("Redo")
+  tab.reload()
+  expect figures(tab) == ["100%", "100%", "50.0%", "2"]
+}
+
+test "a correction that's canceled leaves nothing behind" {
+  tab = open_small("/members/3")
+  tab.click(defection)
+  tab.type("First day", "2025-01-16")
+  tab.press("escape")
+  expect figures(tab) == ["100%", "100%", "75.0%", "1"]
+  tab.click(defection)
+  expect tab.value("First day") == "2025-01-12"
+}
+
+test "a leave excuses an absence, once its dates make sense" {
+  tab = open_small("/members/2")
+  tab.click("Add a leave")
+  tab.type("First day", "2025-01-20")
+  tab.type("Last day, if known", "2025-01-19")
+  expect tab.texts(css("dialog .alert")) == ["The last day can't come before the first."]
+  expect tab.is_disabled("Save")
+  tab.type("Last day, if known", "2025-01-20")
+  tab.click("Save")
+  expect figures(tab) == ["100%", "80.0%", "66.7%", "1"]
+}
+
+test "removing a leave makes its votes count again" {
+  tab = open_small("/members/1")
+  tab.click("Correct Ill: Jan 15, 2025 to Jan 20, 2025")
+  tab.click("Remove…")
+  tab.click("Remove")
+  expect figures(tab)[0] == "60.0%"
+}
+
+test "a member who leaves their party can't rebel against it" {
+  tab = open_small("/members/3")
+  tab.click("Add a membership")
+  tab.type("Party", "Independent")
+  tab.type("First day", "2025-01-12")
+  expect tab.has_text(css("dialog .alert"), "begins on that day")
+  tab.type("First day", "2025-01-25")
+  tab.click("Save")
+  expect figures(tab) == ["100%", "100%", "100%", "0"]
+}
+
+test "two tabs keep each other's corrections, and neither corrects a date that has gone" {
+  first = open_small("/members/3")
+  second = open_tab("/members/3")
+  first.click("Add a leave")
+  first.type("First day", "2025-01-30")
+  second.click(defection)
+  second.type("First day", "2025-01-16")
+  second.click("Save")
+  first.click("Save")
+  expect second.count(css(".dates li")) == 4 and second.is_disabled("Undo")
+
+  for tab in [first, second] {
+    tab.click("Correct Blue: From Jan 16, 2025")
+    tab.type("First day", "2025-01-2{tab.number}")
+  }
+
+  first.click("Save")
+  expect second.has_text(css("dialog .alert"), "changed in another tab")
+    and second.is_disabled("Save")
+}
+
+test "a save that the browser refuses isn't called saved" {
+  tab = open_small("/members/3")
+  tab.set_storage_full(true)
+  tab.click(defection)
+  tab.type("First day", "2025-01-16")
+  tab.click("Save")
+  expect tab.count(css(".toast[data-kind=success]")) == 0
+  expect tab.is_visible("Your changes couldn't be saved on this device.")
+}

@@ -1,0 +1,29 @@
+// Every way of changing the register. A change is a value, so it can be tried on a copy first.
+import ./register { Refusal, Register }
+import ./revision { DateError, Revision, revised }
+
+pub type Change = | revise(member: Int, revision: Revision)
+
+pub data Refused { message: Text }
+
+// Returns the register with the change made, or fails with a sentence that says why it can't be.
+pub fn changed(register: Register, change: Change) -> Register {
+  var next = register
+  make(edit next, change) catch e {
+    match e {
+      Refusal(refusal) => fail Refused { message: refusal.message }
+      DateError(error) => fail Refused { message: error.message }
+    }
+  }
+
+  next
+}
+
+fn make(edit register: Register, change: Change) {
+  match change {
+    :revise(id, revision) => {
+      member = register.members.get(id) else fail Refusal.unknown_member
+      register.put_member(revised(member, revision))
+    }
+  }
+}
