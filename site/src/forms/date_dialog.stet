@@ -1,12 +1,18 @@
-// Adds, corrects or removes one of a member's dates.
+// Adds, corrects or removes one of a member's dates, and shows what that would change before it's
+// saved.
 import widgets/dialog
+import ../parts/timeline { Timeline, TimelineKey }
+import ../rules/analysis { Analysis, analyze }
 import ../state
 import ./date_draft { DateDraft }
+import ./day_slider { DaySlider }
 import ./fields { PartyField }
+import ./impact_report { ImpactReport }
 
 pub view DateDialog(initial: DateDraft, on.close) {
   var draft = initial
   live proposal = @draft.propose(state.register)
+  live preview: Analysis? = if @proposal is :ready(_, register) { analyze(register) } else { none }
   live name = state.register.members.get(initial.member)?.name else "A member who has been removed"
   live verb = if @draft.is_removed {
     "Remove"
@@ -28,8 +34,26 @@ pub view DateDialog(initial: DateDraft, on.close) {
   >
     <form on.submit={save()}>
       <hgroup><p>{@name}</p><h2>"{@verb} a {initial.kind.name}"</h2></hgroup>
-      <DateFields draft={edit @draft}/>
-      if @proposal is :refused(message) { <p class="alert danger" role="alert">{message}</p> }
+      <div class="body">
+        <DateFields draft={edit @draft}/>
+        <Record analysis={@preview else state.analysis} initial={initial} draft={edit @draft}/>
+        <div>
+          if @proposal is :refused(message) {
+            <p class="alert danger" role="alert">{message}</p>
+          } else if @preview is some(after) {
+            <ImpactReport member={initial.member} after={after}/>
+          } else {
+            <p class="empty">
+              if initial.kind == :membership {
+                "Drag the slider, or choose a date, "
+              } else {
+                "Choose a date "
+              }
+              "to see whose figures would change. Nothing is saved until you say so."
+            </p>
+          }
+        </div>
+      </div>
       <footer>
         if initial.original is not none {
           <button
@@ -61,4 +85,19 @@ view DateFields(edit draft: DateDraft) {
       <label>"Reason" <input value={edit @draft.reason}/></label>
     }
   </fieldset>
+}
+
+// The member's timeline as it would be.
+view Record(analysis: Analysis, initial: DateDraft, edit draft: DateDraft) {
+  standing = analysis.standing(initial.member) else return
+
+  if analysis.votes.is_empty() { return }
+
+  <div>
+    <Timeline analysis={analysis} standing={standing} has_links={false}/>
+    if initial.kind == :membership and not @draft.is_removed {
+      <DaySlider votes={analysis.votes} original={initial.first} day={edit @draft.first}/>
+    }
+    <TimelineKey standing={standing}/>
+  </div>
 }
