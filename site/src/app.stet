@@ -2,6 +2,7 @@
 import calls { CallError }
 import ./layout { Layout }
 import ./parts/missing { Missing }
+import ./screens/bills
 import ./screens/members
 import ./screens/profile
 import ./screens/vote_page

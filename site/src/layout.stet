@@ -16,6 +16,9 @@ pub view Layout(children: view()) {
         <a href="/members" aria-current={if @section == "members" { "page" }}>
           <Icon name={icons.users}/>"Members"
         </a>
+        <a href="/votes" aria-current={if @section == "votes" { "page" }}>
+          <Icon name={icons.vote}/>"Votes"
+        </a>
       </nav>
       <div class="row">
         <button

@@ -1,8 +1,8 @@
 // Every way of changing the register. A change is a value, so it can be tried on a copy first.
-import ./register { Refusal, Register }
+import ./register { Bill, Refusal, Register }
 import ./revision { DateError, Revision, revised }
 
-pub type Change = | revise(member: Int, revision: Revision)
+pub type Change = revise(member: Int, revision: Revision) | put_bill(Bill) | remove_bill(Int)
 
 pub data Refused { message: Text }
 
@@ -25,5 +25,7 @@ fn make(edit register: Register, change: Change) {
       member = register.members.get(id) else fail Refusal.unknown_member
       register.put_member(revised(member, revision))
     }
+    :put_bill(bill) => register.put_bill(bill)
+    :remove_bill(id) => register.remove_bill(id)
   }
 }

@@ -1,0 +1,1 @@
+.roomy { width: min(56rem, 100vw - 1.5rem); max-width: none; }
