@@ -1,6 +1,7 @@
 // The frame around every screen.
 import icons { Icon }
 import router
+import widgets/dialog
 import widgets/toasts
 import widgets/tooltips
 import ./parts/figure { OpenFigure }
@@ -43,6 +44,7 @@ pub view Layout(children: view()) {
     </header>
     <main class="flow">children()</main>
     <OpenFigure/>
+    <dialog.ConfirmDialog/>
     <toasts.ToastList/>
     <tooltips.Tooltips delay={80ms}/>
   </div>

@@ -16,7 +16,7 @@ pub fn analyze(register: Register) -> Analysis {
   claim is_permutation(result.votes, register.votes.values())
   claim result.standings.size == register.members.size
 
-  members = register.members.values().sorted_by(member => (member.name[..], member.id))
+  members = register.members_by_name()
   votes = register.votes.values().sorted_by(vote => (vote.day, vote.id))
   found = standings(members, votes, register.minimum)
   Analysis { votes, standings: found, minimum: register.minimum }
@@ -48,7 +48,6 @@ fn Analysis.tally_where(self, at: Size, is_included: fn(Seat) -> Bool) -> Tally 
 
 pub fn Analysis.tally(self, at: Size) -> Tally { @tally_where(at, _ => true) }
 
-// With no party, this counts the independents.
-pub fn Analysis.party_tally(self, at: Size, party: Int?) -> Tally {
+pub fn Analysis.party_tally(self, at: Size, party: Int) -> Tally {
   @tally_where(at, seat => seat.party == party)
 }

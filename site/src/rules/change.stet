@@ -1,8 +1,14 @@
 // Every way of changing the register. A change is a value, so it can be tried on a copy first.
 import ./register { Bill, Refusal, Register }
 import ./revision { DateError, Revision, revised }
+import ./vote { Vote }
 
-pub type Change = revise(member: Int, revision: Revision) | put_bill(Bill) | remove_bill(Int)
+pub type Change =
+  | revise(member: Int, revision: Revision)
+  | put_bill(Bill)
+  | remove_bill(Int)
+  | put_vote(Vote)
+  | remove_vote(Int)
 
 pub data Refused { message: Text }
 
@@ -27,5 +33,7 @@ fn make(edit register: Register, change: Change) {
     }
     :put_bill(bill) => register.put_bill(bill)
     :remove_bill(id) => register.remove_bill(id)
+    :put_vote(vote) => register.put_vote(vote)
+    :remove_vote(id) => register.remove_vote(id)
   }
 }

@@ -56,6 +56,10 @@ pub fn Register.new(name: Name) -> Register {
   Register { name, minimum: 10, parties: Map(), members: Map(), bills: Map(), votes: Map() }
 }
 
+pub fn Register.members_by_name(self) -> List<Member> {
+  @members.values().sorted_by(member => (member.name[..], member.id))
+}
+
 // Returns an id that none of these records has.
 pub fn unused_id<T>(records: Map<Int, T>) -> Int {
   claim not records.has(result)

@@ -19,6 +19,12 @@ pub fn Tally.add(edit self, choice: Choice) {
   }
 }
 
+pub fn tally_of(ballots: [Choice]) -> Tally {
+  var tally = Tally {}
+  for choice in ballots { tally.add(choice) }
+  tally
+}
+
 pub fn Tally.count(self, choice: Choice) -> Size {
   match choice {
     :aye => @ayes

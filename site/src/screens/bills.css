@@ -1,6 +1,6 @@
 .bills { display: grid; grid-template-columns: repeat(auto-fill, minmax(min(22rem, 100%), 1fr)); gap: 1rem; }
 .card { display: flex; flex-direction: column; gap: 0.5rem; }
-.card header { display: flex; justify-content: space-between; align-items: start; gap: 0.5rem; }
+.card header { display: flex; flex-wrap: nowrap; margin: 0; justify-content: space-between; align-items: start; gap: 0.5rem; }
 .card h2 { font-size: 1.2rem; }
 input[type="search"] { width: 14rem; }
 ul { margin: 0; padding: 0; list-style: none; }
@@ -26,3 +26,4 @@ small { display: block; color: var(--muted-foreground); }
 .sides span { border-radius: 2px; }
 .ayes { background: var(--primary-text); }
 .noes { background: color-mix(in srgb, var(--input) 45%, transparent); }
+.record { align-self: start; margin-top: auto; }

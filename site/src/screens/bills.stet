@@ -3,6 +3,8 @@ import icons { Icon }
 import locale
 import text_search
 import ../forms/bill_dialog { BillDialog }
+import ../forms/vote_dialog { VoteDialog }
+import ../forms/vote_draft { VoteDraft }
 import ../layout { Layout }
 import ../rules/register { Bill }
 import ../rules/tally { Tally }
@@ -61,6 +63,7 @@ pub view Bills(edit search: Text = "") at "/votes" in Layout {
 
 view BillCard(bill: Bill) {
   var is_editing = false
+  var recording: VoteDraft? = none
   live places = places_of(bill)
 
   <article class="card">
@@ -74,6 +77,16 @@ view BillCard(bill: Bill) {
     <ul>
       for at in @places { <VoteRow at={at}/> }
     </ul>
+    <button
+      class="ghost small record"
+      aria-label="Record a vote on {bill.title}"
+      on.click={@recording = VoteDraft { bill: bill.id, day: locale.local_date(Clock.now()) }}
+    >
+      <Icon name={icons.plus}/>"Record a vote"
+    </button>
+    if @recording is some(draft) {
+      <VoteDialog initial={draft} on.close={@recording = none}/>
+    }
     if @is_editing { <BillDialog bill={bill} on.close={@is_editing = false}/> }
   </article>
 }

@@ -3,25 +3,32 @@ import fields
 import icons { Icon }
 import locale
 import extra/data_table { DataTable, column }
+import ../forms/vote_dialog { VoteDialog }
+import ../forms/vote_draft { draft_of }
 import ../layout { Layout }
 import ../parts/chamber { Chamber }
 import ../parts/labels { MemberLink, PartyLabel }
 import ../parts/missing { Missing }
-import ../rules/division { Bench, Division, Voter, division_at }
+import ../rules/division { Bench, Division, Voter, division_of }
 import ../state
 import ../words { ballot_text, bill_title, party_name, position_text, tally_text, vote_title }
 
 pub view VotePage(id: Int) at "/votes/{id}" in Layout {
+  var is_editing = false
+
   if state.analysis.votes.find_where(vote => vote.id == id) is some(at) {
-    division = division_at(at, state.register, state.analysis)
-    vote = division.vote
+    vote = state.analysis.votes[at]
+    division = division_of(vote, state.register)
     <title>"{vote_title(state.register, vote)} · Voting Record"</title>
     <header>
       <hgroup>
         <h1>{vote.question}</h1>
         <p>"{bill_title(state.register, vote)} · {locale.date(vote.day, :long)}"</p>
       </hgroup>
-      <div class="row"><Neighbors at={at}/></div>
+      <div class="row">
+        <Neighbors at={at}/>
+        <button on.click={@is_editing = true}><Icon name={icons.pencil}/>"Edit vote"</button>
+      </div>
     </header>
     if not division.set_aside.is_empty() { <SetAside voters={division.set_aside}/> }
     <div class="columns">
@@ -31,6 +38,9 @@ pub view VotePage(id: Int) at "/votes/{id}" in Layout {
       </ul>
     </div>
     <section><h2>"Every ballot"</h2><Ballots division={division}/></section>
+    if @is_editing {
+      <VoteDialog key={id} initial={draft_of(vote)} on.close={@is_editing = false}/>
+    }
   } else {
     <Missing what="vote"/>
   }

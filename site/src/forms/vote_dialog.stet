@@ -1,0 +1,146 @@
+// Records a vote, or corrects one. A whole party can be marked at once, and then its exceptions.
+import router
+import widgets/dialog
+import ../parts/labels { PartyLabel, party_class }
+import ../rules/division { Bench, Division, division_of }
+import ../rules/tally { Choice }
+import ../state
+import ../words { outcome, party_name, position_text, tally_text }
+import ./form_dialog { FormDialog }
+import ./vote_draft { VoteDraft }
+
+const ballots: List<Choice?> = [Choice.aye, Choice.no, Choice.abstain, none]
+
+fn label_of(ballot: Choice?) -> Str {
+  if ballot is some(choice) { choice.label } else { "Absent" }
+}
+
+pub view VoteDialog(initial: VoteDraft, on.close) {
+  var draft = initial
+  live vote = @draft.vote(state.register)
+
+  fn save() {
+    entered = copy (@vote else return)
+    if not state.save(:put_vote(entered), "Saved the vote.") { return }
+    on.close()
+    if initial.id is none { router.push("/votes/{entered.id}") }
+  }
+
+  fn remove() {
+    if state.save(:remove_vote(initial.id else return), "Removed the vote.") {
+      router.replace("/votes")
+    }
+  }
+
+  action cancel() {
+    skip if running
+
+    if @draft.entered.size == 0
+        or await dialog.confirm(
+          "Discard the ballots that you entered?",
+          accept: "Discard",
+          decline: "Keep editing",
+          is_destructive: true,
+        ) {
+      await on.close()
+    }
+  }
+
+  <FormDialog
+    noun="vote"
+    is_new={initial.id is none}
+    is_wide={true}
+    can_save={@vote is not none and not @draft.question.is_blank()}
+    on.save={save()}
+    on.remove={remove()}
+    on.close={cancel()}
+  >
+    <div class="fields">
+      <label>
+        "Question" <input required placeholder="Second reading" value={edit @draft.question}/>
+      </label>
+      <label>
+        "Bill"
+        <select value={edit @draft.bill}>
+          for id, bill in state.register.bills key id { <option value="{id}">{bill.title}</option> }
+        </select>
+      </label>
+      <label>"Date" <input type="date" required value={edit @draft.day}/></label>
+    </div>
+    if @vote is some(entered) {
+      <BallotSheet division={division_of(entered, state.register)} entered={edit @draft.entered}/>
+    } else {
+      <p class="empty">"Choose a date, to see who could attend."</p>
+    }
+  </FormDialog>
+}
+
+view BallotSheet(division: Division, edit entered: Map<Int, Choice?>) {
+  <p role="status" class="total">
+    <b>{outcome(division.tally)}</b>": {tally_text(division.tally)}"
+  </p>
+  if division.benches.is_empty() { <p class="empty">"Nobody was in office on this day."</p> }
+  <div class="benches">
+    for at, bench in division.benches key at {
+      <BenchBallots bench={bench} entered={edit @entered}/>
+    }
+  </div>
+  for voter in division.set_aside {
+    <p class="alert warning">
+      "{voter.name} couldn't attend on this day, so their ballot is set aside. "
+      <button type="button" class="link" on.click={@entered[voter.id] = none}>
+        "Delete {voter.name}'s ballot"
+      </button>
+    </p>
+  }
+}
+
+view BenchBallots(bench: Bench, edit entered: Map<Int, Choice?>) {
+  fn mark_all(ballot: Choice?) {
+    for voter in bench.voters {
+      if voter.mark.was_expected() { @entered[voter.id] = ballot }
+    }
+  }
+
+  <div class="bench {party_class(bench.party)}">
+    <div class="line heading">
+      <b><PartyLabel party={bench.party}/></b>
+      if bench.party is not none { <small class="muted">{position_text(bench.tally)}</small> }
+    </div>
+    <div class="line">
+      <span class="muted">"Everyone"</span>
+      <Choices who="All {party_name(state.register, bench.party)}" on.pick={mark_all(value)}/>
+    </div>
+    for voter in bench.voters {
+      <div class="line">
+        <span>{voter.name}</span>
+        if voter.mark.was_expected() {
+          <Choices
+            who={voter.name}
+            chosen={label_of(voter.mark.seat.ballot)}
+            on.pick={@entered[voter.id] = value}
+          />
+        } else {
+          <small class="muted">{voter.mark.verdict.label}</small>
+        }
+      </div>
+    }
+  </div>
+}
+
+view Choices(who: Str, chosen: Str = "", on.pick: Choice?) {
+  <div class="choices" role="group" aria-label={who}>
+    for at, ballot in ballots key at {
+      <button
+        type="button"
+        class="plain"
+        aria-label="{who}: {label_of(ballot)}"
+        aria-pressed={label_of(ballot) == chosen}
+        class.absent={ballot is none}
+        on.click={on.pick(ballot)}
+      >
+        {label_of(ballot)}
+      </button>
+    }
+  </div>
+}

@@ -1,0 +1,44 @@
+// A vote while its ballots are being entered.
+import time { Date }
+import ../rules/register { Register, unused_id }
+import ../rules/tally { Choice }
+import ../rules/vote { Vote }
+
+// `id` is none for a new vote. `entered` has only the ballots that were changed here, with none for
+// an absence, so that saving doesn't undo another tab's changes to the rest.
+pub data VoteDraft {
+  id: Int? = none,
+  bill: Int,
+  question: Text = "",
+  day: Date?,
+  entered: Map<Int, Choice?> = Map(),
+}
+
+pub fn draft_of(vote: Vote) -> VoteDraft {
+  VoteDraft { id: vote.id, bill: vote.bill, question: vote.question, day: vote.day }
+}
+
+// Returns the vote as it would be saved, or none if it has no date. If the date was changed after a
+// ballot was entered, and its member couldn't attend on the new one, that ballot is left out.
+pub fn VoteDraft.vote(self, register: Register) -> Vote? {
+  var vote = Vote {
+    id: @id else unused_id(register.votes),
+    bill: @bill,
+    // The ballots are shown before there's a question, though they can't be saved without one.
+    question: if @question.is_blank() { "Untitled" } else { @question.trim() },
+    day: try @day,
+  }
+
+  if register.votes.get(vote.id) is some(saved) { vote.ballots = saved.ballots }
+
+  for id, ballot in @entered {
+    member = register.members.get(id) else continue
+    if ballot is some(choice) {
+      if member.duty_on(vote.day) == :expected { vote.ballots[id] = choice }
+    } else {
+      _ = vote.ballots.swap_remove(id)
+    }
+  }
+
+  vote
+}
