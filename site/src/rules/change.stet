@@ -1,10 +1,15 @@
 // Every way of changing the register. A change is a value, so it can be tried on a copy first.
+import ./member { Member }
+import ./name { Name }
 import ./register { Bill, Refusal, Register }
 import ./revision { DateError, Revision, revised }
 import ./vote { Vote }
 
 pub type Change =
   | revise(member: Int, revision: Revision)
+  | put_member(Member)
+  | rename_member(member: Int, name: Name, constituency: Text)
+  | remove_member(Int)
   | put_bill(Bill)
   | remove_bill(Int)
   | put_vote(Vote)
@@ -31,6 +36,12 @@ fn make(edit register: Register, change: Change) {
       member = register.members.get(id) else fail Refusal.unknown_member
       register.put_member(revised(member, revision))
     }
+    :put_member(member) => register.put_member(member)
+    :rename_member(id, name, constituency) => {
+      member = register.members.get(id) else fail Refusal.unknown_member
+      register.put_member(Member { ..member, name, constituency })
+    }
+    :remove_member(id) => register.remove_member(id)
     :put_bill(bill) => register.put_bill(bill)
     :remove_bill(id) => register.remove_bill(id)
     :put_vote(vote) => register.put_vote(vote)

@@ -1,6 +1,5 @@
 import time { Date }
-import ./member { Member }
-import ./party_history { Membership, PartyHistory }
+import ./member { Member, newcomer }
 import ./period { Period }
 import ./register { Bill, Minimum, Party, Register }
 import ./vote { Vote }
@@ -12,9 +11,7 @@ pub fn days(first: Int, last: Int) -> Period { Period { first: jan(first), last:
 
 // A member who serves all of January, in one party or none.
 pub fn member_of(id: Int, party: Int?) -> Member {
-  var parties = PartyHistory()
-  parties.add(Membership { since: jan(1), party }) catch _ { panic("the history is empty") }
-  Member { id, name: "Member {id}", terms: [days(1, 31)], parties }
+  Member { ..newcomer(id, "Member {id}", jan(1), party), terms: [days(1, 31)] }
 }
 
 // `ballots` has a letter for each member from id 0 on: Y for aye, N for no, A for an abstention,

@@ -2,7 +2,7 @@
 import json { Json }
 import time { Date }
 import ./name { Name }
-import ./party_history { PartyHistory }
+import ./party_history { Membership, PartyHistory }
 import ./period { Period }
 
 pub data Leave { period: Period, reason: Text = "" }
@@ -18,6 +18,13 @@ pub data Member {
 }
 
 pub Member is Json
+
+// A member whose term and first membership begin on the same day.
+pub fn newcomer(id: Int, name: Name, seated: Date, party: Int?) -> Member {
+  var parties = PartyHistory()
+  parties.add(Membership { since: seated, party }) catch _ { panic("the history is empty") }
+  Member { id, name, terms: [Period { first: seated }], parties }
+}
 
 pub type Duty = out_of_office | on_leave | expected
 

@@ -1,6 +1,8 @@
 // The league table of every member.
 import fields
+import icons { Icon }
 import extra/data_table { DataTable, column }
+import ../forms/member_dialog { MemberDialog }
 import ../layout { Layout }
 import ../parts/figure { Opens }
 import ../parts/labels { Gauge, MemberLink, PartyLabel, party_class }
@@ -45,6 +47,7 @@ fn row_of(standing: Standing) -> Row {
 }
 
 pub view Members() at "/members" in Layout {
+  var is_adding = false
   live columns = [
     column("name", "Member", also_shows: ["constituency"]),
     column("party", "Latest party", filter: true),
@@ -68,6 +71,7 @@ pub view Members() at "/members" in Layout {
         "Click any figure for the votes behind it."
       </p>
     </hgroup>
+    <button on.click={@is_adding = true}><Icon name={icons.plus}/>"Add a member"</button>
   </header>
   <DataTable table={@table} label="Members" empty="There are no members yet.">
     view cell(row, field) {
@@ -76,6 +80,9 @@ pub view Members() at "/members" in Layout {
       }
     }
   </DataTable>
+  if @is_adding {
+    <MemberDialog key="new" member={none} on.close={@is_adding = false}/>
+  }
 }
 
 view Cell(standing: Standing, field: Str) {

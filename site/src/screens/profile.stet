@@ -1,5 +1,7 @@
 // One member's figures, record and companions.
+import icons { Icon }
 import ../evidence { Figure }
+import ../forms/member_dialog { MemberDialog }
 import ../layout { Layout }
 import ../parts/figure { Opens }
 import ../parts/labels { Gauge, MemberLink, PartyLabel, party_class }
@@ -11,6 +13,8 @@ import ../words { fraction, percent, rank_text }
 import ./dates { Dates }
 
 pub view Profile(id: Int) at "/members/{id}" in Layout {
+  var is_editing = false
+
   if state.analysis.standing(id) is some(standing) {
     member = standing.member
     <title>"{member.name} · Voting Record"</title>
@@ -22,6 +26,7 @@ pub view Profile(id: Int) at "/members/{id}" in Layout {
           if not member.constituency.is_blank() { " · {member.constituency}" }
         </p>
       </hgroup>
+      <button on.click={@is_editing = true}><Icon name={icons.pencil}/>"Edit member"</button>
     </header>
     <Figures standing={standing}/>
     <section>
@@ -34,6 +39,9 @@ pub view Profile(id: Int) at "/members/{id}" in Layout {
       <Dates member={member}/>
       <Companions standing={standing}/>
     </div>
+    if @is_editing {
+      <MemberDialog key={id} member={member} on.close={@is_editing = false}/>
+    }
   } else {
     <Missing what="member"/>
   }
