@@ -1,14 +1,20 @@
 // The votes behind each figure, sorted into groups that add up to it.
 import ./rules/analysis { Analysis }
 import ./rules/companions { agreement, both_voted, voted_alike }
-import ./rules/register { Register }
+import ./rules/register { Party, Register }
 import ./rules/share { Share }
 import ./rules/standing { Standing }
+import ./rules/unity { has_position, is_united, party_tallies, unity }
 import ./rules/vote { Mark, Vote }
-import ./words { ballot_text, explain, fraction, ordinal }
+import ./words { ballot_text, explain, fraction, ordinal, position_with_count }
 
 // Each case holds the ids of those that the figure is about.
-pub type Figure = attendance(Int) | simple_attendance(Int) | loyalty(Int) | agreement(Int, Int)
+pub type Figure =
+  | attendance(Int)
+  | simple_attendance(Int)
+  | loyalty(Int)
+  | agreement(Int, Int)
+  | unity(Int)
 
 // How a figure is written in the page's address.
 pub fn Figure.slug(self) -> Text {
@@ -17,6 +23,7 @@ pub fn Figure.slug(self) -> Text {
     :simple_attendance(id) => "simple.{id}"
     :loyalty(id) => "loyalty.{id}"
     :agreement(id, other) => "agreement.{id}.{other}"
+    :unity(id) => "unity.{id}"
   }
 }
 
@@ -26,6 +33,7 @@ pub fn Figure.read(slug: Str) -> Figure? {
     ["simple", id] => :simple_attendance(try id.to_int())
     ["loyalty", id] => :loyalty(try id.to_int())
     ["agreement", id, other] => :agreement(try id.to_int(), try other.to_int())
+    ["unity", id] => :unity(try id.to_int())
     else => none
   }
 }
@@ -56,6 +64,7 @@ pub fn evidence_for(figure: Figure, register: Register, analysis: Analysis) -> E
     :simple_attendance(id) => simple_attendance(register, analysis, try analysis.standing(id))
     :loyalty(id) => loyalty(register, analysis, try analysis.standing(id))
     :agreement(id, other) => pair(analysis, try analysis.standing(id), try analysis.standing(other))
+    :unity(id) => party_unity(analysis, try register.parties.get(id))
   }
 }
 
@@ -137,6 +146,25 @@ fn pair(analysis: Analysis, own: Standing, other: Standing) -> Evidence {
     share,
     summary: "Voted alike in {fraction(share)} votes in which both took part.",
     labels: ["Differed", "Alike", "Not counted"],
+    lines,
+  }
+}
+
+fn party_unity(analysis: Analysis, party: Party) -> Evidence {
+  tallies = party_tallies(analysis, party.id)
+  share = unity(tallies)
+  lines = List.filled_by(tallies.size, at => Line {
+    vote: analysis.votes[at],
+    weight: weigh(has_position(tallies[at]), is_united(tallies[at])),
+    note: "{position_with_count(tallies[at])}.",
+  })
+
+  Evidence {
+    subject: party.name,
+    title: "Unity",
+    share,
+    summary: "Had no rebels in {fraction(share)} votes on which it had a position.",
+    labels: ["Had rebels", "United", "No position"],
     lines,
   }
 }

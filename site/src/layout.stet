@@ -7,19 +7,18 @@ import widgets/tooltips
 import ./parts/figure { OpenFigure }
 import ./state
 
-pub view Layout(children: view()) {
-  live section = router.segments().first() else ""
+fn current(section: Str) -> Literal? {
+  if (router.segments().first() else "") == section { "page" } else { none }
+}
 
+pub view Layout(children: view()) {
   <div class="shell">
     <header>
       <a class="brand" href="/"><Icon name={icons.landmark}/>"Voting Record"</a>
       <nav>
-        <a href="/members" aria-current={if @section == "members" { "page" }}>
-          <Icon name={icons.users}/>"Members"
-        </a>
-        <a href="/votes" aria-current={if @section == "votes" { "page" }}>
-          <Icon name={icons.vote}/>"Votes"
-        </a>
+        <a href="/members" aria-current={current("members")}><Icon name={icons.users}/>"Members"</a>
+        <a href="/votes" aria-current={current("votes")}><Icon name={icons.vote}/>"Votes"</a>
+        <a href="/parties" aria-current={current("parties")}><Icon name={icons.flag}/>"Parties"</a>
       </nav>
       <div class="row">
         <button

@@ -63,6 +63,14 @@ pub fn position_text(tally: Tally) -> Str {
   if tally.ayes == tally.noes { "Split evenly" } else { "No majority" }
 }
 
+pub fn position_with_count(tally: Tally) -> Text {
+  if tally.total() == 0 {
+    position_text(tally)
+  } else {
+    "{position_text(tally)} ({tally_text(tally)})"
+  }
+}
+
 // The member's ballot, or why there's none.
 pub fn ballot_text(mark: Mark) -> Text {
   if mark.seat.ballot is some(choice) { choice.label } else { mark.verdict.label }

@@ -5,7 +5,7 @@ import ../rules/analysis { Analysis }
 import ../rules/impact { Effect, Figures, Shift, effects, shifts }
 import ../rules/share { Share }
 import ../state
-import ../words { explain, fraction, percent, position_text, rank_text, tally_text, vote_title }
+import ../words { explain, fraction, percent, position_with_count, rank_text, vote_title }
 
 data Difference { key label: Text, before: Text, after: Text }
 
@@ -100,9 +100,6 @@ view ShiftRow(shift: Shift) {
       <PartyLabel party={shift.party}/>
       " on {vote_title(state.register, shift.vote)}, {locale.date(shift.vote.day)} "
     </div>
-    <Arrow
-      before="{position_text(shift.before)} ({tally_text(shift.before)})"
-      after="{position_text(shift.after)} ({tally_text(shift.after)})"
-    />
+    <Arrow before={position_with_count(shift.before)} after={position_with_count(shift.after)}/>
   </li>
 }

@@ -19,7 +19,7 @@
   flex: 1 1 0;
   min-width: 0;
   height: 2.1rem;
-  margin-inline: min(1px, 2%);
+  margin-inline: min(1px, 0.1vw);
   border-radius: 3px;
   background: color-mix(in srgb, var(--party) 42%, transparent);
 }

@@ -1,7 +1,7 @@
 // Every way of changing the register. A change is a value, so it can be tried on a copy first.
 import ./member { Member }
 import ./name { Name }
-import ./register { Bill, Refusal, Register }
+import ./register { Bill, Party, Refusal, Register }
 import ./revision { DateError, Revision, revised }
 import ./vote { Vote }
 
@@ -10,6 +10,8 @@ pub type Change =
   | put_member(Member)
   | rename_member(member: Int, name: Name, constituency: Text)
   | remove_member(Int)
+  | put_party(Party)
+  | remove_party(Int)
   | put_bill(Bill)
   | remove_bill(Int)
   | put_vote(Vote)
@@ -42,6 +44,8 @@ fn make(edit register: Register, change: Change) {
       register.put_member(Member { ..member, name, constituency })
     }
     :remove_member(id) => register.remove_member(id)
+    :put_party(party) => register.put_party(party)
+    :remove_party(id) => register.remove_party(id)
     :put_bill(bill) => register.put_bill(bill)
     :remove_bill(id) => register.remove_bill(id)
     :put_vote(vote) => register.put_vote(vote)
