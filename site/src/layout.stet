@@ -16,6 +16,7 @@ pub view Layout(children: view()) {
     <header>
       <a class="brand" href="/"><Icon name={icons.landmark}/>"Voting Record"</a>
       <nav>
+        <a href="/" aria-current={current("")}><Icon name={icons.newspaper}/>"Overview"</a>
         <a href="/members" aria-current={current("members")}><Icon name={icons.users}/>"Members"</a>
         <a href="/votes" aria-current={current("votes")}><Icon name={icons.vote}/>"Votes"</a>
         <a href="/parties" aria-current={current("parties")}><Icon name={icons.flag}/>"Parties"</a>

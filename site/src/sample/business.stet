@@ -47,7 +47,7 @@ pub fn measures() -> List<Measure> {
       ("2025-11-25", "Final passage", "YYYYYyY"),
     ]),
     bill("Fair Rents Bill", "Ties rent increases in the capital to wages.", [
-      ("2025-12-09", "Second reading", "YYYnNNY"),
+      ("2025-12-09", "Second reading", "YYYnYNY"),
       ("2025-12-16", "Exempt new buildings", "NNNYYYN"),
       ("2026-01-13", "Extend it to holiday lets", "YYYNyNY"),
       ("2026-01-27", "Final passage", "YYYnYNY"),
@@ -77,7 +77,7 @@ pub fn measures() -> List<Measure> {
       ("2026-10-06", "Final passage", "yYYYNnN"),
     ]),
     bill("Sunday Trading Bill", "Lets large shops open on Sundays.", [
-      ("2026-10-20", "Second reading", "NAYYNyN"),
+      ("2026-10-20", "Second reading", "NYYYNyY"),
       ("2026-10-27", "Double pay on Sundays", "YYYNYNY"),
       ("2026-11-03", "Leave it to each town", "nYYYYyY"),
       ("2026-11-17", "Final passage", "nNYYNyN"),

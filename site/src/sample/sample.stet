@@ -68,7 +68,7 @@ fn cast_ballots(
 }
 
 fn build() -> Register {
-  var register = Register("Assembly of Vellmark"), rng = random.new(7)
+  var register = Register("Assembly of Vellmark (fictional)"), rng = random.new(7)
   for bench in Bench.all {
     register.put_party(Party { id: party_id(bench), name: bench.title, color: bench.color })
   }

@@ -10,3 +10,10 @@ test "the sample shows every verdict, and has a member who's too new to rank" {
   expect standings.filter(it => it.attendance_rank is none).map(it => it.member.name)
     == ["Juno Farrow"]
 }
+
+test "no bill goes on after losing its second reading" {
+  analysis = analyze(vellmark)
+  for at, vote in analysis.votes {
+    if vote.question == "Second reading" { expect analysis.tally(at).is_carried() }
+  }
+}

@@ -1,0 +1,65 @@
+// The short lists on the front page.
+import ./member { Member }
+import ./party_history { Membership }
+import ./register { Minimum }
+import ./share { Share }
+import ./standing { Standing }
+
+pub const list_size = 5
+
+// Whether a share is among the lowest few that are ranked. A tie that wouldn't fit is left out
+// whole, so nobody is named while someone with the same record isn't.
+pub fn is_among_lowest(share: Share, all: [Share], minimum: Minimum) -> Bool {
+  // Nobody is singled out for a perfect record, or on too few votes.
+  claim if result { share.part < share.whole and share.whole >= minimum }
+
+  share.whole >= minimum
+    and share.rest() > 0
+    and all.count(other => other.whole >= minimum and not other.beats(share)) <= list_size
+}
+
+// Returns the members who are lowest by a measure, the lowest first.
+pub fn lowest(all: [Standing], minimum: Minimum, measure: fn(Standing) -> Share) -> List<Standing> {
+  shares = all.map(measure)
+  var found = all.filter(it => is_among_lowest(measure(it), shares, minimum))
+  found.sort_with((a, b) => measure(b).beats(measure(a)))
+  found
+}
+
+// How far a simple table would understate the member's attendance, in tenths of a percent.
+fn understatement(standing: Standing) -> Int {
+  (standing.attendance.permille() else 0) - (standing.simple_attendance().permille() else 0)
+}
+
+pub fn most_wronged(all: [Standing]) -> List<Standing> {
+  all
+    .filter(it => understatement(it) > 0)
+    .sorted_by(it => -understatement(it))
+    .first_items(list_size)
+    .list()
+}
+
+pub data Crossing { member: Int, name: Text, from: Int?, to: Membership }
+
+// Returns the latest changes of party, the newest first.
+pub fn latest_crossings(members: [Member]) -> List<Crossing> {
+  var found = List<Crossing>()
+  for member in members {
+    memberships = member.parties.memberships
+    for at in 1..memberships.size {
+      (from, to) = (memberships[at - 1].party, memberships[at])
+      if from != to.party {
+        found.push(Crossing { member: member.id, name: member.name, from, to })
+      }
+    }
+  }
+
+  found.sorted_by(it => -it.to.since.day_number()).first_items(list_size).list()
+}
+
+test "a tie that doesn't fit is left out whole, and the unranked take no room" {
+  all = [1, 2, 3, 4, 5, 5].map(part => Share { part, whole: 10 }) + [Share { part: 0, whole: 9 }]
+  expect all.filter(it => is_among_lowest(it, all, 10)).map(it => it.part) == [1, 2, 3, 4]
+  expect all[1..].filter(it => is_among_lowest(it, all[1..], 10)).map(it => it.part)
+    == [2, 3, 4, 5, 5]
+}

@@ -1,0 +1,57 @@
+import test_tabs { css, open_tab, wait }
+import ../fixture { open_small, open_with }
+import ../rules/register { Register }
+
+with test_tabs
+
+test "a first visit shows the fictional parliament" {
+  tab = open_tab("/")
+  expect tab.is_visible("Assembly of Vellmark (fictional)")
+  expect tab.texts(css(".counts a")) == ["45 members", "48 votes", "6 parties"]
+}
+
+test "the lists name the right members, and never an unranked one as a rebel" {
+  tab = open_small("/")
+  expect tab.texts(css(".wronged li > div"))
+    == ["Fay Not in office for 3 votes", "Bob On leave for 2 votes"]
+  expect tab.texts(css(".wronged button")) == ["40.0%", "100%", "60.0%", "100%"]
+  expect tab.texts(css(".absent a")) == ["Gus", "Cat"]
+  expect tab.texts(css(".absent .gauge")) == ["3 of 5 60.0%", "4 of 5 80.0%"]
+  expect tab.texts(css(".rebels a")) == ["Cat", "Dan"]
+  expect tab.texts(css(".rebels .gauge")) == ["2 of 3 66.7%", "3 of 4 75.0%"]
+  expect tab.texts(css(".crossings li")) == ["Dan Red → Blue Jan 12, 2025"]
+}
+
+test "a change of party can be corrected from the front page" {
+  tab = open_small("/")
+  tab.click("Correct Dan's move on Jan 12, 2025")
+  tab.type("First day", "2025-01-16")
+  tab.click("Save")
+  expect tab.texts(css(".rebels a")) == ["Dan", "Cat"]
+}
+
+test "the chamber plays from the first vote to the latest, and stops when the slider is moved" {
+  tab = open_small("/")
+  expect tab.texts(css(".score")) == ["5–1 Carried"]
+  tab.click("Play through the votes")
+  expect tab.texts(css(".score")) == ["4–2 Carried"]
+  wait(10s)
+  expect tab.texts(css(".score")) == ["5–1 Carried"]
+  tab.click("Play through the votes")
+  tab.type("Vote to show", "3")
+  wait(10s)
+  expect tab.texts(css(".score")) == ["3–1 Carried"]
+}
+
+test "an empty register says how to begin, and each of its screens says that it's empty" {
+  tab = open_with(Register("Town Council"), "/")
+  expect tab.is_visible("No votes yet")
+  for (link, sentence) in [
+    ("Members", "There are no members yet."),
+    ("Votes", "There are no bills yet."),
+    ("Parties", "There are no parties yet."),
+  ] {
+    tab.click(link)
+    expect tab.is_visible(sentence)
+  }
+}
