@@ -4,6 +4,7 @@ import ./layout { Layout }
 import ./parts/missing { Missing }
 import ./screens/bills
 import ./screens/members
+import ./screens/method
 import ./screens/overview
 import ./screens/parties
 import ./screens/profile

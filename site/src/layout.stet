@@ -20,6 +20,7 @@ pub view Layout(children: view()) {
         <a href="/members" aria-current={current("members")}><Icon name={icons.users}/>"Members"</a>
         <a href="/votes" aria-current={current("votes")}><Icon name={icons.vote}/>"Votes"</a>
         <a href="/parties" aria-current={current("parties")}><Icon name={icons.flag}/>"Parties"</a>
+        <a href="/method" aria-current={current("method")}><Icon name={icons.scale}/>"Method"</a>
       </nav>
       <div class="row">
         <button
@@ -42,7 +43,15 @@ pub view Layout(children: view()) {
         </button>
       </div>
     </header>
-    <main class="flow">children()</main>
+    <main class="flow">
+      if state.is_unreadable {
+        <p class="alert warning" role="alert">
+          "The register that was saved in this browser can't be read, so this is the fictional one. "
+          "Open a copy that you've downloaded, under Method."
+        </p>
+      }
+      children()
+    </main>
     <OpenFigure/>
     <dialog.ConfirmDialog/>
     <toasts.ToastList/>

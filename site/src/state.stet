@@ -13,6 +13,7 @@ pub var history = History<Register>.new(max_steps: 50)
 live saved = storage.slot("register", vellmark, on.outside_change: @history.clear())
 
 pub live register = @saved.value
+pub live is_unreadable = @saved.is_unreadable
 pub live analysis = analyze(@register)
 
 // Makes the change and says `done`, or else says why it can't be made and returns false.

@@ -1,7 +1,7 @@
 // Every way of changing the register. A change is a value, so it can be tried on a copy first.
 import ./member { Member }
 import ./name { Name }
-import ./register { Bill, Party, Refusal, Register }
+import ./register { Bill, Minimum, Party, Refusal, Register }
 import ./revision { DateError, Revision, revised }
 import ./vote { Vote }
 
@@ -16,6 +16,8 @@ pub type Change =
   | remove_bill(Int)
   | put_vote(Vote)
   | remove_vote(Int)
+  | configure(name: Name, minimum: Minimum)
+  | replace(Register)
 
 pub data Refused { message: Text }
 
@@ -50,5 +52,7 @@ fn make(edit register: Register, change: Change) {
     :remove_bill(id) => register.remove_bill(id)
     :put_vote(vote) => register.put_vote(vote)
     :remove_vote(id) => register.remove_vote(id)
+    :configure(name, minimum) => (register.name, register.minimum) = (name, minimum)
+    :replace(other) => register = other
   }
 }

@@ -1,0 +1,146 @@
+// How the figures are counted, and the register's settings and files.
+import browser
+import icons { Icon }
+import json
+import uploads
+import widgets/dialog
+import ../layout { Layout }
+import ../rules/register { Minimum, Register }
+import ../sample/sample { vellmark }
+import ../spreadsheet { figures_csv }
+import ../state
+
+pub view Method() at "/method" in Layout {
+  <title>"Method and data · Voting Record"</title>
+  <header><h1>"Method and data"</h1></header>
+  <div class="columns">
+    <Rules minimum={state.register.minimum}/>
+    <div class="side">
+      <Settings key="{state.register.minimum} {state.register.name}" register={state.register}/>
+      <DataFiles/>
+    </div>
+  </div>
+}
+
+view Rules(minimum: Minimum) {
+  <section class="wide rules">
+    <h2>"How we count"</h2>
+    <h3>"Only the votes that a member could attend"</h3>
+    <p>
+      "A vote counts if it fell within one of the member's terms and outside all of their leaves, "
+      "first and last days included. Abstaining is attending. A ballot that's on record for any "
+      "other day is set aside, and pointed out."
+    </p>
+    <h3>"The party of the day"</h3>
+    <p>
+      "A membership runs from its first day until the next one begins. A member who changes party "
+      "is counted in the new one, and judged against it, from that day on."
+    </p>
+    <h3>"No position, no rebellion"</h3>
+    <p>
+      "A party's position is the choice made by more than half of its members who voted. If it split "
+      "evenly, or no choice had a majority, nobody is loyal or a rebel on that vote. Otherwise any "
+      "other ballot is a rebellion, even an abstention. An absence never is, and independents have "
+      "no party to rebel against."
+    </p>
+    <h3>"Too few votes, no rank"</h3>
+    <p>
+      "It takes {minimum.with_noun("counted vote", "counted votes")} to be ranked for attendance, "
+      "and as many to be ranked for loyalty. Equal records share a rank."
+    </p>
+    <h3>"Companions"</h3>
+    <p>
+      "Two members agree when they cast the same ballot. Only the votes in which both took part "
+      "count, and it takes {minimum} of those to be listed."
+    </p>
+  </section>
+}
+
+view Settings(register: Register) {
+  var name: Text = register.name
+  var minimum: Minimum? = register.minimum
+
+  fn save() {
+    if @minimum is some(votes) and not @name.is_blank() {
+      state.save(:configure(@name.trim(), votes), "Saved the settings.")
+    }
+  }
+
+  <section>
+    <h2>"Settings"</h2>
+    <form on.submit={save()}>
+      <label>"Name of the parliament" <input required value={edit @name}/></label>
+      <label>
+        "Votes needed to be ranked" <input required inputmode="numeric" value={edit @minimum}/>
+      </label>
+      <div><button disabled={@name.is_blank()}>"Save settings"</button></div>
+    </form>
+  </section>
+}
+
+view DataFiles() {
+  var problem = ""
+  var offered: Register? = none
+
+  action open(file: File) {
+    queue if running
+
+    @problem = ""
+    opened = json.decode<Register>(await Files.read_text(file) else "") catch e {
+      @problem = "That file isn't a register, so nothing was changed. ({e})"
+      return
+    }
+
+    @offered = opened
+  }
+
+  <section class="files">
+    <h2>"Your data"</h2>
+    <p class="muted">
+      "The register is kept in this browser and nowhere else. Download it to keep a copy, or to pass it on."
+    </p>
+    <button on.click={Files.download(File([json.encode(state.register)], "voting-record.json"))}>
+      <Icon name={icons.download}/>"Download the register"
+    </button>
+    <button
+      on.click={Files.download(File([figures_csv(state.register, state.analysis)], "figures.csv"))}
+    >
+      <Icon name={icons.sheet}/>"Download the figures as CSV"
+    </button>
+    <uploads.FileButton
+      accept=".json,application/json"
+      multiple={false}
+      on.files={for file in value { open(file) }}
+    >
+      <Icon name={icons.folder_open}/>"Open a register"
+    </uploads.FileButton>
+    if not @problem.is_empty() { <p class="alert danger" role="alert">{@problem}</p> }
+    <button on.click={@offered = Register("Our parliament")}>
+      <Icon name={icons.file_plus}/>"Start an empty register"
+    </button>
+    <button on.click={@offered = vellmark}>
+      <Icon name={icons.rotate_ccw}/>"Restore the fictional parliament"
+    </button>
+    if @offered is some(next) { <ReplaceDialog next={next} on.close={@offered = none}/> }
+  </section>
+}
+
+view ReplaceDialog(next: Register, on.close) {
+  <dialog.AlertDialog class="confirm" aria-label="Replace the register" on.close={on.close()}>
+    <h2>"Replace the register?"</h2>
+    <p>
+      "“{next.name}” has {next.members.size.with_noun("member", "members")} and "
+      "{next.votes.size.with_noun("vote", "votes")}. It will take the place of the register in this "
+      "browser. Undo brings that back until you reload the page."
+    </p>
+    <div class="confirm-buttons">
+      <button on.click={on.close()}>"Cancel"</button>
+      <button
+        class="danger"
+        on.click={if state.save(:replace(next), "Opened {next.name}.") { on.close() }}
+      >
+        "Replace"
+      </button>
+    </div>
+  </dialog.AlertDialog>
+}
