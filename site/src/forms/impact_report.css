@@ -8,3 +8,4 @@ li { margin: 0; padding: 0.35rem 0; font-size: 0.93rem; }
 .effect-row { display: flex; flex: 1; flex-wrap: wrap; gap: 0.1rem 0.75rem; }
 .effect-row b { flex: 0 0 9rem; }
 .differences { display: flex; flex: 1 1 18rem; flex-wrap: wrap; gap: 0.1rem 1.1rem; font-size: 0.93rem; }
+.alert { margin: 0 0 1rem; }

@@ -31,6 +31,14 @@ pub view ImpactReport(member: Int, after: Analysis) {
   live moved = shifts(state.analysis, after, state.register.parties.keys())
   live knock_on = @all.filter(effect => not effect.changes_counts())
 
+  set_aside = after.standing(member).map(it => after.set_aside(it).size) else 0
+
+  if set_aside > 0 {
+    <p class="alert warning">
+      "With these dates, {set_aside.with_noun("ballot", "ballots")} of this member's would be set "
+      "aside, as cast on a day when they couldn't attend."
+    </p>
+  }
   <h3 role="status">
     if @all.is_empty() {
       "Nobody's figures change"

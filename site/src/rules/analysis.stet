@@ -35,6 +35,13 @@ pub fn Analysis.history(self, own: Standing) -> List<(Vote, Mark)> {
   List.filled_by(@votes.size, at => (@votes[at], own.marks[at]))
 }
 
+// Returns the votes that have a ballot from this member, though they couldn't attend.
+pub fn Analysis.set_aside(self, own: Standing) -> List<Vote> {
+  @votes.filter(
+    vote => vote.ballots.has(own.member.id) and own.member.duty_on(vote.day) != :expected
+  )
+}
+
 // Counts the ballots in the vote at this place in `votes`, from the seats that are `is_included`.
 fn Analysis.tally_where(self, at: Size, is_included: fn(Seat) -> Bool) -> Tally {
   var tally = Tally {}

@@ -3,6 +3,7 @@ import icons { Icon }
 import ../layout { Layout }
 import ../parts/chamber { Chamber }
 import ../parts/labels { PartyLabel, VoteLink }
+import ../parts/set_aside { SetAsideBallots }
 import ../rules/division { division_of }
 import ../rules/vote { Vote }
 import ../state
@@ -12,6 +13,7 @@ pub view Overview() at "/" in Layout {
   register = state.register
 
   <title>"{register.name} · Voting Record"</title>
+  <SetAsideBallots members={state.analysis.standings}/>
   <div class="hero">
     <div class="lede">
       <p class="kicker">{register.name}</p>

@@ -6,6 +6,7 @@ import ../layout { Layout }
 import ../parts/figure { Opens }
 import ../parts/labels { Gauge, MemberLink, PartyLabel, party_class }
 import ../parts/missing { Missing }
+import ../parts/set_aside { SetAsideBallots }
 import ../parts/timeline { Timeline, TimelineKey }
 import ../rules/standing { Standing }
 import ../state
@@ -28,6 +29,7 @@ pub view Profile(id: Int) at "/members/{id}" in Layout {
       </hgroup>
       <button on.click={@is_editing = true}><Icon name={icons.pencil}/>"Edit member"</button>
     </header>
+    <SetAsideBallots members={[standing]}/>
     <Figures standing={standing}/>
     <section>
       <h2>"Vote by vote"</h2>
