@@ -31,3 +31,6 @@ hgroup p { max-width: 46rem; }
 
 /* In a form's footer, the button that removes something stands apart from the others. */
 footer > .remove { margin-inline-end: auto; color: var(--destructive); }
+
+/* The look cuts these lines short, but here they hold names and counts that have to be read. */
+.list small { white-space: normal; }

@@ -9,7 +9,7 @@ pub data Voter { key id: Int, name: Text, mark: Mark }
 pub data Bench { party: Int?, tally: Tally, voters: List<Voter> }
 
 // `set_aside` has those with a ballot on record for a day on which they couldn't attend.
-pub data Division { vote: Vote, tally: Tally, benches: List<Bench>, set_aside: List<Voter> }
+pub data Division { tally: Tally, benches: List<Bench>, set_aside: List<Voter> }
 
 fn tally_among(voters: [Voter]) -> Tally { tally_of(voters.filter_map(it => it.mark.seat.ballot)) }
 
@@ -30,7 +30,6 @@ pub fn division_of(vote: Vote, register: Register) -> Division {
   })
 
   Division {
-    vote,
     tally: tally_among(seated),
     benches: benches.filter(bench => not bench.voters.is_empty()),
     set_aside: everyone.filter(it => vote.ballots.has(it.id) and not it.mark.was_expected()),

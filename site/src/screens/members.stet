@@ -1,7 +1,7 @@
 // The league table of every member.
 import fields
 import icons { Icon }
-import extra/data_table { DataTable, column }
+import extra/data_table { DataTable, Query, column }
 import ../forms/member_dialog { MemberDialog }
 import ../layout { Layout }
 import ../parts/figure { Opens }
@@ -46,6 +46,9 @@ fn row_of(standing: Standing) -> Row {
   }
 }
 
+// This outlasts the screen, so that coming back from a member finds the table as it was left.
+var query = Query { page_size: 50 }
+
 pub view Members() at "/members" in Layout {
   var is_adding = false
   live columns = [
@@ -59,7 +62,14 @@ pub view Members() at "/members" in Layout {
     column("loyalty_rank", "Loyalty rank", searchable: false),
   ]
   live rows = state.analysis.standings.map(row_of)
-  live table = data_table.table(@rows, row => "{row.id}", @columns, default_sort: "attendance_rank")
+  live table = data_table.table(
+    @rows,
+    row => "{row.id}",
+    @columns,
+    @query,
+    default_sort: "attendance_rank",
+    on.query: @query = value,
+  )
 
   <title>"Members · Voting Record"</title>
   <header>

@@ -1,4 +1,4 @@
-import test_tabs { css }
+import test_tabs { css, wait }
 import ../fixture { column_texts, open_small }
 
 with test_tabs
@@ -27,4 +27,13 @@ test "an unranked member is last, whichever way the table is sorted" {
     tab.click(css("th button", text: "Attendance"))
     expect column_texts(tab, 1).last() == "Fay"
   }
+}
+
+test "the search is still there after a visit to a member" {
+  tab = open_small("/members")
+  tab.type("Search", "blue")
+  wait(1s)
+  tab.click("Dan")
+  tab.back()
+  expect column_texts(tab, 1) == ["Dan", "Eve", "Fay"]
 }

@@ -1,6 +1,7 @@
 .parties { margin: 0; padding: 0; list-style: none; }
 .parties li { margin: 0; padding: 0.7rem 0 1.3rem; border-top: 1px solid var(--border); }
 h2 { margin: 0; font-size: 1.2rem; }
+.unity { display: flex; align-items: baseline; gap: 0.8rem; }
 .squares { display: flex; margin-top: 0.5rem; }
 
 .square {

@@ -77,8 +77,10 @@ view PartyRow(party: Party) {
       <button class="ghost icon" aria-label="Edit {party.name}" on.click={@is_editing = true}>
         <Icon name={icons.pencil}/>
       </button>
-      <span class="end muted">"Unity"</span>
-      <Opens figure={:unity(party.id)}><Gauge share={unity(@tallies)}/></Opens>
+      <span class="end unity">
+        <span class="muted">"Unity"</span>
+        <Opens figure={:unity(party.id)}><Gauge share={unity(@tallies)}/></Opens>
+      </span>
     </div>
     <div class="squares" aria-hidden="true">
       for at, vote in state.analysis.votes { <Square vote={vote} tally={@tallies[at]}/> }

@@ -42,7 +42,7 @@ pub view Profile(id: Int) at "/members/{id}" in Layout {
       <Companions standing={standing}/>
     </div>
     if @is_editing {
-      <MemberDialog key={id} member={member} on.close={@is_editing = false}/>
+      <MemberDialog key={id} member={copy member} on.close={@is_editing = false}/>
     }
   } else {
     <Missing what="member"/>
