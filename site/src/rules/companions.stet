@@ -28,6 +28,14 @@ pub fn agreement(a: [Mark], b: [Mark]) -> Share {
   Share { part: alike, whole: shared }
 }
 
+fn companion_of(own: Standing, other: Standing) -> Companion {
+  Companion { id: other.member.id, agreement: agreement(own.marks, other.marks) }
+}
+
+fn qualifies(companion: Companion, own: Standing, minimum: Minimum) -> Bool {
+  companion.id != own.member.id and companion.agreement.whole >= minimum
+}
+
 // Of two who agree equally often, the one with more votes to show it is closer.
 fn is_closer(a: Companion, b: Companion) -> Bool {
   a.agreement.beats(b.agreement)
@@ -38,9 +46,31 @@ fn is_closer(a: Companion, b: Companion) -> Bool {
 pub fn companions(own: Standing, all: [Standing], minimum: Minimum) -> List<Companion> {
   claim every it in result { it.id != own.member.id and it.agreement.whole >= minimum }
 
-  var found = all
-    .map(other => Companion { id: other.member.id, agreement: agreement(own.marks, other.marks) })
-    .filter(it => it.id != own.member.id and it.agreement.whole >= minimum)
+  var found = all.map(other => companion_of(own, other)).filter(it => qualifies(it, own, minimum))
   found.sort_with(is_closer)
   found
+}
+
+// Whether the member at `other` is among the closest to `own`. It's quicker than listing them,
+// since it stops as soon as it has found enough who come first.
+pub fn is_among_closest(own: Standing, other: Int, all: [Standing], minimum: Minimum) -> Bool {
+  rival = companion_of(own, all[other])
+  if not qualifies(rival, own, minimum) { return false }
+
+  var ahead = 0
+  for at, standing in all {
+    companion = companion_of(own, standing)
+
+    // Those who are equally close stay in the order that they came in.
+    comes_first = if at < other {
+      not is_closer(rival, companion)
+    } else {
+      is_closer(companion, rival)
+    }
+
+    if comes_first and qualifies(companion, own, minimum) { ahead += 1 }
+    if ahead == closest_count { return false }
+  }
+
+  true
 }

@@ -1,6 +1,7 @@
 // What a change to a member's dates does to everyone's figures. The two analyses that are compared
 // have the same members and the same votes.
 import ./analysis { Analysis }
+import ./companions { agreement, is_among_closest }
 import ./share { Share }
 import ./standing { Standing }
 import ./tally { Tally }
@@ -48,19 +49,35 @@ fn remarks(votes: [Vote], before: Standing, after: Standing) -> List<Remark> {
 }
 
 // Says of each member whether their closest companions, or their agreement with any of those, have
-// changed. Comparing every pair is slow, so it's skipped if the same ballots count as before.
+// changed. Comparing every pair takes seconds in a large parliament, so it starts from the members
+// whose counted ballots have changed.
 fn companion_changes(before: Analysis, after: Analysis) -> List<Bool> {
   claim result.size == before.standings.size
 
-  if counted_ballots(before) == counted_ballots(after) { return before.standings.map(_ => false) }
-  List.filled_by(
-    before.standings.size,
-    at => before.closest_to(before.standings[at]) != after.closest_to(after.standings[at]),
-  )
+  places = List.filled_by(before.standings.size, at => at)
+  recounted = places.filter(at => counted_ballots(before, at) != counted_ballots(after, at))
+  places.map(at => {
+    if recounted.has(at) {
+      return before.closest_to(before.standings[at]) != after.closest_to(after.standings[at])
+    }
+
+    recounted.any(
+      other => agreement_in(before, at, other) != agreement_in(after, at, other)
+        and (is_close(after, at, other) or is_close(before, at, other))
+    )
+  })
 }
 
-fn counted_ballots(analysis: Analysis) -> List<List<Bool>> {
-  analysis.standings.map(it => it.marks.map(Mark.did_vote))
+fn counted_ballots(analysis: Analysis, at: Int) -> List<Bool> {
+  analysis.standings[at].marks.map(Mark.did_vote)
+}
+
+fn agreement_in(analysis: Analysis, at: Int, other: Int) -> Share {
+  agreement(analysis.standings[at].marks, analysis.standings[other].marks)
+}
+
+fn is_close(analysis: Analysis, at: Int, other: Int) -> Bool {
+  is_among_closest(analysis.standings[at], other, analysis.standings, analysis.minimum)
 }
 
 // Returns the members whose figures have changed.

@@ -107,3 +107,18 @@ test "a correction lists just those whose counts change" (people: [Person; 7], m
     )
   expect found.all(it => it.before.attendance == it.after.attendance and not it.changes_companions)
 }
+
+test "a leave lists just those whose companions change" (
+  people: [Person; 12],
+  away: Day?,
+  minimum: Threshold,
+) {
+  var corrected = people
+  corrected[3].away = away
+  (before, after) = (analysis_of(people, minimum), analysis_of(corrected, minimum))
+  expected = List
+    .filled_by(people.size, at => at)
+    .filter(at => before.closest_to(before.standings[at]) != after.closest_to(after.standings[at]))
+    .map(at => before.standings[at].member.id)
+  expect effects(before, after).filter(it => it.changes_companions).map(it => it.member) == expected
+}
