@@ -16,6 +16,13 @@ pub fn analyze(register: Register) -> Analysis {
   claim is_permutation(result.votes, register.votes.values())
   claim result.standings.size == register.members.size
 
+  // The figures are counted over every member and every vote, with the register's own minimum.
+  claim identical(
+    result.standings,
+    standings(register.members_by_name(), result.votes, register.minimum),
+  )
+  claim result.minimum == register.minimum
+
   members = register.members_by_name()
   votes = register.votes.values().sorted_by(vote => (vote.day, vote.id))
   found = standings(members, votes, register.minimum)

@@ -57,6 +57,8 @@ pub fn Register.new(name: Name) -> Register {
 }
 
 pub fn Register.members_by_name(self) -> List<Member> {
+  claim is_permutation(result, @members.values())
+
   @members.values().sorted_by(member => (member.name[..], member.id))
 }
 

@@ -19,7 +19,7 @@ pub fn Standing.simple_attendance(self) -> Share { share_of(@marks, _ => true, M
 
 pub fn Standing.rebellions(self) -> Size { @loyalty.rest() }
 
-// Of the marks that are `measured`, the share that are `met`.
+// Of the marks that are measured, returns the share that are met.
 fn share_of(marks: [Mark], is_measured: fn(Mark) -> Bool, is_met: fn(Mark) -> Bool) -> Share {
   Share {
     part: marks.count(mark => is_measured(mark) and is_met(mark)),

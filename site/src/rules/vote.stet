@@ -33,7 +33,8 @@ pub table Verdict | label: Str {
 pub data Mark { seat: Seat, position: Choice?, verdict: Verdict }
 
 // The specs below say what the figures mean, straight from the register's dates and ballots.
-pub spec fn cast(member: Member, vote: Vote, choice: Choice) -> Bool {
+
+spec fn cast(member: Member, vote: Vote, choice: Choice) -> Bool {
   could_attend(member, vote.day) and vote.ballots.get(member.id) == choice
 }
 
@@ -45,7 +46,7 @@ spec fn party_ballots(members: [Member], vote: Vote, party: Int, choice: Choice)
   members.count(member => member.parties.party_on(vote.day) == party and cast(member, vote, choice))
 }
 
-pub spec fn has_majority(members: [Member], vote: Vote, party: Int, choice: Choice) -> Bool {
+spec fn has_majority(members: [Member], vote: Vote, party: Int, choice: Choice) -> Bool {
   2 * party_ballots(members, vote, party, choice)
     > party_ballots(members, vote, party, :aye)
       + party_ballots(members, vote, party, :no)
@@ -110,6 +111,7 @@ pub fn Mark.did_vote(self) -> Bool { @seat.ballot is not none }
 pub spec fn Mark.is_true_of(self, members: [Member], member: Member, vote: Vote) -> Bool {
   @was_expected() == could_attend(member, vote.day)
     and @seat.party == member.parties.party_on(vote.day)
+    and (if @seat.party is some(party) { is_position(members, vote, party, @position) })
     and @seat.ballot == (if attended(member, vote) { vote.ballots.get(member.id) } else { none })
     and (@verdict == :absent) == (could_attend(member, vote.day) and not attended(member, vote))
     and (@verdict == :loyal) == sided_with_party(members, member, vote)
@@ -143,6 +145,17 @@ fn Vote.positions(self, members: [Member]) -> Map<Int, Choice?> {
 pub fn Vote.marks(self, members: [Member]) -> List<Mark> {
   claim result.size == members.size
   claim every at, member in members { result[at].is_true_of(members, member, self) }
+
+  // Nobody is called a rebel unless they voted, and more of their party chose one other way than
+  // theirs.
+  claim every mark in result {
+    if mark.verdict == :rebel {
+      mark.seat.party is some(party)
+        and mark.seat.ballot is some(own)
+        and mark.position is some(line)
+        and party_ballots(members, self, party, line) > party_ballots(members, self, party, own)
+    }
+  }
 
   positions = @positions(members)
   members.map(member => {
