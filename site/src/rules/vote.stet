@@ -127,13 +127,7 @@ fn Vote.positions(self, members: [Member]) -> Map<Int, Choice?> {
   claim every party, position in result { is_position(members, self, party, position) }
 
   var positions = Map<Int, Choice?>()
-  for at, member in members {
-    invariant every earlier in members[..at] {
-      if earlier.parties.party_on(@day) is some(party) { positions.has(party) }
-    }
-
-    invariant every party, position in positions { is_position(members, self, party, position) }
-
+  for member in members {
     party = member.parties.party_on(@day) else continue
     if not positions.has(party) { positions[party] = @party_tally(members, party).position() }
   }
