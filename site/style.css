@@ -34,3 +34,6 @@ footer > .remove { margin-inline-end: auto; color: var(--destructive); }
 
 /* The look cuts these lines short, but here they hold names and counts that have to be read. */
 .list small { white-space: normal; }
+
+/* At the bottom of the window, a toast would cover the Save button of the next dialog. */
+.toasts { --toasts-inset: 3.75rem auto auto 50%; translate: -50% 0; }
