@@ -4,6 +4,7 @@ import ../parts/labels { PartyLabel }
 import ../rules/analysis { Analysis }
 import ../rules/impact { Effect, Figures, Shift, effects, shifts }
 import ../rules/share { Share }
+import ../rules/vote { Verdict }
 import ../state
 import ../words { explain, fraction, percent, position_with_count, rank_text, vote_title }
 
@@ -23,6 +24,10 @@ fn differences(before: Figures, after: Figures) -> List<Difference> {
   ]
     .map(((label, was, now)) => Difference { label, before: was, after: now })
     .filter(it => it.before != it.after)
+}
+
+fn verdicts(analysis: Analysis, member: Int) -> List<Verdict> {
+  (analysis.standing(member) else return []).marks.map(mark => mark.verdict)
 }
 
 // The member whose dates are corrected comes first.
@@ -46,6 +51,12 @@ pub view ImpactReport(member: Int, after: Analysis) {
       "Figures change for {@all.size.with_noun("member", "members")}"
     }
   </h3>
+  if verdicts(state.analysis, member) != verdicts(after, member)
+      and not @all.any(effect => effect.member == member and effect.changes_counts()) {
+    <p class="muted same-totals">
+      "Some of this member's votes are judged differently, but their totals come out the same."
+    </p>
+  }
   for effect in @all if effect.changes_counts() { <CountedEffect effect={effect}/> }
   if not @knock_on.is_empty() { <KnockOn all={@knock_on}/> }
   if not @moved.is_empty() {

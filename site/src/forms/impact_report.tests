@@ -1,6 +1,6 @@
 import test_tabs { BrowserTab, css }
 import ../fixture { open_small, open_with, small_parliament }
-import ../rules/helpers { vote_on }
+import ../rules/helpers { member_of, vote_on }
 import ../rules/vote { Vote }
 
 with test_tabs
@@ -33,6 +33,19 @@ test "a move that passes no vote changes nobody" {
   correct_defection(tab)
   tab.type("First day", "2025-01-15")
   expect tab.texts(css("dialog h3")) == ["Nobody's figures change"] and tab.is_enabled("Save")
+  expect tab.count(css(".same-totals")) == 0
+}
+
+test "a move that swaps one rebellion for another says why the totals stay the same" {
+  var register = small_parliament()
+  register.put_member(member_of(7, 2))
+  register.put_vote(vote_on(13, "YYYYN--N"))
+  register.put_vote(vote_on(14, "YYYNN--N"))
+  tab = open_with(register, "/members/3")
+  correct_defection(tab)
+  tab.type("First day", "2025-01-15")
+  expect tab.texts(css("dialog h3")) == ["Nobody's figures change"]
+    and tab.count(css(".same-totals")) == 1
 }
 
 test "a leave changes attendance, and other members' companions if it covers a ballot" {
