@@ -60,3 +60,8 @@ pub fn column_texts(tab: BrowserTab, column: Int) -> List<Text> {
 
 // On a member's page, returns their attendance, simple attendance, loyalty and rebellions.
 pub fn figures(tab: BrowserTab) -> List<Text> { tab.texts(css(".stats dd:first-of-type")) }
+
+// Returns the sizes that a part of a drawing was given.
+pub fn style_of(tab: BrowserTab, selector: Str) -> Text {
+  tab.attribute(css(selector), "style") else ""
+}

@@ -1,5 +1,5 @@
 import test_tabs { css }
-import ../fixture { open_small }
+import ../fixture { open_small, style_of }
 
 with test_tabs
 
@@ -38,4 +38,10 @@ test "a bill that has votes can't be removed" {
   tab.click("Remove bill")
   expect tab.is_visible("This bill has votes. Remove those first.")
     and tab.count(css("article")) == 1
+}
+
+test "a vote's bar is divided as its ayes and noes were" {
+  tab = open_small("/votes")
+  expect style_of(tab, "article li:first-child .ayes") == "flex-grow: 4;"
+  expect style_of(tab, "article li:first-child .noes") == "flex-grow: 2;"
 }

@@ -1,5 +1,5 @@
 import test_tabs { css, wait }
-import ../fixture { column_texts, open_small }
+import ../fixture { column_texts, open_small, style_of }
 
 with test_tabs
 
@@ -36,4 +36,10 @@ test "the search is still there after a visit to a member" {
   tab.click("Dan")
   tab.back()
   expect column_texts(tab, 1) == ["Dan", "Eve", "Fay"]
+}
+
+test "a bar is as long as its share" {
+  tab = open_small("/members")
+  expect style_of(tab, "tbody tr:nth-child(5) > :nth-child(3) .meter span") == "width: 80%;"
+  expect style_of(tab, "tbody tr:nth-child(5) > :nth-child(7) .meter span") == "width: 66.7%;"
 }

@@ -1,5 +1,5 @@
 import test_tabs { css, open_tab, wait }
-import ../fixture { open_small, open_with }
+import ../fixture { open_small, open_with, style_of }
 import ../rules/register { Register }
 
 with test_tabs
@@ -54,4 +54,14 @@ test "an empty register says how to begin, and each of its screens says that it'
     tab.click(link)
     expect tab.is_visible(sentence)
   }
+}
+
+test "a wronged member's line runs from the simple figure to the fair one" {
+  tab = open_small("/")
+  expect style_of(tab, ".wronged li:first-child .track span") == "left: 40%; width: 60%;"
+}
+
+test "the newest change of party is listed first" {
+  expect open_tab("/").texts(css(".crossings button"))
+    == ["Apr 13, 2026", "Mar 2, 2026", "Dec 1, 2025", "Oct 20, 2025", "Oct 20, 2025"]
 }

@@ -1,5 +1,5 @@
 import test_tabs { css, in_row, role }
-import ../fixture { figures, open_small }
+import ../fixture { figures, open_small, style_of }
 
 with test_tabs
 
@@ -44,4 +44,10 @@ test "a newcomer has no companions yet, and a stranger has no page" {
   expect tab.is_visible("Nobody has yet taken part in 3 votes with this member.")
   tab.visit("/members/99")
   expect tab.is_visible("There's no such member")
+}
+
+test "a party's band is as wide as its votes" {
+  tab = open_small("/members/3")
+  expect style_of(tab, ".band.party-red") == "flex-grow: 2;"
+  expect style_of(tab, ".band.party-blue") == "flex-grow: 3;"
 }
