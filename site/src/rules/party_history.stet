@@ -42,20 +42,31 @@ pub fn PartyHistory.latest(self) -> Int? { (try @memberships.last()).party }
 pub fn PartyHistory.add(edit self, added: Membership) {
   claim fails == (old @memberships).any(membership => membership.since == added.since)
   claim if fails { identical(self, old self) } else { @party_on(added.since) == added.party }
+  claim if succeeds { is_permutation(@memberships, old @memberships + [added]) }
 
   if @memberships.any(membership => membership.since == added.since) { fail OrderError.same_day }
   at = @memberships.find_where(membership => added.since < membership.since) else @memberships.size
   @memberships.insert(at, added)
 }
 
+// Whether moving a membership's date would take it to another's, or past that.
+pub spec fn passes(was: Membership, now: Membership, other: Membership) -> Bool {
+  other.since == now.since or (other.since < was.since) != (other.since < now.since)
+}
+
 // A date can't be moved past another membership's, since that would rewrite the other one too.
 pub fn PartyHistory.correct(edit self, at: Size, corrected: Membership) {
   require at < @memberships.size
   spec was = old @memberships[at]
+  claim fails == any other in old @memberships { other != was and passes(was, corrected, other) }
   claim if fails {
     identical(self, old self)
   } else {
     @party_on(corrected.since) == corrected.party
+  }
+
+  claim if succeeds {
+    @memberships == (old @memberships).with_item_at(at, corrected)
   }
 
   // Moving a date changes the member's party only on the days between the old date and the new.
@@ -75,6 +86,7 @@ pub fn PartyHistory.correct(edit self, at: Size, corrected: Membership) {
 
 pub fn PartyHistory.remove(edit self, at: Size) {
   require at < @memberships.size
+  claim @memberships == (old @memberships)[..at] + (old @memberships)[at + 1..]
 
   _ = @memberships.remove(at)
 }

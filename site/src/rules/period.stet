@@ -21,9 +21,7 @@ pub fn Period.covers(self, day: Date) -> Bool {
 }
 
 pub fn Period.overlaps(self, other: Period) -> Bool {
-  claim every day: Date {
-    if @covers(day) and other.covers(day) { result }
-  }
+  claim result == any day: Date { @covers(day) and other.covers(day) }
 
   @covers(other.first) or other.covers(@first)
 }

@@ -40,3 +40,8 @@ test "an entry that's no longer there isn't corrected" {
   stale = Revision { before: joins(2, 10), after: joins(2, 15) }
   expect revised(member_of(0, 1), stale) fails DateError.overtaken
 }
+
+test "a membership can be removed, which lets the one before it run on" {
+  member = revised(member_of(0, 1), Revision { before: none, after: joins(2, 10) })
+  expect revised(member, Revision { before: joins(2, 10), after: none }) == member_of(0, 1)
+}
