@@ -1,7 +1,7 @@
 // Every way of changing the register. A change is a value, so it can be tried on a copy first.
 import ./member { Member }
 import ./name { Name }
-import ./register { Bill, Minimum, Party, Refusal, Register }
+import ./register { Bill, Minimum, Party, Refusal, Register, drops_ballots, others_stay, sets }
 import ./revision { DateError, Revision, revised }
 import ./vote { Vote }
 
@@ -21,8 +21,80 @@ pub type Change =
 
 pub data Refused { message: Text }
 
+spec fn Change.sets_members(self, was: Map<Int, Member>, now: Map<Int, Member>) -> Bool {
+  match self {
+    :revise(id, revision) => was.get(id) is some(member)
+      and now.get(id) is some(corrected)
+      and revision.turns(member, corrected)
+      and others_stay(was, now, id)
+    :put_member(member) => sets(was, now, member.id, member)
+    :rename_member(id, name, constituency) =>
+      was.get(id) is some(member) and sets(was, now, id, Member { ..member, name, constituency })
+    :remove_member(id) => sets(was, now, id, none)
+    else => identical(now, was)
+  }
+}
+
+// Whether `now` is `was` with this change made, and with nothing else changed.
+pub spec fn Change.turns(self, was: Register, now: Register) -> Bool {
+  if self is :replace(other) { return identical(now, other) }
+  @sets_members(was.members, now.members)
+    and match self {
+      :put_vote(vote) => sets(was.votes, now.votes, vote.id, vote)
+      :remove_vote(id) => sets(was.votes, now.votes, id, none)
+      :remove_member(id) => drops_ballots(was.votes, now.votes, id)
+      else => identical(now.votes, was.votes)
+    }
+    and match self {
+      :put_party(party) => sets(was.parties, now.parties, party.id, party)
+      :remove_party(id) => sets(was.parties, now.parties, id, none)
+      else => identical(now.parties, was.parties)
+    }
+    and match self {
+      :put_bill(bill) => sets(was.bills, now.bills, bill.id, bill)
+      :remove_bill(id) => sets(was.bills, now.bills, id, none)
+      else => identical(now.bills, was.bills)
+    }
+    and match self {
+      :configure(name, minimum) => now.name == name and now.minimum == minimum
+      else => now.name == was.name and now.minimum == was.minimum
+    }
+}
+
+// Whether all that the change refers to is in the register, and all that it removes is unused.
+pub spec fn Change.fits(self, register: Register) -> Bool {
+  match self {
+    :revise(id, revision) => register.members.get(id) is some(member)
+      and revision.fits(member)
+      and (if revision.after is some(:membership(it)) and it.party is some(party) {
+        register.parties.has(party)
+      })
+    :put_member(member) => every it in member.parties.memberships {
+      if it.party is some(party) { register.parties.has(party) }
+    }
+    :rename_member(id, _, _) => register.members.has(id)
+    :remove_party(id) => every _, member in register.members {
+      every it in member.parties.memberships { it.party != id }
+    }
+    :remove_bill(id) => every _, vote in register.votes { vote.bill != id }
+    :put_vote(vote) => register.bills.has(vote.bill)
+      and every id, _ in vote.ballots { register.members.has(id) }
+    else => true
+  }
+}
+
 // Returns the register with the change made, or fails with a sentence that says why it can't be.
 pub fn changed(register: Register, change: Change) -> Register {
+  claim succeeds == change.fits(register)
+  claim if succeeds { change.turns(register, result) }
+
+  // A correction changes one member's dates. Every other member, and every vote, is left alone.
+  claim if succeeds and change is :revise(id, revision) {
+    identical(result.votes, register.votes)
+      and others_stay(register.members, result.members, id)
+      and identical(result.members[id], revised(register.members[id], revision))
+  }
+
   var next = register
   make(edit next, change) catch e {
     match e {

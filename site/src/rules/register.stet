@@ -69,6 +69,25 @@ pub fn unused_id<T>(records: Map<Int, T>) -> Int {
   (records.keys().max() else 0) + 1
 }
 
+// Whether every record but the one with this id is as it was.
+pub spec fn others_stay<T>(was: Map<Int, T>, now: Map<Int, T>, id: Int) -> Bool {
+  every other: Int { other == id or identical(now.get(other), was.get(other)) }
+}
+
+// Whether the record with this id is now `record`, or with none, is gone, and the others stay.
+pub spec fn sets<T>(was: Map<Int, T>, now: Map<Int, T>, id: Int, record: T?) -> Bool {
+  identical(now.get(id), record) and others_stay(was, now, id)
+}
+
+// Whether the votes are as they were, but for this member's ballots, which are gone.
+pub spec fn drops_ballots(was: Map<Int, Vote>, now: Map<Int, Vote>, member: Int) -> Bool {
+  (every id, _ in now { was.has(id) }) and every id, vote in was {
+    now.get(id) is some(kept)
+      and identical(kept, Vote { ..vote, ballots: kept.ballots })
+      and sets(vote.ballots, kept.ballots, member, none)
+  }
+}
+
 // Each `put` adds a record, or replaces the one that has its id.
 pub fn Register.put_party(edit self, party: Party) { @parties[party.id] = party }
 
@@ -100,6 +119,10 @@ pub fn Register.remove_bill(edit self, id: Int) {
 
 // Their ballots go with them.
 pub fn Register.remove_member(edit self, id: Int) {
+  claim sets(old @members, @members, id, none) and drops_ballots(old @votes, @votes, id)
+  claim identical(@parties, old @parties) and identical(@bills, old @bills)
+  claim @name == old @name and @minimum == old @minimum
+
   for _, edit vote in @votes { _ = vote.ballots.swap_remove(id) }
   @members.retain((other, _) => other != id)
 }
