@@ -9,5 +9,9 @@ import ./screens/overview
 import ./screens/parties
 import ./screens/profile
 import ./screens/vote_page
+import ./state
+
+// No screen goes around the proved changes: only saving one, Undo and Redo write to storage.
+claim never uses Storage.set except [state.save, state.undo, state.redo]
 
 view NotFound(_error: CallError) at else in Layout { <Missing what="page"/> }

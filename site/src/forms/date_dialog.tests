@@ -1,5 +1,6 @@
+import json
 import test_tabs { css, open_tab }
-import ../fixture { figures, open_small }
+import ../fixture { figures, open_small, small_parliament }
 
 with test_tabs
 
@@ -89,4 +90,43 @@ test "a save that the browser refuses isn't called saved" {
   tab.click("Save")
   expect tab.count(css(".toast[data-kind=success]")) == 0
   expect tab.is_visible("Your changes couldn't be saved on this device.")
+}
+
+test "saving a correction changes that date in storage, and not one other byte" {
+  stored = json.encode(small_parliament())
+  (term, leave) =
+    ("Term of office: Jan 18, 2025 to Jan 31, 2025", "Ill: Jan 15, 2025 to Jan 20, 2025")
+  for (member, button, field, name, was, now) in [
+    (3, defection, "First day", "since", "2025-01-12", "2025-01-16"),
+    (5, "Correct {term}", "First day", "first", "2025-01-18", "2025-01-09"),
+    (1, "Correct {leave}", "Last day, if known", "last", "2025-01-20", "2025-01-19"),
+  ] {
+    tab = open_small("/members/{member}")
+    tab.click(button)
+    tab.type(field, now)
+    expect tab.stored(:local, "register") == stored
+    tab.click("Save")
+    expect tab.stored(:local, "register") != stored
+    expect tab.stored(:local, "register")
+      == stored.replace("\"{name}\":\"{was}\"", "\"{name}\":\"{now}\"")
+    tab.close()
+  }
+}
+
+test "the preview follows another tab's change, and what's saved is what it then showed" {
+  first = open_small("/members/3")
+  first.click(defection)
+  first.type("First day", "2025-01-16")
+  expect first.texts(css(".effect summary"))[0]
+    == "Dan Rebellions 1 → 2 Loyalty 75.0% (3 of 4) → 50.0% (2 of 4) Loyalty rank 3rd → 4th"
+
+  second = open_tab("/votes/105")
+  second.click("Edit vote")
+  second.click("Dan: Absent")
+  second.click("Save")
+  expect first.texts(css(".effect summary"))[0]
+    == "Dan Rebellions 1 → 2 Loyalty 66.7% (2 of 3) → 33.3% (1 of 3) Loyalty rank 3rd → 4th"
+  first.click("Save")
+  expect figures(first) == ["80.0%", "80.0%", "33.3%", "2"]
+  expect first.texts(css(".stats dd + dd"))[2] == "1 of 3 votes · 4th"
 }

@@ -1,7 +1,7 @@
 // A term, a leave or a membership while it's being filled in.
 import time { Date }
 import ../rules/change { Change, Refused, changed }
-import ../rules/member { Leave }
+import ../rules/member { Leave, could_attend }
 import ../rules/party_history { Membership }
 import ../rules/period { Period }
 import ../rules/register { Register }
@@ -21,7 +21,28 @@ pub data DateDraft {
   is_removed: Bool = false,
 }
 
+// Whether the draft's fields hold this entry. Spaces around a leave's reason don't matter.
+spec fn DateDraft.holds(self, entry: Entry) -> Bool {
+  match entry {
+    :term(term) => @kind == :term and @first == term.first and @last == term.last
+    :leave(leave) => @kind == :leave
+      and @first == leave.period.first
+      and @last == leave.period.last
+      and (leave.reason == @reason or leave.reason == @reason.trim())
+    :membership(it) => @kind == :membership and @first == it.since and @party == it.party
+  }
+}
+
+// Whether this is the revision that's been filled in.
+spec fn DateDraft.asks_for(self, revision: Revision) -> Bool {
+  revision.before == @original
+    and if @is_removed { revision.after is none } else { revision.after is some(it) and @holds(it) }
+}
+
 pub fn draft_of(member: Int, entry: Entry) -> DateDraft {
+  claim result.member == member and result.original == entry
+  claim result.holds(entry) and not result.is_removed
+
   base = DateDraft { member, kind: :term, original: entry }
   match entry {
     :term(term) => DateDraft { ..base, first: term.first, last: term.last }
@@ -51,6 +72,29 @@ fn DateDraft.entry(self, first: Date) -> Entry {
 pub type Proposal = unfinished | refused(Text) | ready(change: Change, register: Register)
 
 pub fn DateDraft.propose(self, register: Register) -> Proposal {
+  // The change is what was filled in, and the preview is the register with just that change made.
+  claim if result is :ready(change, previewed) {
+    change is :revise(id, revision)
+      and id == @member
+      and @asks_for(revision)
+      and change.turns(register, previewed)
+  }
+
+  // Saving makes the same change, and so gives the register that was previewed.
+  claim if result is :ready(change, previewed) {
+    changed(register, change) returns saved and identical(saved, previewed)
+  }
+
+  // Any correction that fits can be saved.
+  claim every revision: Revision {
+    if @asks_for(revision)
+        and @reason == @reason.trim()
+        and revision.after != revision.before
+        and Change.revise(@member, revision).fits(register) {
+      result is :ready(_, _)
+    }
+  }
+
   {
     after = if @is_removed { none } else { some(@entry(@first else return :unfinished)) }
     if after == @original { return :unfinished }
@@ -58,5 +102,20 @@ pub fn DateDraft.propose(self, register: Register) -> Proposal {
     Proposal.ready(change, changed(register, change))
   } catch refused {
     :refused(refused.message)
+  }
+}
+
+// Opening a membership and moving its date changes that member's party between the old date and
+// the new. It changes nobody's party on any other day, nor the days on which anyone could attend.
+pub proof fn moving_a_date(register: Register, moved: Int, was: Membership, since: Date) {
+  spec draft = DateDraft { ..draft_of(moved, :membership(was)), first: since }
+  claim if draft.propose(register) returns :ready(_, next) {
+    identical(next.votes, register.votes) and every id, member in register.members {
+      next.members.get(id) is some(now) and every day: Date {
+        could_attend(now, day) == could_attend(member, day)
+          and (now.parties.party_on(day) == member.parties.party_on(day)
+            or (id == moved and (day < was.since) != (day < since)))
+      }
+    }
   }
 }
