@@ -1,5 +1,6 @@
 // All the figures that follow from a register.
 import ./companions { Companion, closest_count, companions }
+import ./member { Member }
 import ./register { Minimum, Register }
 import ./standing { Standing, standings }
 import ./tally { Tally }
@@ -11,17 +12,21 @@ pub type Analysis {
   pub readonly standings: List<Standing>,
   pub readonly minimum: Minimum,
 }
+  // Whichever screen shows an analysis, its verdicts and figures are true of its members and votes.
+  claim every it in @standings { it.has_true_marks(@members(), @votes) }
+  claim every it in @standings { it.has_true_attendance(@votes) }
+  claim every it in @standings { it.has_true_loyalty(@members(), @votes) }
+  claim every it in @standings { it.has_true_ranks(@standings, @minimum) }
+
+pub spec fn Analysis.members(self) -> List<Member> { @standings.map(it => it.member) }
 
 pub fn analyze(register: Register) -> Analysis {
-  claim is_permutation(result.votes, register.votes.values())
-  claim result.standings.size == register.members.size
-
   // The figures are counted over every member and every vote, with the register's own minimum.
-  claim identical(
-    result.standings,
-    standings(register.members_by_name(), result.votes, register.minimum),
-  )
+  claim is_permutation(result.votes, register.votes.values())
+  claim is_permutation(result.members(), register.members.values())
+  claim result.standings.size == register.members.size
   claim result.minimum == register.minimum
+  claim every at in 1..result.votes.size { result.votes[at - 1].day <= result.votes[at].day }
 
   members = register.members_by_name()
   votes = register.votes.values().sorted_by(vote => (vote.day, vote.id))
@@ -30,6 +35,11 @@ pub fn analyze(register: Register) -> Analysis {
 }
 
 pub fn Analysis.standing(self, member: Int) -> read Standing? {
+  claim (result is none) == every it in @standings { it.member.id != member }
+  claim if result is some(found) {
+    found.member.id == member and any it in @standings { identical(it, found) }
+  }
+
   @standings.first_where(it => it.member.id == member)
 }
 

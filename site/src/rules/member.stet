@@ -28,10 +28,13 @@ pub fn newcomer(id: Int, name: Name, seated: Date, party: Int?) -> Member {
 
 pub type Duty = out_of_office | on_leave | expected
 
+pub spec fn held_office(member: Member, day: Date) -> Bool {
+  any term in member.terms { term.covers(day) }
+}
+
 // Whether a member could have attended on a day, as the claims about figures put it.
 pub spec fn could_attend(member: Member, day: Date) -> Bool {
-  (any term in member.terms { term.covers(day) })
-    and (every leave in member.leaves { not leave.period.covers(day) })
+  held_office(member, day) and (every leave in member.leaves { not leave.period.covers(day) })
 }
 
 pub fn Member.duty_on(self, day: Date) -> Duty {

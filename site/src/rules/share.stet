@@ -25,15 +25,19 @@ pub fn Share.permille(self) -> Int? {
   ((2000 * Int(@part) + @whole) / (2 * Int(@whole))).clamp(1, 999)
 }
 
+// A place is one more than the number of ranked shares that are a larger exact fraction.
+pub spec fn is_rank_of(place: Int?, share: Share, all: [Share], minimum: Minimum) -> Bool {
+  ahead = all.count(
+    other => other.whole >= minimum and other.part * share.whole > share.part * other.whole
+  )
+  if place is some(it) { share.whole >= minimum and it == 1 + ahead } else { share.whole < minimum }
+}
+
 // Returns the place of `share` among `all`, or none if it rests on too few votes. Those that do
 // take no place from anyone else, and equal shares have the same place.
 pub fn rank(share: Share, all: [Share], minimum: Minimum) -> Int? {
   claim (result is none) == (share.whole < minimum)
-  claim if result is some(place) {
-    place - 1 == all.count(
-      other => other.whole >= minimum and other.part * share.whole > share.part * other.whole
-    )
-  }
+  claim is_rank_of(result, share, all, minimum)
 
   // A perfect record is never behind anyone.
   claim if share.whole >= minimum and share.part == share.whole { result == 1 }

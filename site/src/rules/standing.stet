@@ -1,7 +1,7 @@
 // Each member's attendance and loyalty, with the marks that they're counted from.
 import ./member { Member, could_attend }
 import ./register { Minimum }
-import ./share { Share, rank }
+import ./share { Share, is_rank_of, rank }
 import ./vote { Mark, Vote, attended, rebelled, sided_with_party }
 
 // `marks` has one for each vote. The rest of `loyalty` is the member's rebellions.
@@ -15,9 +15,36 @@ pub data Standing {
 }
 
 // What a simple table would show, which holds every vote against every member.
-pub fn Standing.simple_attendance(self) -> Share { share_of(@marks, _ => true, Mark.did_vote) }
+pub fn Standing.simple_attendance(self) -> Share {
+  claim result.part == @marks.count(Mark.did_vote) and result.whole == @marks.size
+
+  share_of(@marks, _ => true, Mark.did_vote)
+}
 
 pub fn Standing.rebellions(self) -> Size { @loyalty.rest() }
+
+// Whether there's a mark for each vote, which says just what that vote does about the member.
+pub spec fn Standing.has_true_marks(self, members: [Member], votes: [Vote]) -> Bool {
+  @marks.size == votes.size
+    and every at, vote in votes { @marks[at].is_true_of(members, @member, vote) }
+}
+
+// Members are measured only on votes that they could have attended.
+pub spec fn Standing.has_true_attendance(self, votes: [Vote]) -> Bool {
+  @attendance.whole == votes.count(vote => could_attend(@member, vote.day))
+    and @attendance.part == votes.count(vote => attended(@member, vote))
+}
+
+// They're measured against the party that they belonged to that day.
+pub spec fn Standing.has_true_loyalty(self, members: [Member], votes: [Vote]) -> Bool {
+  @loyalty.part == votes.count(vote => sided_with_party(members, @member, vote))
+    and @rebellions() == votes.count(vote => rebelled(members, @member, vote))
+}
+
+pub spec fn Standing.has_true_ranks(self, all: [Standing], minimum: Minimum) -> Bool {
+  is_rank_of(@attendance_rank, @attendance, all.map(it => it.attendance), minimum)
+    and is_rank_of(@loyalty_rank, @loyalty, all.map(it => it.loyalty), minimum)
+}
 
 // Of the marks that are measured, returns the share that are met.
 fn share_of(marks: [Mark], is_measured: fn(Mark) -> Bool, is_met: fn(Mark) -> Bool) -> Share {
@@ -49,28 +76,15 @@ fn marks_by_member(members: [Member], votes: [Vote]) -> List<List<Mark>> {
 pub fn standings(members: [Member], votes: [Vote], minimum: Minimum) -> List<Standing> {
   claim result.size == members.size
   claim every at, member in members { identical(result[at].member, member) }
-
-  // Members are measured only on votes that they could have attended.
-  claim every it in result {
-    it.attendance.whole == votes.count(vote => could_attend(it.member, vote.day))
-      and it.attendance.part == votes.count(vote => attended(it.member, vote))
-  }
-
-  // They're measured against the party that they belonged to that day.
-  claim every it in result {
-    it.loyalty.part == votes.count(vote => sided_with_party(members, it.member, vote))
-      and it.rebellions() == votes.count(vote => rebelled(members, it.member, vote))
-  }
+  claim every it in result { it.has_true_marks(members, votes) }
+  claim every it in result { it.has_true_attendance(votes) }
+  claim every it in result { it.has_true_loyalty(members, votes) }
+  claim every it in result { it.has_true_ranks(result, minimum) }
 
   // Members with too few votes are left unranked, and nobody else is.
   claim every it in result {
     (it.attendance_rank is none) == (it.attendance.whole < minimum)
       and (it.loyalty_rank is none) == (it.loyalty.whole < minimum)
-  }
-
-  claim every it in result {
-    it.attendance_rank == rank(it.attendance, result.map(other => other.attendance), minimum)
-      and it.loyalty_rank == rank(it.loyalty, result.map(other => other.loyalty), minimum)
   }
 
   marks = marks_by_member(members, votes)

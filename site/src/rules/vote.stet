@@ -1,7 +1,7 @@
 // One vote of the chamber, and what it says about each member.
 import json { Json }
 import time { Date }
-import ./member { Duty, Member, could_attend }
+import ./member { Duty, Member, could_attend, held_office }
 import ./name { Name }
 import ./tally { Choice, Tally }
 
@@ -110,9 +110,17 @@ pub fn Mark.did_vote(self) -> Bool { @seat.ballot is not none }
 // Whether a mark says just what the specs do about this member and this vote.
 pub spec fn Mark.is_true_of(self, members: [Member], member: Member, vote: Vote) -> Bool {
   @was_expected() == could_attend(member, vote.day)
+    and (@seat.duty == :out_of_office) == not held_office(member, vote.day)
     and @seat.party == member.parties.party_on(vote.day)
-    and (if @seat.party is some(party) { is_position(members, vote, party, @position) })
+    and (if @seat.party is some(party) {
+      is_position(members, vote, party, @position)
+    } else {
+      @position is none
+    })
     and @seat.ballot == (if attended(member, vote) { vote.ballots.get(member.id) } else { none })
+    and (@verdict == :out_of_office) == (@seat.duty == :out_of_office)
+    and (@verdict == :on_leave) == (@seat.duty == :on_leave)
+    and (@verdict == :independent) == (attended(member, vote) and @seat.party is none)
     and (@verdict == :absent) == (could_attend(member, vote.day) and not attended(member, vote))
     and (@verdict == :loyal) == sided_with_party(members, member, vote)
     and (@verdict == :rebel) == rebelled(members, member, vote)
