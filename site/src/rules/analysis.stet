@@ -1,10 +1,10 @@
 // All the figures that follow from a register.
 import ./companions { Companion, closest_count, companions }
-import ./member { Member }
+import ./member { Member, could_attend }
 import ./register { Minimum, Register }
 import ./standing { Standing, standings }
-import ./tally { Tally }
-import ./vote { Mark, Seat, Vote }
+import ./tally { Choice, Tally }
+import ./vote { Mark, Seat, Vote, is_chamber_count, is_party_count }
 
 // The votes are in order of date, and the members in order of name.
 pub type Analysis {
@@ -54,6 +54,13 @@ pub fn Analysis.history(self, own: Standing) -> List<(Vote, Mark)> {
 
 // Returns the votes that have a ballot from this member, though they couldn't attend.
 pub fn Analysis.set_aside(self, own: Standing) -> List<Vote> {
+  claim identical(
+    result,
+    @votes.filter(
+      vote => vote.ballots.has(own.member.id) and not could_attend(own.member, vote.day)
+    ),
+  )
+
   @votes.filter(
     vote => vote.ballots.has(own.member.id) and own.member.duty_on(vote.day) != :expected
   )
@@ -61,6 +68,13 @@ pub fn Analysis.set_aside(self, own: Standing) -> List<Vote> {
 
 // Counts the ballots in the vote at this place in `votes`, from the seats that are `is_included`.
 fn Analysis.tally_where(self, at: Size, is_included: fn(Seat) -> Bool) -> Tally {
+  require at < @votes.size
+  claim every choice: Choice {
+    result.count(choice) == @standings.count(
+      it => is_included(it.marks[at].seat) and it.marks[at].seat.ballot == choice
+    )
+  }
+
   var tally = Tally {}
   for standing in @standings {
     seat = standing.marks[at].seat
@@ -70,8 +84,21 @@ fn Analysis.tally_where(self, at: Size, is_included: fn(Seat) -> Bool) -> Tally 
   tally
 }
 
-pub fn Analysis.tally(self, at: Size) -> Tally { @tally_where(at, _ => true) }
+pub fn Analysis.tally(self, at: Size) -> Tally {
+  require at < @votes.size
+  claim is_chamber_count(result, @members(), @votes[at])
+
+  @tally_where(at, _ => true)
+}
 
 pub fn Analysis.party_tally(self, at: Size, party: Int) -> Tally {
+  require at < @votes.size
+  claim is_party_count(result, @members(), @votes[at], party)
+
+  // The count agrees with the verdict on each of the party's members.
+  claim every it in @standings {
+    if it.marks[at].seat.party == party { it.marks[at].follows_from(result) }
+  }
+
   @tally_where(at, seat => seat.party == party)
 }

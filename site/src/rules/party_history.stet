@@ -32,6 +32,7 @@ pub fn PartyHistory.party_on(self, day: Date) -> Int? {
   }
 
   claim if @memberships.all(membership => day < membership.since) { result is none }
+  claim result is none or any membership in @memberships { membership.party == result }
 
   at = try @memberships.find_last_where(membership => membership.since <= day)
   @memberships[at].party

@@ -58,6 +58,7 @@ pub fn Register.new(name: Name) -> Register {
 
 pub fn Register.members_by_name(self) -> List<Member> {
   claim is_permutation(result, @members.values())
+  claim result.all_distinct(member => member.id)
 
   @members.values().sorted_by(member => (member.name[..], member.id))
 }

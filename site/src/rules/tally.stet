@@ -20,6 +20,10 @@ pub fn Tally.add(edit self, choice: Choice) {
 }
 
 pub fn tally_of(ballots: [Choice]) -> Tally {
+  claim result.ayes == ballots.count(it => it == :aye)
+  claim result.noes == ballots.count(it => it == :no)
+  claim result.abstentions == ballots.count(it => it == :abstain)
+
   var tally = Tally {}
   for choice in ballots { tally.add(choice) }
   tally
@@ -35,8 +39,12 @@ pub fn Tally.count(self, choice: Choice) -> Size {
 
 pub fn Tally.total(self) -> Int { Int(@ayes) + @noes + @abstentions }
 
-// A tied vote is lost.
-pub fn Tally.is_carried(self) -> Bool { @ayes > @noes }
+// A vote is carried by more than half of those who took a side, so a tied one is lost.
+pub fn Tally.is_carried(self) -> Bool {
+  claim result == (2 * @ayes > @total() - @abstentions)
+
+  @ayes > @noes
+}
 
 // A party's position is the choice that more than half of its ballots made.
 pub fn Tally.position(self) -> Choice? {

@@ -34,7 +34,7 @@ pub data Mark { seat: Seat, position: Choice?, verdict: Verdict }
 
 // The specs below say what the figures mean, straight from the register's dates and ballots.
 
-spec fn cast(member: Member, vote: Vote, choice: Choice) -> Bool {
+pub spec fn cast(member: Member, vote: Vote, choice: Choice) -> Bool {
   could_attend(member, vote.day) and vote.ballots.get(member.id) == choice
 }
 
@@ -42,8 +42,22 @@ pub spec fn attended(member: Member, vote: Vote) -> Bool {
   could_attend(member, vote.day) and vote.ballots.has(member.id)
 }
 
-spec fn party_ballots(members: [Member], vote: Vote, party: Int, choice: Choice) -> Int {
+// With no party, these are the independents' ballots.
+pub spec fn party_ballots(members: [Member], vote: Vote, party: Int?, choice: Choice) -> Int {
   members.count(member => member.parties.party_on(vote.day) == party and cast(member, vote, choice))
+}
+
+// Every count of a party's ballots is claimed to be this one, wherever it's made.
+pub spec fn is_party_count(tally: Tally, members: [Member], vote: Vote, party: Int?) -> Bool {
+  tally.ayes == party_ballots(members, vote, party, :aye)
+    and tally.noes == party_ballots(members, vote, party, :no)
+    and tally.abstentions == party_ballots(members, vote, party, :abstain)
+}
+
+pub spec fn is_chamber_count(tally: Tally, members: [Member], vote: Vote) -> Bool {
+  tally.ayes == members.count(member => cast(member, vote, :aye))
+    and tally.noes == members.count(member => cast(member, vote, :no))
+    and tally.abstentions == members.count(member => cast(member, vote, :abstain))
 }
 
 spec fn has_majority(members: [Member], vote: Vote, party: Int, choice: Choice) -> Bool {
@@ -82,9 +96,7 @@ pub fn Vote.seat_of(self, member: Member) -> Seat {
 }
 
 fn Vote.party_tally(self, members: [Member], party: Int) -> Tally {
-  claim result.ayes == party_ballots(members, self, party, :aye)
-  claim result.noes == party_ballots(members, self, party, :no)
-  claim result.abstentions == party_ballots(members, self, party, :abstain)
+  claim is_party_count(result, members, self, party)
 
   var tally = Tally {}
   for member in members {
@@ -124,6 +136,34 @@ pub spec fn Mark.is_true_of(self, members: [Member], member: Member, vote: Vote)
     and (@verdict == :absent) == (could_attend(member, vote.day) and not attended(member, vote))
     and (@verdict == :loyal) == sided_with_party(members, member, vote)
     and (@verdict == :rebel) == rebelled(members, member, vote)
+}
+
+// Whether a party member's verdict is the one that a reader would work out from the party's count.
+pub spec fn Mark.follows_from(self, tally: Tally) -> Bool {
+  is_judged = @did_vote() and tally.position() is not none
+  @position == tally.position()
+    and (@verdict == :loyal) == (is_judged and @seat.ballot == tally.position())
+    and (@verdict == :rebel) == (is_judged and @seat.ballot != tally.position())
+}
+
+// Nothing that's said of a vote depends on the order that the members are listed in.
+pub proof fn order_is_ignored(a: [Member], b: [Member], vote: Vote) {
+  require is_permutation(a, b)
+  claim every tally: Tally {
+    is_chamber_count(tally, a, vote) == is_chamber_count(tally, b, vote)
+  }
+
+  claim every party: Int? {
+    every choice: Choice {
+      party_ballots(a, vote, party, choice) == party_ballots(b, vote, party, choice)
+    }
+  }
+
+  claim every mark: Mark {
+    every member in a {
+      mark.is_true_of(a, member, vote) == mark.is_true_of(b, member, vote)
+    }
+  }
 }
 
 // Returns the position of each party that has members on the day.
