@@ -1,4 +1,4 @@
-import test_tabs { BrowserTab, css }
+import test_tabs { BrowserTab, css, open_tab }
 import ../fixture { open_small, open_with, small_parliament }
 import ../rules/helpers { member_of, vote_on }
 import ../rules/vote { Vote }
@@ -88,4 +88,35 @@ test "the slider doesn't stick on a day that has two votes" {
   correct_defection(tab)
   tab.type(slider, "3")
   expect tab.value(slider) == "3" and tab.value("First day") == "2025-01-15"
+}
+
+test "the preview keeps each member's own figures when another tab reorders or removes them" {
+  tab = open_small("/members/3")
+  correct_defection(tab)
+  tab.type("First day", "2025-01-10")
+
+  other = open_tab("/members/0")
+  other.click("Edit member")
+  other.type("Name", "Zoe")
+  other.click("Save")
+  expect tab.texts(css(".effect summary"))[2..] == [
+    "Cat Rebellions 1 → 2 Loyalty 66.7% (2 of 3) → 50.0% (2 of 4) Loyalty rank 4th → 5th",
+    "Zoe Loyalty 100% (4 of 4) → 100% (5 of 5)",
+  ]
+
+  other.visit("/members/3")
+  other.click("Edit member")
+  other.click("Remove member")
+  expect tab.is_visible("There's no such member")
+}
+
+test "a correction on the front page is refused once another tab removes its member" {
+  tab = open_small("/")
+  tab.click("Correct Dan's move on Jan 12, 2025")
+  tab.type("First day", "2025-01-10")
+  other = open_tab("/members/3")
+  other.click("Edit member")
+  other.click("Remove member")
+  expect tab.texts(css("dialog .alert")) == ["That member is no longer in the register."]
+  expect tab.is_disabled("Save")
 }

@@ -43,6 +43,18 @@ pub fn Analysis.standing(self, member: Int) -> read Standing? {
   @standings.first_where(it => it.member.id == member)
 }
 
+// Whether two analyses have the same members and the same votes, in the same places.
+pub fn Analysis.lines_up_with(self, other: Analysis) -> Bool {
+  claim result
+    == (@standings.size == other.standings.size
+      and @votes.size == other.votes.size
+      and (every at, it in @standings { it.member.id == other.standings[at].member.id })
+      and (every at, vote in @votes { vote.id == other.votes[at].id }))
+
+  @standings.map(it => it.member.id) == other.standings.map(it => it.member.id)
+    and @votes.map(vote => vote.id) == other.votes.map(vote => vote.id)
+}
+
 pub fn Analysis.closest_to(self, own: Standing) -> List<Companion> {
   companions(own, @standings, @minimum).first_items(closest_count).list()
 }

@@ -4,8 +4,8 @@ import ./analysis { Analysis }
 import ./companions { agreement, is_among_closest }
 import ./share { Share }
 import ./standing { Standing }
-import ./tally { Tally }
-import ./vote { Mark, Vote }
+import ./tally { Choice, Tally }
+import ./vote { Mark, Vote, has_majority, is_party_count }
 
 pub data Figures { attendance: Share, loyalty: Share, attendance_rank: Int?, loyalty_rank: Int? }
 
@@ -33,12 +33,36 @@ fn figures_of(standing: Standing) -> Figures {
   }
 }
 
+spec fn Figures.are_of(self, standing: Standing) -> Bool {
+  @attendance == standing.attendance
+    and @loyalty == standing.loyalty
+    and @attendance_rank == standing.attendance_rank
+    and @loyalty_rank == standing.loyalty_rank
+}
+
+// Whether these are the votes on which the verdict has changed, each with the marks that it gave.
+spec fn are_remarks_on(found: [Remark], votes: [Vote], was: Standing, now: Standing) -> Bool {
+  (every it in found {
+    it.before.verdict != it.after.verdict and any at in 0..votes.size {
+      identical(it.vote, votes[at]) and it.before == was.marks[at] and it.after == now.marks[at]
+    }
+  })
+    and every at, vote in votes {
+      if was.marks[at].verdict != now.marks[at].verdict {
+        any it in found { it.vote.id == vote.id }
+      }
+    }
+}
+
 // Whether the member's own counts have changed, and not just their place among the others.
 pub fn Effect.changes_counts(self) -> Bool {
   @before.attendance != @after.attendance or @before.loyalty != @after.loyalty
 }
 
 fn remarks(votes: [Vote], before: Standing, after: Standing) -> List<Remark> {
+  require before.marks.size == votes.size and after.marks.size == votes.size
+  claim are_remarks_on(result, votes, before, after)
+
   var found = List<Remark>()
   for at, vote in votes {
     (was, now) = (before.marks[at], after.marks[at])
@@ -82,7 +106,20 @@ fn is_close(analysis: Analysis, at: Int, other: Int) -> Bool {
 
 // Returns the members whose figures have changed.
 pub fn effects(before: Analysis, after: Analysis) -> List<Effect> {
-  require before.standings.size == after.standings.size
+  require before.lines_up_with(after)
+
+  // The figures and the votes that are given for a member are their own, before and after.
+  claim every effect in result {
+    any at in 0..before.standings.size {
+      (was, now) = (before.standings[at], after.standings[at])
+      was.member.id == effect.member
+        and now.member.id == effect.member
+        and was.member.name == effect.name
+        and effect.before.are_of(was)
+        and effect.after.are_of(now)
+        and are_remarks_on(effect.remarks, before.votes, was, now)
+    }
+  }
 
   // Nobody whose attendance, loyalty or rank has changed is left out.
   claim every at, was in before.standings {
@@ -115,6 +152,31 @@ pub fn effects(before: Analysis, after: Analysis) -> List<Effect> {
 
 // Returns each change in the position of one of these parties, in order of date.
 pub fn shifts(before: Analysis, after: Analysis, parties: [Int]) -> List<Shift> {
+  require before.lines_up_with(after)
+
+  // Each one is a real change of position, with the party's true counts before and after.
+  claim every shift in result {
+    parties.has(shift.party)
+      and shift.before.position() != shift.after.position()
+      and any at in 0..before.votes.size {
+        identical(shift.vote, before.votes[at])
+          and is_party_count(shift.before, before.members(), before.votes[at], shift.party)
+          and is_party_count(shift.after, after.members(), after.votes[at], shift.party)
+      }
+  }
+
+  // None is left out.
+  claim every at, vote in before.votes {
+    every party in parties {
+      if any choice: Choice {
+        has_majority(before.members(), vote, party, choice)
+          != has_majority(after.members(), after.votes[at], party, choice)
+      } {
+        any shift in result { shift.vote.id == vote.id and shift.party == party }
+      }
+    }
+  }
+
   var found = List<Shift>()
   for at, vote in before.votes {
     for party in parties {

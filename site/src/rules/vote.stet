@@ -60,7 +60,7 @@ pub spec fn is_chamber_count(tally: Tally, members: [Member], vote: Vote) -> Boo
     and tally.abstentions == members.count(member => cast(member, vote, :abstain))
 }
 
-spec fn has_majority(members: [Member], vote: Vote, party: Int, choice: Choice) -> Bool {
+pub spec fn has_majority(members: [Member], vote: Vote, party: Int, choice: Choice) -> Bool {
   2 * party_ballots(members, vote, party, choice)
     > party_ballots(members, vote, party, :aye)
       + party_ballots(members, vote, party, :no)
