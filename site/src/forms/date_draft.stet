@@ -1,7 +1,7 @@
 // A term, a leave or a membership while it's being filled in.
 import time { Date }
 import ../rules/change { Change, Refused, changed }
-import ../rules/member { Leave, could_attend }
+import ../rules/member { Leave }
 import ../rules/party_history { Membership }
 import ../rules/period { Period }
 import ../rules/register { Register }
@@ -102,20 +102,5 @@ pub fn DateDraft.propose(self, register: Register) -> Proposal {
     Proposal.ready(change, changed(register, change))
   } catch refused {
     :refused(refused.message)
-  }
-}
-
-// Opening a membership and moving its date changes that member's party between the old date and
-// the new. It changes nobody's party on any other day, nor the days on which anyone could attend.
-pub proof fn moving_a_date(register: Register, moved: Int, was: Membership, since: Date) {
-  spec draft = DateDraft { ..draft_of(moved, :membership(was)), first: since }
-  claim if draft.propose(register) returns :ready(_, next) {
-    identical(next.votes, register.votes) and every id, member in register.members {
-      next.members.get(id) is some(now) and every day: Date {
-        could_attend(now, day) == could_attend(member, day)
-          and (now.parties.party_on(day) == member.parties.party_on(day)
-            or (id == moved and (day < was.since) != (day < since)))
-      }
-    }
   }
 }

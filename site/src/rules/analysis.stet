@@ -20,13 +20,29 @@ pub type Analysis {
 
 pub spec fn Analysis.members(self) -> List<Member> { @standings.map(it => it.member) }
 
+// Whether it's counted over every member and every vote in the register, with that one's minimum.
+pub spec fn Analysis.is_of(self, register: Register) -> Bool {
+  is_permutation(@votes, register.votes.values())
+    and is_permutation(@members(), register.members.values())
+    and @votes.sorted((a, b) => (a.day, a.id) < (b.day, b.id))
+    and @members().sorted((a, b) => (a.name, a.id) < (b.name, b.id))
+    and @minimum == register.minimum
+}
+
+pub proof fn lists_each_member(analysis: Analysis, register: Register) {
+  require analysis.is_of(register)
+  claim analysis.members().all_distinct(it => it.id)
+  claim every it in analysis.members() { identical(register.members.get(it.id), some(it)) }
+  claim every id, _ in register.members {
+    any it in analysis.members() { it.id == id }
+  }
+
+  permutation_distinct(analysis.members(), register.members.values(), it => it.id)
+}
+
 pub fn analyze(register: Register) -> Analysis {
-  // The figures are counted over every member and every vote, with the register's own minimum.
-  claim is_permutation(result.votes, register.votes.values())
-  claim is_permutation(result.members(), register.members.values())
+  claim result.is_of(register)
   claim result.standings.size == register.members.size
-  claim result.minimum == register.minimum
-  claim every at in 1..result.votes.size { result.votes[at - 1].day <= result.votes[at].day }
 
   members = register.members_by_name()
   votes = register.votes.values().sorted_by(vote => (vote.day, vote.id))

@@ -1,7 +1,10 @@
 // What a change to a member's dates does to everyone's figures. The two analyses that are compared
 // have the same members and the same votes.
-import ./analysis { Analysis }
+import ./analysis { Analysis, lists_each_member }
+import ./change { Change }
 import ./companions { agreement, is_among_closest }
+import ./register { Register }
+import ./revision { Revision }
 import ./share { Share }
 import ./standing { Standing }
 import ./tally { Choice, Tally }
@@ -188,4 +191,39 @@ pub fn shifts(before: Analysis, after: Analysis, parties: [Int]) -> List<Shift> 
   }
 
   found
+}
+
+// The analyses before and after any correction line up, as `effects` and `shifts` require.
+pub proof fn corrections_line_up(
+  was: Register,
+  now: Register,
+  id: Int,
+  revision: Revision,
+  before: Analysis,
+  after: Analysis,
+) {
+  require Change.revise(id, revision).turns(was, now)
+  require before.is_of(was) and after.is_of(now)
+  claim identical(before.votes, after.votes)
+  claim before.members().map(it => it.id) == after.members().map(it => it.id)
+
+  prove identical(before.votes, after.votes) by {
+    permutation_distinct(after.votes, now.votes.values(), vote => vote.id)
+    permutation_sorted(before.votes, after.votes, (a, b) => (a.day, a.id) < (b.day, b.id))
+  }
+
+  spec a = before.members().map(it => (it.name, it.id))
+  spec b = after.members().map(it => (it.name, it.id))
+  lists_each_member(before, was)
+  lists_each_member(after, now)
+  prove every other: Int { was.members.get(other)?.name == now.members.get(other)?.name }
+  prove every x in before.members() {
+    any y in after.members() { x.id == y.id and x.name == y.name }
+  }
+
+  prove every x in after.members() {
+    any y in before.members() { x.id == y.id and x.name == y.name }
+  }
+
+  same_members_sorted(a, b, (x, y) => x < y)
 }

@@ -166,6 +166,35 @@ pub proof fn order_is_ignored(a: [Member], b: [Member], vote: Vote) {
   }
 }
 
+// Whether two records of a member say the same about a day.
+pub spec fn agree_on(a: Member, b: Member, day: Date) -> Bool {
+  a.id == b.id
+    and a.parties.party_on(day) == b.parties.party_on(day)
+    and held_office(a, day) == held_office(b, day)
+    and could_attend(a, day) == could_attend(b, day)
+}
+
+// A verdict depends only on how things stood on the day of its vote.
+pub proof fn only_the_day_matters(
+  a: [Member],
+  b: [Member],
+  vote: Vote,
+  at: Size,
+  was: Mark,
+  now: Mark,
+) {
+  require a.size == b.size and at < a.size
+  require every i, member in a { agree_on(member, b[i], vote.day) }
+  require was.is_true_of(a, a[at], vote) and now.is_true_of(b, b[at], vote)
+  claim was == now
+
+  prove every party: Int? {
+    every choice: Choice {
+      party_ballots(a, vote, party, choice) == party_ballots(b, vote, party, choice)
+    }
+  }
+}
+
 // Returns the position of each party that has members on the day.
 fn Vote.positions(self, members: [Member]) -> Map<Int, Choice?> {
   claim every member in members {
