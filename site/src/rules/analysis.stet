@@ -1,5 +1,5 @@
 // All the figures that follow from a register.
-import ./companions { Companion, closest_count, companions }
+import ./companions { Companion, can_be_companion, closest_count, companions }
 import ./member { Member, could_attend }
 import ./register { Minimum, Register }
 import ./standing { Standing, standings }
@@ -17,6 +17,7 @@ pub type Analysis {
   claim every it in @standings { it.has_true_attendance(@votes) }
   claim every it in @standings { it.has_true_loyalty(@members(), @votes) }
   claim every it in @standings { it.has_true_ranks(@standings, @minimum) }
+  claim @standings.all_distinct(it => it.member.id)
 
 pub spec fn Analysis.members(self) -> List<Member> { @standings.map(it => it.member) }
 
@@ -72,6 +73,24 @@ pub fn Analysis.lines_up_with(self, other: Analysis) -> Bool {
 }
 
 pub fn Analysis.closest_to(self, own: Standing) -> List<Companion> {
+  claim result.size == min(5, @standings.count(other => can_be_companion(own, other, @minimum)))
+  claim every it in result {
+    any other in @standings {
+      it.is_of(own, other) and can_be_companion(own, other, @minimum)
+    }
+  }
+
+  claim result.sorted((a, b) => a.outranks(b)) and result.all_distinct(it => it.id)
+
+  // Nobody who's left out is closer than someone who's listed.
+  claim every other in @standings {
+    every rival: Companion {
+      if rival.is_of(own, other) and can_be_companion(own, other, @minimum) {
+        result.has(rival) or every it in result { not rival.outranks(it) }
+      }
+    }
+  }
+
   companions(own, @standings, @minimum).first_items(closest_count).list()
 }
 

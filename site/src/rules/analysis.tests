@@ -25,3 +25,11 @@ test "votes are put in order of date" {
   register = register_of([member_of(0, 1)], [vote_on(9, "Y"), vote_on(2, "N")])
   expect analyze(register).votes.map(vote => vote.day.day) == [2, 9]
 }
+
+test "companions who are equally close are listed in order of name" {
+  names: List<Text> = ["Own", "Zed", "Abe", "Max"]
+  members = List.filled_by(names.size, id => Member { ..member_of(id, none), name: names[id] })
+  analysis = analyze(register_of(members, [vote_on(5, "YYYY")]))
+  own = analysis.standing(0) else panic("there's a member 0")
+  expect analysis.closest_to(own).map(it => it.id) == [2, 3, 1]
+}

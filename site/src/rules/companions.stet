@@ -1,8 +1,9 @@
 // How often two members vote alike, and who each one is closest to.
+import ./member { Member }
 import ./register { Minimum }
 import ./share { Share }
 import ./standing { Standing }
-import ./vote { Mark }
+import ./vote { Mark, Vote, attended }
 
 // How many companions a member's page lists.
 pub const closest_count = 5
@@ -13,11 +14,58 @@ pub fn both_voted(a: Mark, b: Mark) -> Bool { a.did_vote() and b.did_vote() }
 
 pub fn voted_alike(a: Mark, b: Mark) -> Bool { a.did_vote() and a.seat.ballot == b.seat.ballot }
 
+// The specs below read the ballots themselves, so they share no mistake with the two tests above.
+
+pub spec fn shared_votes(a: [Mark], b: [Mark]) -> Int {
+  range_list(0, min(a.size, b.size))
+    .count(i => a[i].seat.ballot is not none and b[i].seat.ballot is not none)
+}
+
+pub spec fn alike_votes(a: [Mark], b: [Mark]) -> Int {
+  range_list(0, min(a.size, b.size))
+    .count(i => a[i].seat.ballot is some(choice) and b[i].seat.ballot == choice)
+}
+
+pub spec fn can_be_companion(own: Standing, other: Standing, minimum: Minimum) -> Bool {
+  other.member.id != own.member.id and shared_votes(own.marks, other.marks) >= minimum
+}
+
+pub spec fn Companion.is_of(self, own: Standing, other: Standing) -> Bool {
+  @id == other.member.id
+    and @agreement.part == alike_votes(own.marks, other.marks)
+    and @agreement.whole == shared_votes(own.marks, other.marks)
+}
+
+// Whether this one agrees in a larger exact fraction of votes, or in the same fraction of more.
+pub spec fn Companion.outranks(self, other: Companion) -> Bool {
+  (a, b) = (@agreement, other.agreement)
+  a.part * b.whole > b.part * a.whole
+    or (a.part * b.whole == b.part * a.whole and a.whole > b.whole)
+}
+
+// Counted from true marks, agreement is what the register's own ballots and dates say.
+pub proof fn agreement_follows_the_ballots(
+  own: Standing,
+  other: Standing,
+  members: [Member],
+  votes: [Vote],
+) {
+  require own.has_true_marks(members, votes) and other.has_true_marks(members, votes)
+
+  spec (a, b) = (own.member, other.member)
+  claim shared_votes(own.marks, other.marks)
+    == votes.count(vote => attended(a, vote) and attended(b, vote))
+  claim alike_votes(own.marks, other.marks) == votes.count(
+    vote => attended(a, vote)
+      and attended(b, vote)
+      and vote.ballots.get(a.id) == vote.ballots.get(b.id)
+  )
+}
+
 // Only the votes in which both took part count, so being away together isn't agreement.
 pub fn agreement(a: [Mark], b: [Mark]) -> Share {
   require a.size == b.size
-  claim result.whole == range_list(0, a.size).count(i => both_voted(a[i], b[i]))
-  claim result.part == range_list(0, a.size).count(i => voted_alike(a[i], b[i]))
+  claim result.whole == shared_votes(a, b) and result.part == alike_votes(a, b)
 
   var alike: Size = 0, shared: Size = 0
   for i in 0..a.size {
@@ -29,6 +77,8 @@ pub fn agreement(a: [Mark], b: [Mark]) -> Share {
 }
 
 fn companion_of(own: Standing, other: Standing) -> Companion {
+  claim result.is_of(own, other)
+
   Companion { id: other.member.id, agreement: agreement(own.marks, other.marks) }
 }
 
@@ -38,16 +88,60 @@ fn qualifies(companion: Companion, own: Standing, minimum: Minimum) -> Bool {
 
 // Of two who agree equally often, the one with more votes to show it is closer.
 fn is_closer(a: Companion, b: Companion) -> Bool {
-  a.agreement.beats(b.agreement)
-    or (not b.agreement.beats(a.agreement) and a.agreement.whole > b.agreement.whole)
+  claim result == a.outranks(b)
+
+  // These products can't overflow, which the proof that the sort is in order depends on.
+  (x, y) = (a.agreement, b.agreement)
+  (i128(x.part) * y.whole, x.whole) > (i128(y.part) * x.whole, y.whole)
+}
+
+// Closeness is an order that can be sorted by.
+proof fn outranking_is_ordered(a: Companion, b: Companion, c: Companion) {
+  require a.agreement.whole > 0 and b.agreement.whole > 0 and c.agreement.whole > 0
+  claim not (a.outranks(b) and b.outranks(a))
+  claim if a.outranks(c) { a.outranks(b) or b.outranks(c) }
+
+  spec (x, y, z) = (a.agreement, b.agreement, c.agreement)
+  scaling_keeps_order(x.part * y.whole, y.part * x.whole, z.whole)
+  scaling_keeps_order(y.part * z.whole, z.part * y.whole, x.whole)
+  scaling_keeps_order(x.part * z.whole, z.part * x.whole, y.whole)
 }
 
 // Returns everyone who shares enough votes with this member, the closest first.
 pub fn companions(own: Standing, all: [Standing], minimum: Minimum) -> List<Companion> {
+  require every other in all { other.marks.size == own.marks.size }
   claim every it in result { it.id != own.member.id and it.agreement.whole >= minimum }
+  claim every it in result {
+    any other in all { it.is_of(own, other) }
+  }
+
+  claim every other in all {
+    if can_be_companion(own, other, minimum) {
+      any it in result { it.is_of(own, other) }
+    }
+  }
+
+  claim result.size == all.count(other => can_be_companion(own, other, minimum))
+  claim result.sorted((a, b) => a.outranks(b))
+  claim if all.all_distinct(it => it.member.id) { result.all_distinct(it => it.id) }
 
   var found = all.map(other => companion_of(own, other)).filter(it => qualifies(it, own, minimum))
+  prove every a in found {
+    every b in found {
+      every c in found {
+        not (a.outranks(b) and b.outranks(a))
+          and (not a.outranks(c) or a.outranks(b) or b.outranks(c))
+      }
+    }
+  } by {
+    outranking_is_ordered(a, b, c)
+  }
+
+  prove if all.all_distinct(it => it.member.id) { found.all_distinct(it => it.id) }
+  prove is_strict_weak_order(found, (a, b) => a.outranks(b))
+  spec unsorted = found
   found.sort_with(is_closer)
+  proof permutation_distinct(found, unsorted, it => it.id)
   found
 }
 
