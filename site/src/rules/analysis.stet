@@ -21,6 +21,17 @@ pub type Analysis {
 
 pub spec fn Analysis.members(self) -> List<Member> { @standings.map(it => it.member) }
 
+pub spec fn Analysis.includes(self, own: Standing) -> Bool {
+  any it in @standings { identical(it, own) }
+}
+
+// Whether a member of the party is called a rebel in the vote at this place in `votes`.
+pub spec fn Analysis.has_rebels(self, at: Int, party: Int) -> Bool {
+  0 <= at < @votes.size and any it in @standings {
+    it.marks[at].seat.party == party and it.marks[at].verdict == :rebel
+  }
+}
+
 // Whether it's counted over every member and every vote in the register, with that one's minimum.
 pub spec fn Analysis.is_of(self, register: Register) -> Bool {
   is_permutation(@votes, register.votes.values())
@@ -53,9 +64,7 @@ pub fn analyze(register: Register) -> Analysis {
 
 pub fn Analysis.standing(self, member: Int) -> read Standing? {
   claim (result is none) == every it in @standings { it.member.id != member }
-  claim if result is some(found) {
-    found.member.id == member and any it in @standings { identical(it, found) }
-  }
+  claim if result is some(found) { found.member.id == member and @includes(found) }
 
   @standings.first_where(it => it.member.id == member)
 }

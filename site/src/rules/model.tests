@@ -4,15 +4,16 @@ import ./helpers { days, jan, member_of, register_of }
 import ./impact { effects }
 import ./member { Leave, Member }
 import ./party_history { Membership }
+import ./register { Register }
 import ./tally { Choice }
 import ./vote { Vote }
 
-type Day = Int where 2 <= it <= 7
-type PartyId = Int where 1 <= it <= 2
-type Threshold = Int where 1 <= it <= 3
+pub type Day = Int where 2 <= it <= 7
+pub type PartyId = Int where 1 <= it <= 2
+pub type Threshold = Int where 1 <= it <= 3
 
 // There's a vote on each day from the 2nd to the 7th.
-data Person {
+pub data Person {
   seated: Day,
   away: Day?,
   first_party: PartyId,
@@ -21,14 +22,26 @@ data Person {
   ballots: [Choice?; 6],
 }
 
-fn Person.party(self, day: Int) -> Int? {
+pub fn Person.party(self, day: Int) -> Int? {
   if day < @moves { @first_party } else { @second_party }
 }
 
-fn Person.could_vote(self, day: Int) -> Bool { day >= @seated and @away != day }
+pub fn Person.could_vote(self, day: Int) -> Bool { day >= @seated and @away != day }
 
-fn Person.ballot(self, day: Int) -> Choice? {
+pub fn Person.ballot(self, day: Int) -> Choice? {
   if @could_vote(day) { @ballots[day - 2] } else { none }
+}
+
+// The ballots that count for a party on a day.
+pub fn cast_in(people: [Person], party: Int?, day: Int) -> List<Choice> {
+  people.filter(it => it.party(day) == party).filter_map(it => it.ballot(day))
+}
+
+// The party line, which the independents don't have.
+pub fn line_of(people: [Person], party: Int?, day: Int) -> Choice? {
+  if party is none { return none }
+  cast = cast_in(people, party, day)
+  cast.first_where(it => 2 * cast.count(other => other == it) > cast.size)
 }
 
 // Returns the votes that the person could attend, attended, followed the party in and rebelled in.
@@ -38,16 +51,14 @@ fn counts(person: Person, people: [Person]) -> (Int, Int, Int, Int) {
     if person.could_vote(day) { possible += 1 }
     own = person.ballot(day) else continue
     attended += 1
-    if person.party(day) is none { continue }
-    cast = people.filter(it => it.party(day) == person.party(day)).filter_map(it => it.ballot(day))
-    line = cast.first_where(it => 2 * cast.count(other => other == it) > cast.size) else continue
+    line = line_of(people, person.party(day), day) else continue
     if own == line { loyal += 1 } else { rebel += 1 }
   }
 
   (possible, attended, loyal, rebel)
 }
 
-fn analysis_of(people: [Person], minimum: Threshold) -> Analysis {
+pub fn parliament_of(people: [Person], minimum: Threshold) -> Register {
   members = List.filled_by(people.size, id => {
     person = people[id]
     var member = Member { ..member_of(id, person.first_party), terms: [days(person.seated, 31)] }
@@ -65,7 +76,11 @@ fn analysis_of(people: [Person], minimum: Threshold) -> Analysis {
     vote
   })
 
-  analyze(register_of(members, votes, minimum))
+  register_of(members, votes, minimum)
+}
+
+fn analysis_of(people: [Person], minimum: Threshold) -> Analysis {
+  analyze(parliament_of(people, minimum))
 }
 
 test "attendance and loyalty match the model" (people: [Person; 7], minimum: Threshold) {

@@ -37,11 +37,8 @@ pub proof fn united_means_no_rebels(analysis: Analysis, at: Size, party: Int, ta
   require at < analysis.votes.size
   require is_party_count(tally, analysis.members(), analysis.votes[at], party)
 
-  spec has_rebels = any it in analysis.standings {
-    it.marks[at].seat.party == party and it.marks[at].verdict == :rebel
-  }
-
-  claim is_united(tally) == (has_position(tally) and not has_rebels)
+  claim is_united(tally) == (has_position(tally) and not analysis.has_rebels(at, party))
+  claim if analysis.has_rebels(at, party) { has_position(tally) }
 
   prove every choice: Choice {
     (tally.count(choice) > 0) == any it in analysis.standings {
