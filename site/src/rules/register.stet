@@ -68,7 +68,12 @@ pub fn Register.members_by_name(self) -> List<Member> {
 pub fn unused_id<T>(records: Map<Int, T>) -> Int {
   claim not records.has(result)
 
-  (records.keys().max() else 0) + 1
+  if (records.keys().max() else 0).checked_add(1) is some(next) { return next }
+
+  // A file may have used the largest id that there is.
+  var id = 1
+  while records.has(id) { id += 1 }
+  id
 }
 
 // Whether every record but the one with this id is as it was.

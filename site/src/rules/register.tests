@@ -43,3 +43,9 @@ test "a register reads back from JSON, unless it has been made inconsistent" {
     expect json.try_decode<Register>(text.replace(good, bad)) is none
   }
 }
+
+test "a new record gets an id, even in an empty register or after the largest one" {
+  expect unused_id(Map<Int, Bool>()) == 1
+  expect unused_id(Map.of([1, 7], id => (id, true))) == 8
+  expect unused_id(Map.of([1, Int.max_value(), 2], id => (id, true))) == 3
+}
