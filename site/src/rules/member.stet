@@ -8,6 +8,8 @@ import ./period { Period }
 pub data Leave { period: Period, reason: Text = "" }
 pub Leave is Json
 
+// A file may give a member terms or leaves that overlap, though no correction can. A day that's
+// covered twice counts once.
 pub data Member {
   key id: Int,
   name: Name,
@@ -21,6 +23,10 @@ pub Member is Json
 
 // A member whose term and first membership begin on the same day.
 pub fn newcomer(id: Int, name: Name, seated: Date, party: Int?) -> Member {
+  claim result.id == id and result.name == name and result.leaves.is_empty()
+  claim result.terms == [Period { first: seated }]
+  claim result.parties.memberships == [Membership { since: seated, party }]
+
   var parties = PartyHistory()
   parties.add(Membership { since: seated, party }) catch _ { panic("the history is empty") }
   Member { id, name, terms: [Period { first: seated }], parties }

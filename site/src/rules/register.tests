@@ -39,6 +39,9 @@ test "a register reads back from JSON, unless it has been made inconsistent" {
     (`"2025-01-31"`, `"2024-01-31"`),
     (`"minimum":1`, `"minimum":0`),
     (`"Red"`, `" "`),
+    (`[1,"no"]`, `[1,"no"],[1,"aye"]`),
+    (`"party":1}`, `"party":1},{"since":"2025-01-01","party":2}`),
+    (`[105,{"id":105`, `[105,{"id":106`),
   ] {
     expect json.try_decode<Register>(text.replace(good, bad)) is none
   }

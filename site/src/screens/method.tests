@@ -1,6 +1,8 @@
 import json
 import test_tabs { BrowserTab, css, open_blank_tab, open_tab }
-import ../fixture { column_texts, open_small, small_parliament }
+import ../fixture { column_texts, figures, open_small, small_parliament }
+import ../rules/helpers { days }
+import ../rules/member { Leave }
 
 with test_tabs
 
@@ -36,6 +38,45 @@ test "a file that isn't a sound register changes nothing" {
     open_file(tab, text)
     expect tab.has_text(css(".alert"), "That file isn't a register") and tab.is_disabled("Undo")
   }
+}
+
+// Opens a file in which Bob has his term twice, and a second leave inside his first.
+fn open_overlaps() -> BrowserTab {
+  var register = small_parliament()
+  var bob = copy (register.members.get(1) else panic("Bob is member 1"))
+  bob.terms.push(days(1, 31))
+  bob.leaves.push(Leave { period: days(20, 20), reason: "Away" })
+  register.put_member(bob)
+
+  tab = open_small("/method")
+  open_file(tab, json.encode(register))
+  tab.click("Replace")
+  tab.visit("/members/1")
+  tab
+}
+
+test "a file may have terms or leaves that overlap, and no vote counts twice" {
+  tab = open_overlaps()
+  expect tab.count(css(".dates li")) == 5
+  expect tab.texts(css(".stats dd + dd"))[..3]
+    == ["3 of 3 votes · 1st", "3 of 5 votes", "2 of 2 votes · Unranked"]
+}
+
+test "a term that's there twice can be corrected once either copy is removed" {
+  tab = open_overlaps()
+  first_term = css(".dates li:first-child button")
+  tab.click(first_term)
+  tab.type("Last day, if known", "2025-01-24")
+  expect tab.texts(css("dialog .alert")) == ["That overlaps another of this member's terms."]
+  tab.click("Remove…")
+  expect tab.texts(css("dialog h3")) == ["Nobody's figures change"]
+  tab.click("Remove")
+  expect tab.count(css(".dates li")) == 4
+
+  tab.click(first_term)
+  tab.type("Last day, if known", "2025-01-24")
+  tab.click("Save")
+  expect figures(tab) == ["100%", "40.0%", "100%", "0"]
 }
 
 test "starting over asks first, and can be undone" {
