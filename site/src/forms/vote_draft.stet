@@ -1,5 +1,6 @@
 // A vote while its ballots are being entered.
 import time { Date }
+import ../rules/member { could_attend }
 import ../rules/register { Register, unused_id }
 import ../rules/tally { Choice }
 import ../rules/vote { Vote }
@@ -18,9 +19,39 @@ pub fn draft_of(vote: Vote) -> VoteDraft {
   VoteDraft { id: vote.id, bill: vote.bill, question: vote.question, day: vote.day }
 }
 
+// The ballot that this member should end up with, where `saved` is the one that's on record.
+spec fn VoteDraft.ballot_of(
+  self,
+  register: Register,
+  id: Int,
+  day: Date,
+  saved: Choice?,
+) -> Choice? {
+  member = register.members.get(id) else return saved
+  entered = @entered.get(id) else return saved
+  if entered is none or could_attend(member, day) { entered } else { saved }
+}
+
 // Returns the vote as it would be saved, or none if it has no date. If the date was changed after a
 // ballot was entered, and its member couldn't attend on the new one, that ballot is left out.
 pub fn VoteDraft.vote(self, register: Register) -> Vote? {
+  claim (result is none) == (@day is none)
+  claim if result is some(it) { it.bill == @bill and it.day == @day }
+
+  // A new vote never takes the place of another.
+  claim if result is some(it) {
+    if @id is some(id) { it.id == id } else { not register.votes.has(it.id) }
+  }
+
+  // Only the ballots that were entered change, and none is recorded for someone who couldn't
+  // attend.
+  claim if result is some(it) {
+    every id: Int {
+      saved = if register.votes.get(it.id) is some(was) { was.ballots.get(id) } else { none }
+      it.ballots.get(id) == @ballot_of(register, id, it.day, saved)
+    }
+  }
+
   var vote = Vote {
     id: @id else unused_id(register.votes),
     bill: @bill,

@@ -7,19 +7,56 @@ import ./standing { Standing }
 
 pub const list_size = 5
 
+// Whether `other` is ranked, and no better than `share`.
+spec fn is_as_low(other: Share, share: Share, minimum: Minimum) -> Bool {
+  other.whole >= minimum and other.part * share.whole <= share.part * other.whole
+}
+
+spec fn is_named(share: Share, all: [Share], minimum: Minimum) -> Bool {
+  share.whole >= minimum
+    and share.part < share.whole
+    and all.count(other => is_as_low(other, share, minimum)) <= 5
+}
+
 // Whether a share is among the lowest few that are ranked. A tie that wouldn't fit is left out
 // whole, so nobody is named while someone with the same record isn't.
 pub fn is_among_lowest(share: Share, all: [Share], minimum: Minimum) -> Bool {
   // Nobody is singled out for a perfect record, or on too few votes.
   claim if result { share.part < share.whole and share.whole >= minimum }
+  claim result == is_named(share, all, minimum)
 
   share.whole >= minimum
     and share.rest() > 0
     and all.count(other => other.whole >= minimum and not other.beats(share)) <= list_size
 }
 
+// Nobody is named while a ranked member with the same record, or a worse one, isn't.
+pub proof fn naming_is_fair(named: Share, other: Share, all: [Share], minimum: Minimum) {
+  require is_named(named, all, minimum) and is_as_low(other, named, minimum)
+  claim is_named(other, all, minimum)
+
+  scaling_keeps_order(named.part, named.whole, other.whole)
+  scaling_keeps_order(other.part, other.whole, named.whole)
+  prove every it in all {
+    if is_as_low(it, other, minimum) { is_as_low(it, named, minimum) }
+  } by {
+    lowness_is_transitive(it, other, named, minimum)
+  }
+}
+
+proof fn lowness_is_transitive(a: Share, b: Share, c: Share, minimum: Minimum) {
+  require is_as_low(a, b, minimum) and is_as_low(b, c, minimum)
+  claim is_as_low(a, c, minimum)
+
+  scaling_keeps_order(a.part * b.whole, b.part * a.whole, c.whole)
+  scaling_keeps_order(b.part * c.whole, c.part * b.whole, a.whole)
+  scaling_keeps_order(c.part * a.whole, a.part * c.whole, b.whole)
+}
+
 // Returns the members who are lowest by a measure, the lowest first.
 pub fn lowest(all: [Standing], minimum: Minimum, measure: fn(Standing) -> Share) -> List<Standing> {
+  claim is_permutation(result, all.filter(it => is_named(measure(it), all.map(measure), minimum)))
+
   shares = all.map(measure)
   var found = all.filter(it => is_among_lowest(measure(it), shares, minimum))
   found.sort_with((a, b) => measure(b).beats(measure(a)))
@@ -62,4 +99,20 @@ test "a tie that doesn't fit is left out whole, and the unranked take no room" {
   expect all.filter(it => is_among_lowest(it, all, 10)).map(it => it.part) == [1, 2, 3, 4]
   expect all[1..].filter(it => is_among_lowest(it, all[1..], 10)).map(it => it.part)
     == [2, 3, 4, 5, 5]
+}
+
+test "at most five are named, the lowest first" (records: List<(u8, u8)>) {
+  all = records.map(((attended, missed)) => Standing {
+    member: Member { id: 1, name: "Someone" },
+    marks: [],
+    attendance: Share { part: attended % 4, whole: attended % 4 + missed % 4 },
+    loyalty: Share { part: 0, whole: 0 },
+    attendance_rank: none,
+    loyalty_rank: none,
+  })
+
+  // Any number of votes up to six divides 60 exactly.
+  named = lowest(all, 2, it => it.attendance)
+    .map(it => 60 * Int(it.attendance.part) / it.attendance.whole)
+  expect named.size <= 5 and named == named.sorted()
 }

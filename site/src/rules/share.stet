@@ -19,6 +19,13 @@ pub fn Share.permille(self) -> Int? {
     (rounded == 1000) == (@part == @whole) and (rounded == 0) == (@part == 0)
   }
 
+  // It's the nearest tenth, with a half rounded up, unless that would be one of those two.
+  claim if result is some(rounded) {
+    0 <= rounded <= 1000
+      and (rounded == 1 or (2 * rounded - 1) * @whole <= 2000 * @part)
+      and (rounded == 999 or 2000 * @part < (2 * rounded + 1) * @whole)
+  }
+
   if @whole == 0 { return none }
   if @part == 0 { return 0 }
   if @part == @whole { return 1000 }
