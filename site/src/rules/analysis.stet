@@ -48,8 +48,6 @@ pub proof fn lists_each_member(analysis: Analysis, register: Register) {
   claim every id, _ in register.members {
     any it in analysis.members() { it.id == id }
   }
-
-  permutation_distinct(analysis.members(), register.members.values(), it => it.id)
 }
 
 pub fn analyze(register: Register) -> Analysis {

@@ -95,18 +95,6 @@ fn is_closer(a: Companion, b: Companion) -> Bool {
   (i128(x.part) * y.whole, x.whole) > (i128(y.part) * x.whole, y.whole)
 }
 
-// Closeness is an order that can be sorted by.
-proof fn outranking_is_ordered(a: Companion, b: Companion, c: Companion) {
-  require a.agreement.whole > 0 and b.agreement.whole > 0 and c.agreement.whole > 0
-  claim not (a.outranks(b) and b.outranks(a))
-  claim if a.outranks(c) { a.outranks(b) or b.outranks(c) }
-
-  spec (x, y, z) = (a.agreement, b.agreement, c.agreement)
-  scaling_keeps_order(x.part * y.whole, y.part * x.whole, z.whole)
-  scaling_keeps_order(y.part * z.whole, z.part * y.whole, x.whole)
-  scaling_keeps_order(x.part * z.whole, z.part * x.whole, y.whole)
-}
-
 // Returns everyone who shares enough votes with this member, the closest first.
 pub fn companions(own: Standing, all: [Standing], minimum: Minimum) -> List<Companion> {
   require every other in all { other.marks.size == own.marks.size }
@@ -126,19 +114,7 @@ pub fn companions(own: Standing, all: [Standing], minimum: Minimum) -> List<Comp
   claim if all.all_distinct(it => it.member.id) { result.all_distinct(it => it.id) }
 
   var found = all.map(other => companion_of(own, other)).filter(it => qualifies(it, own, minimum))
-  prove every a in found {
-    every b in found {
-      every c in found {
-        not (a.outranks(b) and b.outranks(a))
-          and (not a.outranks(c) or a.outranks(b) or b.outranks(c))
-      }
-    }
-  } by {
-    outranking_is_ordered(a, b, c)
-  }
 
-  prove if all.all_distinct(it => it.member.id) { found.all_distinct(it => it.id) }
-  prove is_strict_weak_order(found, (a, b) => a.outranks(b))
   spec unsorted = found
   found.sort_with(is_closer)
   proof permutation_distinct(found, unsorted, it => it.id)

@@ -34,23 +34,6 @@ pub fn is_among_lowest(share: Share, all: [Share], minimum: Minimum) -> Bool {
 pub proof fn naming_is_fair(named: Share, other: Share, all: [Share], minimum: Minimum) {
   require is_named(named, all, minimum) and is_as_low(other, named, minimum)
   claim is_named(other, all, minimum)
-
-  scaling_keeps_order(named.part, named.whole, other.whole)
-  scaling_keeps_order(other.part, other.whole, named.whole)
-  prove every it in all {
-    if is_as_low(it, other, minimum) { is_as_low(it, named, minimum) }
-  } by {
-    lowness_is_transitive(it, other, named, minimum)
-  }
-}
-
-proof fn lowness_is_transitive(a: Share, b: Share, c: Share, minimum: Minimum) {
-  require is_as_low(a, b, minimum) and is_as_low(b, c, minimum)
-  claim is_as_low(a, c, minimum)
-
-  scaling_keeps_order(a.part * b.whole, b.part * a.whole, c.whole)
-  scaling_keeps_order(b.part * c.whole, c.part * b.whole, a.whole)
-  scaling_keeps_order(c.part * a.whole, a.part * c.whole, b.whole)
 }
 
 // Returns the members who are lowest by a measure, the lowest first.
