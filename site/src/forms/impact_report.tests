@@ -120,3 +120,22 @@ test "a correction on the front page is refused once another tab removes its mem
   expect tab.texts(css("dialog .alert")) == ["That member is no longer in the register."]
   expect tab.is_disabled("Save")
 }
+
+test "the preview gives an attendance rank before and after" {
+  tab = open_small("/members/2")
+  tab.click("Add a leave")
+  tab.type("First day", "2025-01-20")
+  tab.type("Last day, if known", "2025-01-20")
+  expect tab.texts(css(".effect summary"))
+    == ["Cat Attendance 80.0% (4 of 5) → 100% (4 of 4) Attendance rank 5th → 1st"]
+}
+
+test "the preview lists the changes in every party's position, in order of date" {
+  tab = open_small("/members/3")
+  correct_defection(tab)
+  tab.type("First day", "2025-01-05")
+  expect tab.texts(css(".shift")) == [
+    "Blue on Roads Bill: Vote 5, Jan 5, 2025 No (0 aye, 1 no) → Split evenly (1 aye, 1 no)",
+    "Red on Roads Bill: Vote 10, Jan 10, 2025 Split evenly (2 aye, 2 no) → Aye (2 aye, 1 no)",
+  ]
+}

@@ -29,6 +29,14 @@ test "an unranked member is last, whichever way the table is sorted" {
   }
 }
 
+test "those who are unranked for loyalty are last, whichever way that's sorted" {
+  tab = open_small("/members")
+  for _ in 0..2 {
+    tab.click(css("th button", text: "Loyalty"))
+    expect column_texts(tab, 1)[4..].sorted() == ["Bob", "Fay", "Gus"]
+  }
+}
+
 test "the search is still there after a visit to a member" {
   tab = open_small("/members")
   tab.type("Search", "blue")

@@ -1,5 +1,7 @@
 import test_tabs { css, open_tab, wait }
-import ../fixture { open_small, open_with, style_of }
+import ../fixture { open_small, open_with, small_parliament, style_of }
+import ../rules/helpers { jan, member_of }
+import ../rules/party_history { Membership }
 import ../rules/register { Register }
 
 with test_tabs
@@ -64,4 +66,11 @@ test "a wronged member's line runs from the simple figure to the fair one" {
 test "the newest change of party is listed first" {
   expect open_tab("/").texts(css(".crossings button"))
     == ["Apr 13, 2026", "Mar 2, 2026", "Dec 1, 2025", "Oct 20, 2025", "Oct 20, 2025"]
+}
+
+test "a second membership of the same party isn't a crossing" {
+  var register = small_parliament(), member = member_of(7, 1)
+  member.parties.add(Membership { since: jan(20), party: 1 })
+  register.put_member(member)
+  expect open_with(register, "/").texts(css(".crossings a")) == ["Dan"]
 }

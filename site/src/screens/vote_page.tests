@@ -47,3 +47,15 @@ test "a ballot from someone on leave is pointed out, and isn't counted" {
   )
   expect tab.texts(css(".score")) == ["2–3 Lost"]
 }
+
+test "a party that mostly abstained has that position, and one with no majority has none" {
+  var register = small_parliament()
+  register.put_vote(vote_on(26, "AAYYAA-"))
+  register.put_vote(vote_on(7, "YYNA---"))
+  tab = open_with(register, "/votes/126")
+  expect tab.texts(css(".position")) == ["Abstain", "Abstain"]
+  expect tab.attribute(css(".party-red.seat:has(.rebel)"), "data-tip")
+    == "Cat: Aye, while Red abstained."
+  tab.visit("/votes/107")
+  expect tab.texts(css(".position")) == ["No majority", "Nobody voted"]
+}

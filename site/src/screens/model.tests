@@ -1,0 +1,50 @@
+// Reads the screens back on generated parliaments, and compares them with the plain model.
+import test_tabs { css }
+import ../fixture { open_with }
+import ../rules/model { Day, Person, cast_in, line_of, parliament_of }
+import ../rules/tally { Choice }
+
+with test_tabs
+
+const sides: List<Int?> = [1, 2, none]
+
+fn count_text(cast: [Choice]) -> Text {
+  abstentions = cast.count(it => it == :abstain)
+  "{cast.count(it => it == :aye)} aye, {cast.count(it => it == :no)} no"
+    + if abstentions > 0 { ", {abstentions} abstained" } else { "" }
+}
+
+fn stance(people: [Person], party: Int, day: Int) -> Text {
+  if line_of(people, party, day) is some(line) { return line.name }
+  if cast_in(people, party, day).is_empty() { "silent" } else { "split" }
+}
+
+fn is_rebel(person: Person, people: [Person], day: Int) -> Bool {
+  line_of(people, person.party(day), day) is some(line)
+    and person.ballot(day) is some(own)
+    and own != line
+}
+
+test "a vote's page has the model's result, counts and rebels" (people: [Person; 7], day: Day) {
+  tab = open_with(parliament_of(people, 1), "/votes/{day - 2}")
+  cast = people.filter_map(it => it.ballot(day))
+  (ayes, noes) = (cast.count(it => it == :aye), cast.count(it => it == :no))
+  outcome = if cast.is_empty() { "No ballots" } else if ayes > noes { "Carried" } else { "Lost" }
+  expect tab.texts(css(".score")) == ["{ayes}–{noes} {outcome}"]
+
+  seated = sides.filter(party => people.any(it => it.seated <= day and it.party(day) == party))
+  expect tab.texts(css(".count")) == seated.map(party => count_text(cast_in(people, party, day)))
+  expect tab.count(css(".seat .rebel")) == people.count(it => is_rebel(it, people, day))
+}
+
+test "the parties' squares have the model's positions and rebels" (people: [Person; 7]) {
+  tab = open_with(parliament_of(people, 1), "/parties")
+  for (party, color) in [(1, "red"), (2, "blue")] {
+    for day in 2..=7 {
+      square = ".party-{color} a[href='/votes/{day - 2}']"
+      expect tab.attribute(css(square), "data-stance") == stance(people, party, day)
+      expect (tab.count(css("{square}.has-rebels")) == 1)
+        == people.any(it => it.party(day) == party and is_rebel(it, people, day))
+    }
+  }
+}
