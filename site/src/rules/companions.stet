@@ -14,7 +14,7 @@ pub fn both_voted(a: Mark, b: Mark) -> Bool { a.did_vote() and b.did_vote() }
 
 pub fn voted_alike(a: Mark, b: Mark) -> Bool { a.did_vote() and a.seat.ballot == b.seat.ballot }
 
-// The specs below read the ballots themselves, so they share no mistake with the two tests above.
+// The specs below read the ballots themselves, so they share no mistake with the functions above.
 
 pub spec fn shared_votes(a: [Mark], b: [Mark]) -> Int {
   range_list(0, min(a.size, b.size))

@@ -136,6 +136,7 @@ pub fn effects(before: Analysis, after: Analysis) -> List<Effect> {
   }
 
   claim every effect in result { effect.before != effect.after or effect.changes_companions }
+  claim result.all_distinct(effect => effect.member)
 
   changes_companions = companion_changes(before, after)
   all = List.filled_by(before.standings.size, at => {
