@@ -182,7 +182,14 @@ pub fn division_of(vote: Vote, register: Register) -> Division {
 }
 
 // Everyone who was in office, a party at a time.
-pub fn Division.voters(self) -> List<Voter> { @benches.flat_map(bench => bench.voters) }
+pub fn Division.voters(self) -> List<Voter> {
+  claim result.size == @benches.sum(bench => bench.voters.size)
+  claim every bench in @benches {
+    every voter in bench.voters { result.has(voter) }
+  }
+
+  @benches.flat_map(bench => bench.voters)
+}
 
 pub fn Bench.rebels(self) -> List<Voter> {
   claim every voter: Voter {
