@@ -1,0 +1,31 @@
+// A form that's left open mustn't save its old values over what another tab has saved since.
+import test_tabs { BrowserTab, css, open_tab }
+import ../fixture { open_small }
+
+with test_tabs
+
+fn warnings(tab: BrowserTab) -> List<Text> { tab.texts(css(".toast[data-kind=warning]")) }
+
+test "correcting a ballot doesn't undo another tab's correction of the vote's date" {
+  first = open_small("/votes/105")
+  second = open_tab("/votes/105")
+  for tab in [first, second] { tab.click("Edit vote") }
+  second.type("Date", "2025-01-13")
+  second.click("Save")
+  first.click("Ann: No")
+  first.click("Save")
+  expect second.texts(css("main hgroup")) == ["Vote 5 Roads Bill · January 13, 2025"]
+  expect warnings(first).size == 1 and first.count(css("dialog")) == 1
+}
+
+test "a member's form doesn't rename whoever has their id in a register that's opened meanwhile" {
+  first = open_small("/members/3")
+  first.click("Edit member")
+  first.type("Constituency", "Docks")
+  second = open_tab("/method")
+  second.click("Restore the fictional parliament")
+  second.click("Replace")
+  first.click("Save")
+  second.visit("/members/3")
+  expect second.texts(css("main hgroup")) == ["Hanne Brandt Harbor Labor · Saltmarket"]
+}
