@@ -4,6 +4,7 @@ import extra/undo { History }
 import widgets/toasts
 import ./rules/analysis { analyze }
 import ./rules/change { Change, changed }
+import ./rules/heading { Heading }
 import ./rules/register { Register }
 import ./sample/sample { vellmark }
 
@@ -16,9 +17,10 @@ pub live register = @saved.value
 pub live is_unreadable = @saved.is_unreadable
 pub live analysis = analyze(@register)
 
-// Makes the change and says `done`, or else says why it can't be made and returns false.
-pub fn save(change: Change, done: Str) -> ignorable Bool {
-  before = @saved.change(it => replace(edit it, changed(it, change))) catch refused {
+// Makes the change and says `done`, or else says why it can't be made and returns false. A form
+// that edits or removes a record passes the heading that it was opened with.
+pub fn save(change: Change, done: Str, seen: Heading? = none) -> ignorable Bool {
+  before = @saved.change(it => replace(edit it, changed(it, change, seen: seen))) catch refused {
     toasts.show(refused.message, kind: :warning)
     return false
   }

@@ -1,5 +1,6 @@
 import router
 import time { Date }
+import ../rules/heading { heading_of }
 import ../rules/member { Member, newcomer }
 import ../rules/register { unused_id }
 import ../state
@@ -11,6 +12,7 @@ pub view MemberDialog(member: Member?, on.close) {
   var name = member?.name else ""
   var constituency = member?.constituency else ""
   var party: Int? = state.register.parties.keys().first()
+  var seen = if member is some(it) { heading_of(state.register, :member(it.id)) } else { none }
 
   // There's no default, since a wrong guess would blame them for votes before their time.
   var seated: Date? = none
@@ -26,14 +28,15 @@ pub view MemberDialog(member: Member?, on.close) {
   }
 
   fn rename(id: Int) {
-    if state.save(:rename_member(id, @name.trim(), @constituency.trim()), "Saved.") { on.close() }
+    if state.save(:rename_member(id, @name.trim(), @constituency.trim()), "Saved.", seen: @seen) {
+      on.close()
+    }
   }
 
   fn remove() {
     removed = member else return
-    if state.save(:remove_member(removed.id), "Removed {removed.name} and their ballots.") {
-      router.replace("/members")
-    }
+    done = "Removed {removed.name} and their ballots."
+    if state.save(:remove_member(removed.id), done, seen: @seen) { router.replace("/members") }
   }
 
   <FormDialog

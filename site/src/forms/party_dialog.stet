@@ -1,3 +1,4 @@
+import ../rules/heading { heading_of }
 import ../rules/register { Color, Party, unused_id }
 import ../state
 import ./form_dialog { FormDialog }
@@ -10,16 +11,17 @@ fn unused_color() -> Color {
 pub view PartyDialog(party: Party?, on.close) {
   var name = party?.name else ""
   var color = party?.color else unused_color()
+  var seen = if party is some(it) { heading_of(state.register, :party(it.id)) } else { none }
 
   fn save() {
     id = party?.id else unused_id(state.register.parties)
     entered = Party { id, name: @name.trim(), color: @color }
-    if state.save(:put_party(entered), "Saved {entered.name}.") { on.close() }
+    if state.save(:put_party(entered), "Saved {entered.name}.", seen: @seen) { on.close() }
   }
 
   fn remove() {
     removed = party else return
-    if state.save(:remove_party(removed.id), "Removed {removed.name}.") { on.close() }
+    if state.save(:remove_party(removed.id), "Removed {removed.name}.", seen: @seen) { on.close() }
   }
 
   <FormDialog

@@ -29,3 +29,29 @@ test "a member's form doesn't rename whoever has their id in a register that's o
   second.visit("/members/3")
   expect second.texts(css("main hgroup")) == ["Hanne Brandt Harbor Labor · Saltmarket"]
 }
+
+test "no form saves over another tab's edit, or removes its record, until it's opened again" {
+  (path, edit_button, theirs, mine, remove_button) = each(
+    ("/members/3", "Edit member", "Constituency", "Name", "Remove member"),
+    ("/votes", "Edit Roads Bill", "What it would do", "Title", "Remove bill"),
+    ("/votes/105", "Edit vote", "Question", "Question", "Remove vote"),
+    ("/parties", "Edit Red", "", "Name", "Remove party"),
+  )
+  first = open_small(path)
+  second = open_tab(path)
+  for tab in [first, second] { tab.click(edit_button) }
+  if theirs.is_empty() { second.click("teal") } else { second.type(theirs, "Theirs") }
+  second.click("Save")
+  stored = second.stored(:local, "register")
+
+  first.type(mine, "Mine")
+  first.click(each("Save", remove_button))
+  expect first.stored(:local, "register") == stored
+  expect first.has_text(css(".toast"), "changed in another tab") and first.value(mine) == "Mine"
+
+  first.click("Cancel")
+  first.click(edit_button)
+  first.type(mine, "Mine")
+  first.click("Save")
+  expect (second.stored(:local, "register") else "").contains("Mine")
+}

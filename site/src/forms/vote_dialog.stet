@@ -3,6 +3,7 @@ import router
 import widgets/dialog
 import ../parts/labels { PartyLabel, party_class }
 import ../rules/division { Bench, Division, division_of }
+import ../rules/heading { heading_of }
 import ../rules/tally { Choice }
 import ../state
 import ../words { outcome, party_name, position_text, tally_text }
@@ -17,17 +18,18 @@ fn label_of(ballot: Choice?) -> Str {
 
 pub view VoteDialog(initial: VoteDraft, on.close) {
   var draft = initial
+  var seen = if initial.id is some(id) { heading_of(state.register, :vote(id)) } else { none }
   live vote = @draft.vote(state.register)
 
   fn save() {
     entered = copy (@vote else return)
-    if not state.save(:put_vote(entered), "Saved the vote.") { return }
+    if not state.save(:put_vote(entered), "Saved the vote.", seen: @seen) { return }
     on.close()
     if initial.id is none { router.push("/votes/{entered.id}") }
   }
 
   fn remove() {
-    if state.save(:remove_vote(initial.id else return), "Removed the vote.") {
+    if state.save(:remove_vote(initial.id else return), "Removed the vote.", seen: @seen) {
       router.replace("/votes")
     }
   }

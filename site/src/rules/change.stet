@@ -1,4 +1,5 @@
 // Every way of changing the register. A change is a value, so it can be tried on a copy first.
+import ./heading { Heading, Record, heading_of }
 import ./member { Member }
 import ./name { Name }
 import ./register { Bill, Minimum, Party, Refusal, Register, drops_ballots, others_stay, sets }
@@ -84,9 +85,18 @@ pub spec fn Change.fits(self, register: Register) -> Bool {
 }
 
 // Returns the register with the change made, or fails with a sentence that says why it can't be.
-pub fn changed(register: Register, change: Change) -> Register {
+// `seen` is the record's heading when its form was opened, or none for a new record.
+pub fn changed(register: Register, change: Change, seen: Heading? = none) -> Register {
   claim succeeds == change.fits(register)
   claim if succeeds { change.turns(register, result) }
+
+  // Nobody saves over, or removes, a heading that they haven't seen.
+  claim if succeeds and change is not :replace(_) {
+    every record: Record {
+      was = heading_of(register, record)
+      was == seen or heading_of(result, record) == was
+    }
+  }
 
   // A correction changes one member's dates. Every other member, and every vote, is left alone.
   claim if succeeds and change is :revise(id, revision) {

@@ -5,6 +5,7 @@ import json
 import uploads
 import widgets/dialog
 import ../layout { Layout }
+import ../rules/heading { heading_of }
 import ../rules/register { Minimum, Register }
 import ../sample/sample { vellmark }
 import ../spreadsheet { figures_csv }
@@ -59,10 +60,11 @@ view Rules(minimum: Minimum) {
 view Settings(register: Register) {
   var name: Text = register.name
   var minimum: Minimum? = register.minimum
+  var seen = heading_of(register, :settings)
 
   fn save() {
     if @minimum is some(votes) and not @name.is_blank() {
-      state.save(:configure(@name.trim(), votes), "Saved the settings.")
+      state.save(:configure(@name.trim(), votes), "Saved the settings.", seen: @seen)
     }
   }
 
