@@ -22,6 +22,26 @@ pub type Change =
 
 pub data Refused { message: Text }
 
+// The record that the change adds, saves over or removes. A revision checks its own old entry.
+fn Change.record(self) -> Record? {
+  match self {
+    :put_member(member) => :member(member.id)
+    :rename_member(id, _, _) | :remove_member(id) => :member(id)
+    :put_party(party) => :party(party.id)
+    :remove_party(id) => :party(id)
+    :put_bill(bill) => :bill(bill.id)
+    :remove_bill(id) => :bill(id)
+    :put_vote(vote) => :vote(vote.id)
+    :remove_vote(id) => :vote(id)
+    :configure(_, _) => :settings
+    :revise(_, _) | :replace(_) => none
+  }
+}
+
+fn Change.is_overtaken(self, register: Register, seen: Heading?) -> Bool {
+  @record() is some(record) and heading_of(register, record) != seen
+}
+
 spec fn Change.sets_members(self, was: Map<Int, Member>, now: Map<Int, Member>) -> Bool {
   match self {
     :revise(id, revision) => was.get(id) is some(member)
@@ -87,7 +107,7 @@ pub spec fn Change.fits(self, register: Register) -> Bool {
 // Returns the register with the change made, or fails with a sentence that says why it can't be.
 // `seen` is the record's heading when its form was opened, or none for a new record.
 pub fn changed(register: Register, change: Change, seen: Heading? = none) -> Register {
-  claim succeeds == change.fits(register)
+  claim succeeds == (change.fits(register) and not change.is_overtaken(register, seen))
   claim if succeeds { change.turns(register, result) }
 
   // Nobody saves over, or removes, a heading that they haven't seen.
@@ -103,6 +123,10 @@ pub fn changed(register: Register, change: Change, seen: Heading? = none) -> Reg
     identical(result.votes, register.votes)
       and others_stay(register.members, result.members, id)
       and identical(result.members[id], revised(register.members[id], revision))
+  }
+
+  if change.is_overtaken(register, seen) {
+    fail Refused { message: "This has been changed in another tab. Close it and open it again." }
   }
 
   var next = register
