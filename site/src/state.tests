@@ -1,5 +1,7 @@
+import json
 import test_tabs { BrowserTab, css, open_tab }
 import ./fixture { open_small }
+import ./rules/register { Register }
 
 with test_tabs
 
@@ -21,4 +23,35 @@ test "Undo in a tab that couldn't save leaves another tab's work alone" {
   first.click("Undo")
   expect shown_bills(first) == ["Roads Bill"]
   expect shown_bills(second) == ["Docks Bill", "Roads Bill"]
+}
+
+fn stored_bills(tab: BrowserTab) -> List<Text> {
+  stored = json.try_decode<Register>(tab.stored(:local, "register") else "")
+    else panic("only the page has written to storage")
+  stored.bills.values().map(bill => "{bill.title}").sorted()
+}
+
+type Move = add | undo | redo
+
+data Step { is_in_first: Bool, is_storage_full: Bool, move: Move }
+
+// A new bill's title begins with the number of the tab that added it.
+fn take_step(tab: BrowserTab, step: Step, at: Int) {
+  tab.set_storage_full(step.is_storage_full)
+  match step.move {
+    :add => add_bill(tab, "{tab.number}.{at}")
+    :undo => if tab.is_enabled("Undo") { tab.click("Undo") }
+    :redo => if tab.is_enabled("Redo") { tab.click("Redo") }
+  }
+}
+
+test "a tab never takes from storage what it didn't put there" (steps: [Step; 6]) {
+  set_time_limit(2m)
+  (first, second) = (open_small("/votes"), open_tab("/votes"))
+  for at, step in steps {
+    tab = if step.is_in_first { first } else { second }
+    others = stored_bills(tab).filter(title => not title.starts_with("{tab.number}."))
+    take_step(tab, step, at)
+    expect others.all(title => stored_bills(tab).has(title))
+  }
 }
