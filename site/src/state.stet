@@ -32,12 +32,18 @@ pub fn save(change: Change, done: Str, seen: Heading? = none) -> ignorable Bool 
   true
 }
 
+// `set` would erase another tab's work that this one hasn't heard of, as after a save that failed.
+fn restore(version: Register) {
+  shown = copy @register
+  @saved.change(it => if it == shown { it = copy version })
+}
+
 pub fn undo() {
   var shown = copy @register
-  if @history.undo(edit shown) { @saved.set(shown) }
+  if @history.undo(edit shown) { restore(shown) }
 }
 
 pub fn redo() {
   var shown = copy @register
-  if @history.redo(edit shown) { @saved.set(shown) }
+  if @history.redo(edit shown) { restore(shown) }
 }

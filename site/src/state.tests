@@ -21,8 +21,7 @@ test "Undo in a tab that couldn't save leaves another tab's work alone" {
   first.set_storage_full(false)
   add_bill(second, "Docks Bill")
   first.click("Undo")
-  expect shown_bills(first) == ["Roads Bill"]
-  expect shown_bills(second) == ["Docks Bill", "Roads Bill"]
+  for tab in [first, second] { expect shown_bills(tab) == ["Docks Bill", "Roads Bill"] }
 }
 
 fn stored_bills(tab: BrowserTab) -> List<Text> {
