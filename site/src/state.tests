@@ -1,5 +1,5 @@
 import json
-import test_tabs { BrowserTab, css, open_tab }
+import test_tabs { BrowserTab, css, open_tab, wait }
 import ./fixture { open_small }
 import ./rules/register { Register }
 
@@ -22,6 +22,24 @@ test "Undo in a tab that couldn't save leaves another tab's work alone" {
   add_bill(second, "Docks Bill")
   first.click("Undo")
   for tab in [first, second] { expect shown_bills(tab) == ["Docks Bill", "Roads Bill"] }
+}
+
+fn says_unsaved(tab: BrowserTab) -> Bool {
+  tab.texts(css("main > .alert")).any(it => it.contains("aren't saved"))
+}
+
+test "a change that couldn't be saved is still pointed out after the first notice has gone" {
+  tab = open_small("/votes")
+  tab.set_storage_full(true)
+  add_bill(tab, "Canals Bill")
+  tab.click("Dismiss")
+  add_bill(tab, "Docks Bill")
+  expect tab.is_visible("Your changes couldn't be saved on this device.")
+  wait(1m)
+  tab.click("Method")
+  expect says_unsaved(tab)
+  tab.click("Download the register")
+  expect tab.downloads()[0].text().contains("Docks Bill")
 }
 
 fn stored_bills(tab: BrowserTab) -> List<Text> {
