@@ -62,7 +62,9 @@ fn take_step(tab: BrowserTab, step: Step, at: Int) {
   }
 }
 
-test "a tab never takes from storage what it didn't put there" (steps: [Step; 6]) {
+test "a tab never erases another's work, and says so whenever its own isn't saved" (
+  steps: [Step; 6],
+) {
   set_time_limit(2m)
   (first, second) = (open_small("/votes"), open_tab("/votes"))
   for at, step in steps {
@@ -70,5 +72,12 @@ test "a tab never takes from storage what it didn't put there" (steps: [Step; 6]
     others = stored_bills(tab).filter(title => not title.starts_with("{tab.number}."))
     take_step(tab, step, at)
     expect others.all(title => stored_bills(tab).has(title))
+    for it in [first, second] {
+      expect shown_bills(it) == stored_bills(it) or says_unsaved(it)
+    }
+
+    if step.move == :add {
+      expect says_unsaved(tab) == (shown_bills(tab) != stored_bills(tab))
+    }
   }
 }
