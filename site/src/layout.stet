@@ -50,6 +50,12 @@ pub view Layout(children: view()) {
           "Open a copy that you've downloaded, under Method."
         </p>
       }
+      if state.is_unsaved {
+        <p class="alert danger" role="alert">
+          "Your latest changes aren't saved, and will be lost when this tab is closed or reloaded. "
+          "The browser's storage may be full. To keep them, download the register, under Method."
+        </p>
+      }
       children()
     </main>
     <OpenFigure/>

@@ -11,11 +11,17 @@ import ./sample/sample { vellmark }
 pub var history = History<Register>.new(max_steps: 50)
 
 // After another tab's change, Undo would erase that tab's work, so the history starts over.
-live saved = storage.slot("register", vellmark, on.outside_change: @history.clear())
+live saved =
+  storage.slot("register", vellmark, shows_notice: false, on.outside_change: @history.clear())
 
 pub live register = @saved.value
 pub live is_unreadable = @saved.is_unreadable
+pub live is_unsaved = @saved.has_failed
 pub live analysis = analyze(@register)
+
+fn warn_unsaved() {
+  toasts.show("Your changes couldn't be saved on this device.", kind: :warning)
+}
 
 // Makes the change and says `done`, or else says why it can't be made and returns false. A form
 // that edits or removes a record passes the heading that it was opened with.
@@ -26,9 +32,7 @@ pub fn save(change: Change, done: Str, seen: Heading? = none) -> ignorable Bool 
   }
 
   if before != @saved.value { @history.record(before) }
-
-  // The slot has its own notice for a save that failed.
-  if not @saved.has_failed { toasts.show(done, kind: :success) }
+  if @is_unsaved { warn_unsaved() } else { toasts.show(done, kind: :success) }
   true
 }
 
@@ -36,6 +40,7 @@ pub fn save(change: Change, done: Str, seen: Heading? = none) -> ignorable Bool 
 fn restore(version: Register) {
   shown = copy @register
   @saved.change(it => if it == shown { it = copy version })
+  if @is_unsaved { warn_unsaved() }
 }
 
 pub fn undo() {
