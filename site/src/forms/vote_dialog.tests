@@ -74,3 +74,13 @@ test "a removed vote comes back with Undo" {
   tab.click("Undo")
   expect tab.count(css("article li")) == 5
 }
+
+test "Back asks before it discards ballots" {
+  tab = open_small("/")
+  tab.click("Votes")
+  tab.click("Record a vote on Roads Bill")
+  tab.type("Date", "2025-01-28")
+  tab.click("All Red: Aye")
+  tab.back()
+  expect tab.address() == "/votes" and tab.texts(css(".total")) == ["Carried: 3 aye, 0 no"]
+}
