@@ -1,5 +1,6 @@
 // Adds, corrects or removes one of a member's dates, and shows what that would change before it's
 // saved.
+import router
 import widgets/dialog
 import ../parts/timeline { Timeline, TimelineKey }
 import ../rules/analysis { Analysis, analyze }
@@ -7,6 +8,7 @@ import ../state
 import ./date_draft { DateDraft }
 import ./day_slider { DaySlider }
 import ./fields { PartyField }
+import ./form_dialog { leaving_question }
 import ./impact_report { ImpactReport }
 
 pub view DateDialog(initial: DateDraft, on.close) {
@@ -20,6 +22,12 @@ pub view DateDialog(initial: DateDraft, on.close) {
     "Add"
   } else {
     "Correct"
+  }
+
+  task keep_entries {
+    run while @draft != initial
+
+    await router.ask_before_leaving(leaving_question)
   }
 
   fn save() {

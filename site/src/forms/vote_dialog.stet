@@ -52,6 +52,7 @@ pub view VoteDialog(initial: VoteDraft, on.close) {
     noun="vote"
     is_new={initial.id is none}
     is_wide={true}
+    has_entries={@draft.entered.size > 0}
     can_save={@vote is not none and not @draft.question.is_blank()}
     on.save={save()}
     on.remove={remove()}
