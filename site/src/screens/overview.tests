@@ -1,6 +1,7 @@
 import test_tabs { css, open_tab, wait }
 import ../fixture { open_small, open_with, small_parliament, style_of }
-import ../rules/helpers { jan, member_of }
+import ../rules/helpers { days, jan, member_of, register_of, vote_on }
+import ../rules/member { Leave, Member }
 import ../rules/party_history { Membership }
 import ../rules/register { Register }
 
@@ -73,4 +74,11 @@ test "a second membership of the same party isn't a crossing" {
   member.parties.add(Membership { since: jan(20), party: 1 })
   register.put_member(member)
   expect open_with(register, "/").texts(css(".crossings a")) == ["Dan"]
+}
+
+test "a member who was on leave for every vote is wronged by a simple table" {
+  away = Member { ..member_of(1, 1), leaves: [Leave { period: days(1, 31) }] }
+  tab = open_with(register_of([member_of(0, 1), away], [vote_on(5, "Y"), vote_on(6, "Y")]), "/")
+  expect tab.texts(css(".wronged > p, .wronged li > div")) == ["Member 1 On leave for 2 votes"]
+  expect tab.texts(css(".wronged button")) == ["0.0%", "–"]
 }
