@@ -1,4 +1,5 @@
 // The short lists on the front page.
+import ./analysis { Analysis }
 import ./member { Member }
 import ./party_history { Membership }
 import ./register { Minimum }
@@ -51,8 +52,21 @@ fn understatement(standing: Standing) -> Int {
   (standing.attendance.permille() else 0) - (standing.simple_attendance().permille() else 0)
 }
 
-pub fn most_wronged(all: [Standing]) -> List<Standing> {
-  all
+pub fn most_wronged(analysis: Analysis) -> List<Standing> {
+  claim result.size <= 5
+  claim every it in result { it.attendance.whole < analysis.votes.size }
+
+  // While there's room, everyone who couldn't attend some vote is listed, unless they also missed
+  // every vote that they could attend, and so have 0% either way.
+  claim if result.size < 5 {
+    every it in analysis.standings {
+      it.attendance.whole == analysis.votes.size
+        or (it.attendance.part == 0 and it.attendance.whole > 0)
+        or any listed in result { listed.member.id == it.member.id }
+    }
+  }
+
+  analysis.standings
     .filter(it => understatement(it) > 0)
     .sorted_by(it => -understatement(it))
     .first_items(list_size)

@@ -61,7 +61,7 @@ fn excuses(standing: Standing) -> Text {
 fn width_of(share: Share) -> F64 { F64(share.permille() else 0) / 10.0 }
 
 view Wronged() {
-  members = most_wronged(state.analysis.standings)
+  members = most_wronged(state.analysis)
 
   <section class="wronged">
     <hgroup>
