@@ -5,6 +5,7 @@ import ./party_history { Membership }
 import ./register { Minimum }
 import ./share { Share }
 import ./standing { Standing }
+import ./vote { Mark }
 
 pub const list_size = 5
 
@@ -52,6 +53,12 @@ fn understatement(standing: Standing) -> Int {
   (standing.attendance.permille() else 0) - (standing.simple_attendance().permille() else 0)
 }
 
+// Someone who couldn't attend any vote has no figure, where a simple table gives them 0%.
+fn is_wronged(standing: Standing) -> Bool {
+  (fair, simple) = (standing.attendance, standing.simple_attendance())
+  if fair.whole == 0 { simple.whole > 0 } else { fair.beats(simple) }
+}
+
 pub fn most_wronged(analysis: Analysis) -> List<Standing> {
   claim result.size <= 5
   claim every it in result { it.attendance.whole < analysis.votes.size }
@@ -66,8 +73,18 @@ pub fn most_wronged(analysis: Analysis) -> List<Standing> {
     }
   }
 
-  analysis.standings
-    .filter(it => understatement(it) > 0)
+  prove every it in analysis.standings {
+    if is_wronged(it) returns found {
+      found
+        == (it.attendance.whole < analysis.votes.size
+          and (it.attendance.part > 0 or it.attendance.whole == 0))
+    }
+  } by {
+    prove it.attendance.part == it.marks.count(Mark.did_vote)
+    prove it.attendance.whole <= analysis.votes.size
+  }
+
+  analysis.standings.filter(is_wronged)
     .sorted_by(it => -understatement(it))
     .first_items(list_size)
     .list()
