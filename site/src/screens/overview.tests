@@ -1,4 +1,4 @@
-import test_tabs { css, open_tab, wait }
+import test_tabs { BrowserTab, css, open_tab, wait }
 import ../fixture { open_small, open_with, small_parliament, style_of }
 import ../rules/helpers { days, jan, member_of, register_of, vote_on }
 import ../rules/member { Leave, Member }
@@ -81,4 +81,16 @@ test "a member who was on leave for every vote is wronged by a simple table" {
   tab = open_with(register_of([member_of(0, 1), away], [vote_on(5, "Y"), vote_on(6, "Y")]), "/")
   expect tab.texts(css(".wronged > p, .wronged li > div")) == ["Member 1 On leave for 2 votes"]
   expect tab.texts(css(".wronged button")) == ["0.0%", "–"]
+}
+
+const crowded = "More than 5 members share the lowest record, so none is singled out."
+
+// Opens a parliament of sixteen in which there's one vote, and so many members cast `ballot`.
+fn open_with_dissenters(count: Int, ballot: Str) -> BrowserTab {
+  members = List.filled_by(16, id => member_of(id, 1))
+  open_with(register_of(members, [vote_on(5, ballot.repeat(count) + "Y".repeat(16 - count))]), "/")
+}
+
+test "six members who never vote aren't passed off as nobody standing out" {
+  expect open_with_dissenters(6, "-").texts(css(".absent > p")) == [crowded]
 }
