@@ -94,3 +94,14 @@ fn open_with_dissenters(count: Int, ballot: Str) -> BrowserTab {
 test "six members who never vote aren't passed off as nobody standing out" {
   expect open_with_dissenters(6, "-").texts(css(".absent > p")) == [crowded]
 }
+
+test "a list says that nobody stands out only if no ranked member has lapsed" {
+  (list, other, ballot) = each((".absent", ".rebels", "-"), (".rebels", ".absent", "N"))
+  count = each(0..=7)
+  tab = open_with_dissenters(count, ballot)
+  clean = "No ranked member stands out."
+  expect tab.count(css("{list} li")) == if count <= 5 { count } else { 0 }
+  expect tab.texts(css("{list} > p")).join("")
+    == if count == 0 { clean } else if count > 5 { crowded } else { "" }
+  expect tab.texts(css("{other} > p")) == [clean]
+}
