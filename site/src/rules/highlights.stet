@@ -48,6 +48,12 @@ pub fn lowest(all: [Standing], minimum: Minimum, measure: fn(Standing) -> Share)
   found
 }
 
+// Whether any ranked member is short of a perfect record. If so, and `lowest` names nobody, then too
+// many are tied for last place.
+pub fn has_lapses(all: [Standing], minimum: Minimum, measure: fn(Standing) -> Share) -> Bool {
+  all.map(measure).any(share => share.whole >= minimum and share.rest() > 0)
+}
+
 // How far a simple table would understate the member's attendance, in tenths of a percent.
 fn understatement(standing: Standing) -> Int {
   (standing.attendance.permille() else 0) - (standing.simple_attendance().permille() else 0)

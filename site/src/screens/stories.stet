@@ -6,7 +6,7 @@ import ../forms/date_dialog { DateDialog }
 import ../forms/date_draft { DateDraft, draft_of }
 import ../parts/figure { Opens }
 import ../parts/labels { Gauge, MemberLink, PartyLabel, party_class }
-import ../rules/highlights { latest_crossings, lowest, most_wronged }
+import ../rules/highlights { has_lapses, latest_crossings, list_size, lowest, most_wronged }
 import ../rules/share { Share }
 import ../rules/standing { Standing }
 import ../rules/vote { Verdict }
@@ -14,8 +14,6 @@ import ../state
 import ../words { percent }
 
 pub view Stories() {
-  (all, minimum) = (state.analysis.standings, state.analysis.minimum)
-
   <div class="columns"><Wronged/><Crossings/></div>
   <div class="columns">
     <section class="absent">
@@ -23,27 +21,42 @@ pub view Stories() {
         <h2>"Lowest attendance"</h2>
         <p>"These members were in office and not on leave, but didn't vote."</p>
       </hgroup>
-      <Roll members={lowest(all, minimum, it => it.attendance)} is_loyalty={false}/>
+      <Roll is_loyalty={false}/>
     </section>
     <section class="rebels">
       <hgroup>
         <h2>"Most rebellious"</h2>
         <p>"These members sided least often with the party of the day."</p>
       </hgroup>
-      <Roll members={lowest(all, minimum, it => it.loyalty)} is_loyalty={true}/>
+      <Roll is_loyalty={true}/>
     </section>
   </div>
 }
 
-view Roll(members: [Standing], is_loyalty: Bool) {
-  if members.is_empty() { <p class="muted">"No ranked member stands out."</p> }
+fn measured(standing: Standing, is_loyalty: Bool) -> Share {
+  if is_loyalty { standing.loyalty } else { standing.attendance }
+}
+
+view Roll(is_loyalty: Bool) {
+  (all, minimum) = (state.analysis.standings, state.analysis.minimum)
+  members = lowest(all, minimum, it => measured(it, is_loyalty))
+
+  if members.is_empty() {
+    <p class="muted">
+      if has_lapses(all, minimum, it => measured(it, is_loyalty)) {
+        "More than {list_size} members share the lowest record, so none is singled out."
+      } else {
+        "No ranked member stands out."
+      }
+    </p>
+  }
   <ul class="list">
     for it in members key it.member.id {
       (id, party) = (it.member.id, it.member.parties.latest())
       <li class={party_class(party)}>
         <div><MemberLink id={id}/><small><PartyLabel party={party}/></small></div>
         <Opens figure={if is_loyalty { Figure.loyalty(id) } else { Figure.attendance(id) }}>
-          <Gauge share={if is_loyalty { it.loyalty } else { it.attendance }}/>
+          <Gauge share={measured(it, is_loyalty)}/>
         </Opens>
       </li>
     }
