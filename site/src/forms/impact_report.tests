@@ -139,3 +139,16 @@ test "the preview lists the changes in every party's position, in order of date"
     "Red on Roads Bill: Vote 10, Jan 10, 2025 Split evenly (2 aye, 2 no) → Aye (2 aye, 1 no)",
   ]
 }
+
+test "a rebellion that moves to another party changes both parties' unity" {
+  var register = small_parliament()
+  register.put_member(member_of(7, 2))
+  register.put_vote(vote_on(13, "YYYAN--N"))
+  tab = open_with(register, "/members/3")
+  correct_defection(tab)
+  tab.type("First day", "2025-01-15")
+  expect tab.texts(css("dialog h3"))
+    == ["No member's figures change", "Unity changes for 2 parties"]
+  expect tab.texts(css(".unity-change"))
+    == ["Red 80.0% (4 of 5) → 60.0% (3 of 5)", "Blue 50.0% (3 of 6) → 66.7% (4 of 6)"]
+}
