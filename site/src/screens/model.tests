@@ -2,7 +2,9 @@
 import test_tabs { css }
 import ../fixture { open_with }
 import ../rules/model { Day, Person, cast_in, line_of, parliament_of }
+import ../rules/share { Share }
 import ../rules/tally { Choice }
+import ../words { percent }
 
 with test_tabs
 
@@ -47,4 +49,30 @@ test "the parties' squares have the model's positions and rebels" (people: [Pers
         == people.any(it => it.party(day) == party and is_rebel(it, people, day))
     }
   }
+}
+
+// Returns how many votes a party was united in, and how many it had a position on.
+fn unity_of(people: [Person], party: Int) -> (Int, Int) {
+  days = [2, 3, 4, 5, 6, 7].filter(day => line_of(people, party, day) is not none)
+  (days.count(day => Set.of(cast_in(people, party, day)).size == 1), days.size)
+}
+
+fn unity_text(unity: (Int, Int)) -> Text {
+  (part, whole) = unity
+  if whole == 0 { "no votes" } else { "{percent(Share { part, whole })} ({part} of {whole})" }
+}
+
+test "a preview has each party whose unity changes in the model" (people: [Person; 7], moves: Day) {
+  set_time_limit(5m)
+  var corrected = people
+  corrected[0].moves = moves
+  expected = [(1, "Red"), (2, "Blue")].filter_map(((party, name)) => {
+    (was, now) = (unity_of(people, party), unity_of(corrected, party))
+    if was == now { none } else { some("{name} {unity_text(was)} → {unity_text(now)}") }
+  })
+
+  tab = open_with(parliament_of(people, 1), "/members/0")
+  tab.click(css(".dates li:nth-child(3) button"))
+  tab.type("First day", "2025-01-0{moves}")
+  expect tab.texts(css(".unity-change")) == expected
 }
