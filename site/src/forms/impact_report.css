@@ -1,5 +1,5 @@
 h3 { margin: 0 0 0.4rem; }
-details + h3, h3 + h3 { margin-top: 1.25rem; }
+details + h3, h3 + h3, ul + h3 { margin-top: 1.25rem; }
 details { margin: 0; }
 summary { font-weight: 400; }
 ul { margin: 0; padding: 0; list-style: none; }

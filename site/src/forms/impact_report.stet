@@ -2,7 +2,7 @@
 import locale
 import ../parts/labels { PartyLabel }
 import ../rules/analysis { Analysis }
-import ../rules/impact { Effect, Figures, Shift, effects, shifts }
+import ../rules/impact { Effect, Figures, Shift, effects, shifts, unity_changes }
 import ../rules/share { Share }
 import ../rules/vote { Verdict }
 import ../state
@@ -34,6 +34,7 @@ fn verdicts(analysis: Analysis, member: Int) -> List<Verdict> {
 pub view ImpactReport(member: Int, after: Analysis) {
   live all = effects(state.analysis, after).sorted_by(effect => effect.member != member)
   live moved = shifts(state.analysis, after, state.register.parties.keys())
+  live unities = unity_changes(state.analysis, after, state.register.parties.keys())
   live knock_on = @all.filter(effect => not effect.changes_counts())
 
   set_aside = after.standing(member).map(it => after.set_aside(it).size) else 0
@@ -45,8 +46,10 @@ pub view ImpactReport(member: Int, after: Analysis) {
     </p>
   }
   <h3 role="status">
-    if @all.is_empty() {
+    if @all.is_empty() and @unities.is_empty() {
       "Nobody's figures change"
+    } else if @all.is_empty() {
+      "No member's figures change"
     } else {
       "Figures change for {@all.size.with_noun("member", "members")}"
     }
@@ -63,6 +66,18 @@ pub view ImpactReport(member: Int, after: Analysis) {
     <h3>"{@moved.size.with_noun("party position changes", "party positions change")}"</h3>
     <ul>
       for at, shift in @moved key at { <ShiftRow shift={shift}/> }
+    </ul>
+  }
+  if not @unities.is_empty() {
+    <h3>"Unity changes for {@unities.size.with_noun("party", "parties")}"</h3>
+    <ul>
+      for it in @unities {
+        <li class="unity-change">
+          <PartyLabel party={it.party}/>
+          " "
+          <Arrow before={share_text(it.before)} after={share_text(it.after)}/>
+        </li>
+      }
     </ul>
   }
 }

@@ -13,7 +13,9 @@ test "moving a defection past a split vote shows everyone whose figures change, 
   tab = open_small("/members/3")
   correct_defection(tab)
   tab.type("First day", "2025-01-10")
-  expect tab.texts(css("dialog h3")) == ["Figures change for 4 members", "1 party position changes"]
+  expect tab.texts(css("dialog h3"))
+    == ["Figures change for 4 members", "1 party position changes", "Unity changes for 1 party"]
+  expect tab.texts(css(".unity-change")) == ["Red 75.0% (3 of 4) → 60.0% (3 of 5)"]
   expect tab.texts(css(".effect summary")) == [
     "Dan Loyalty 75.0% (3 of 4) → 80.0% (4 of 5) Loyalty rank 3rd → 4th",
     "Ann Loyalty 100% (4 of 4) → 100% (5 of 5)",
@@ -44,7 +46,8 @@ test "a move that swaps one rebellion for another says why the totals stay the s
   tab = open_with(register, "/members/3")
   correct_defection(tab)
   tab.type("First day", "2025-01-15")
-  expect tab.texts(css("dialog h3")) == ["Nobody's figures change"]
+  expect tab.texts(css("dialog h3"))
+      == ["No member's figures change", "Unity changes for 2 parties"]
     and tab.count(css(".same-totals")) == 1
 }
 

@@ -8,6 +8,7 @@ import ./revision { Revision }
 import ./share { Share }
 import ./standing { Standing }
 import ./tally { Choice, Tally }
+import ./unity { party_tallies, unity }
 import ./vote { Mark, Vote, has_majority, is_party_count }
 
 pub data Figures { attendance: Share, loyalty: Share, attendance_rank: Int?, loyalty_rank: Int? }
@@ -26,6 +27,8 @@ pub data Effect {
 
 // A party whose position on a vote has changed.
 pub data Shift { vote: Vote, party: Int, before: Tally, after: Tally }
+
+pub data UnityChange { key party: Int, before: Share, after: Share }
 
 fn figures_of(standing: Standing) -> Figures {
   Figures {
@@ -192,6 +195,18 @@ pub fn shifts(before: Analysis, after: Analysis, parties: [Int]) -> List<Shift> 
   }
 
   found
+}
+
+// Returns those of these parties whose unity has changed. It can though no position has, and no
+// member's figures have, as when a rebellion moves from one party to another.
+pub fn unity_changes(before: Analysis, after: Analysis, parties: [Int]) -> List<UnityChange> {
+  parties
+    .map(party => UnityChange {
+      party,
+      before: unity(party_tallies(before, party)),
+      after: unity(party_tallies(after, party)),
+    })
+    .filter(it => it.before != it.after)
 }
 
 // The analyses before and after any correction line up, as `effects` and `shifts` require.
