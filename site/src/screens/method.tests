@@ -111,3 +111,19 @@ test "a saved register that can't be read isn't passed over in silence" {
   tab.visit("/")
   expect tab.has_text(css(".alert"), "can't be read")
 }
+
+test "Undo brings a replaced register back for just as long as the dialog says" {
+  tab = open_small("/method")
+  tab.click("Start an empty register")
+  promise = tab.texts(css("dialog p"))[0]
+  tab.click("Replace")
+  changes = each(49, 50)
+  for minimum in 11..11 + changes {
+    tab.type("Votes needed to be ranked", "{minimum}")
+    tab.click("Save settings")
+  }
+
+  while tab.is_enabled("Undo") { tab.click("Undo") }
+  expect (tab.value("Name of the parliament") == "Test Assembly") == (changes < 50)
+  expect promise.contains("50 more changes") and promise.contains("another tab")
+}
