@@ -133,7 +133,8 @@ view ReplaceDialog(next: Register, on.close) {
     <p>
       "“{next.name}” has {next.members.size.with_noun("member", "members")} and "
       "{next.votes.size.with_noun("vote", "votes")}. It will take the place of the register in this "
-      "browser. Undo brings that back until you reload the page."
+      "browser, so download that first if you want to keep it. Undo brings it back only until you "
+      "reload the page, make {state.history.max_steps} more changes, or make one in another tab."
     </p>
     <div class="confirm-buttons">
       <button on.click={on.close()}>"Cancel"</button>
