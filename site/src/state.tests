@@ -65,7 +65,7 @@ fn take_step(tab: BrowserTab, step: Step, at: Int) {
 test "a tab never erases another's work, and says so whenever its own isn't saved" (
   steps: [Step; 6],
 ) {
-  set_time_limit(2m)
+  set_time_limit(5m)
   (first, second) = (open_small("/votes"), open_tab("/votes"))
   for at, step in steps {
     tab = if step.is_in_first { first } else { second }

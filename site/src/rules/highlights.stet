@@ -48,8 +48,8 @@ pub fn lowest(all: [Standing], minimum: Minimum, measure: fn(Standing) -> Share)
   found
 }
 
-// Whether any ranked member is short of a perfect record. If so, and `lowest` names nobody, then too
-// many are tied for last place.
+// Whether any ranked member is short of a perfect record. If so, and `lowest` names nobody, then
+// too many are tied for last place.
 pub fn has_lapses(all: [Standing], minimum: Minimum, measure: fn(Standing) -> Share) -> Bool {
   all.map(measure).any(share => share.whole >= minimum and share.rest() > 0)
 }
