@@ -1,5 +1,8 @@
 import test_tabs { css }
-import ../fixture { column_texts, open_small, open_with, small_parliament }
+import ../fixture {
+  attendance_of, column_texts, figures, four_reds, give_leave, move_start, open_small, open_with,
+  small_parliament,
+}
 import ../rules/helpers { vote_on }
 
 with test_tabs
@@ -58,4 +61,43 @@ test "a party that mostly abstained has that position, and one with no majority 
     == "Cat: Aye, while Red abstained."
   tab.visit("/votes/107")
   expect tab.texts(css(".position")) == ["No majority", "Nobody voted"]
+}
+
+test "a leave takes a ballot out of the party's count and the figures, but not out of the result" {
+  tab = open_with(four_reds(), "/")
+  give_leave(tab, 1, "2024-03-01")
+  tab.visit("/votes/1")
+  expect tab.texts(css(".score")) == ["2–1 Carried"]
+  expect tab.texts(css("main > .alert")) == [
+    "1 ballot is set aside, since the register says that Ben (on leave) couldn't attend. The result "
+      + "includes it, but no party's count or member's figures do. Either the ballot or the dates "
+      + "need correcting.",
+  ]
+  expect tab.texts(css(".count, .position")) == ["1 aye, 1 no", "Split evenly"]
+  tab.click("Edit vote")
+  expect tab.texts(css(".total")) == ["Carried: 2 aye, 1 no"]
+  tab.visit("/votes")
+  expect tab.texts(css(".result")) == ["Carried 2–1", "Carried 4–0"]
+  tab.visit("/members/2")
+  expect figures(tab)[3] == "0"
+  expect attendance_of(tab, 1)[0] == "1 of 1"
+}
+
+test "a vote whose ballots are all set aside keeps its result, and still counts" {
+  tab = open_with(four_reds(), "/")
+  for member in [0, 1] { give_leave(tab, member, "2024-03-01") }
+  for (member, entry, day) in [
+    (2, "Term", "2024-03-02"), (3, "Term", "2024-01-01"), (3, "Red", "2024-01-01"),
+  ] {
+    move_start(tab, member, entry, day)
+    tab.click("Save")
+  }
+
+  tab.visit("/votes/1")
+  expect tab.texts(css(".score")) == ["2–1 Carried"] and tab.texts(css(".count")) == ["0 aye, 0 no"]
+  expect tab.has_text(css("main > .alert"), "The result includes them")
+  tab.visit("/votes")
+  expect tab.texts(css(".result"))[0] == "Carried 2–1"
+  expect [0, 1, 2, 3].map(id => attendance_of(tab, id)[0])
+    == ["1 of 1", "1 of 1", "1 of 1", "1 of 2"]
 }
