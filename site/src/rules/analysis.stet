@@ -140,7 +140,7 @@ fn Analysis.tally_where(self, at: Size, is_included: fn(Seat) -> Bool) -> Tally 
 
 pub fn Analysis.tally(self, at: Size) -> Tally {
   require at < @votes.size
-  claim is_chamber_count(result, @members(), @votes[at])
+  claim is_chamber_count(result, @votes[at])
 
   @tally_where(at, _ => true)
 }

@@ -1,7 +1,9 @@
 // One vote as the chamber saw it: who sat where, and how each party divided.
 import time { Date }
+import ./change { Change }
 import ./member { Member, could_attend, held_office }
 import ./register { Register }
+import ./revision { Revision }
 import ./tally { Choice, Tally, tally_of }
 import ./vote {
   Mark, Vote, cast, is_chamber_count, is_party_count, order_is_ignored, party_ballots,
@@ -110,7 +112,7 @@ fn benches_of(seated: [Voter], parties: [Int?]) -> List<Bench> {
 // The vote needn't be in the register yet.
 pub fn division_of(vote: Vote, register: Register) -> Division {
   spec all = register.members.values()
-  claim is_chamber_count(result.tally, all, vote)
+  claim is_chamber_count(result.tally, vote)
   claim every bench in result.benches { is_party_count(bench.tally, all, vote, bench.party) }
   claim every bench in result.benches {
     every voter in bench.voters {
@@ -178,6 +180,17 @@ pub fn division_of(vote: Vote, register: Register) -> Division {
     tally: tally_among(seated),
     benches: benches_of(seated, parties),
     set_aside: everyone.filter(it => vote.ballots.has(it.id) and not it.mark.was_expected()),
+  }
+}
+
+// Correcting a term, a leave or a membership never changes any vote's result.
+pub proof fn corrections_keep_results(was: Register, now: Register, id: Int, revision: Revision) {
+  require Change.revise(id, revision).turns(was, now)
+  claim every vote_id, vote in was.votes {
+    now.votes.get(vote_id) is some(kept)
+      and if division_of(vote, was) returns before and division_of(kept, now) returns after {
+        before.tally == after.tally
+      }
   }
 }
 

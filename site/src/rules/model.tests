@@ -32,6 +32,11 @@ pub fn Person.ballot(self, day: Int) -> Choice? {
   if @could_vote(day) { @ballots[day - 2] } else { none }
 }
 
+// Every ballot that's on record for a day, even from someone who couldn't vote.
+pub fn recorded(people: [Person], day: Int) -> List<Choice> {
+  people.filter_map(it => it.ballots[day - 2])
+}
+
 // The ballots that count for a party on a day.
 pub fn cast_in(people: [Person], party: Int?, day: Int) -> List<Choice> {
   people.filter(it => it.party(day) == party).filter_map(it => it.ballot(day))

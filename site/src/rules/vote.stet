@@ -54,10 +54,9 @@ pub spec fn is_party_count(tally: Tally, members: [Member], vote: Vote, party: I
     and tally.abstentions == party_ballots(members, vote, party, :abstain)
 }
 
-pub spec fn is_chamber_count(tally: Tally, members: [Member], vote: Vote) -> Bool {
-  tally.ayes == members.count(member => cast(member, vote, :aye))
-    and tally.noes == members.count(member => cast(member, vote, :no))
-    and tally.abstentions == members.count(member => cast(member, vote, :abstain))
+// A result counts every ballot on record, whatever the register says of the member who cast it.
+pub spec fn is_chamber_count(tally: Tally, vote: Vote) -> Bool {
+  every choice: Choice { tally.count(choice) == vote.ballots.values().count(it => it == choice) }
 }
 
 pub spec fn has_majority(members: [Member], vote: Vote, party: Int, choice: Choice) -> Bool {
@@ -149,10 +148,6 @@ pub spec fn Mark.follows_from(self, tally: Tally) -> Bool {
 // Nothing that's said of a vote depends on the order that the members are listed in.
 pub proof fn order_is_ignored(a: [Member], b: [Member], vote: Vote) {
   require is_permutation(a, b)
-  claim every tally: Tally {
-    is_chamber_count(tally, a, vote) == is_chamber_count(tally, b, vote)
-  }
-
   claim every party: Int? {
     every choice: Choice {
       party_ballots(a, vote, party, choice) == party_ballots(b, vote, party, choice)

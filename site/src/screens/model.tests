@@ -1,7 +1,7 @@
 // Reads the screens back on generated parliaments, and compares them with the plain model.
 import test_tabs { css }
 import ../fixture { open_with }
-import ../rules/model { Day, Person, cast_in, line_of, parliament_of }
+import ../rules/model { Day, Person, cast_in, line_of, parliament_of, recorded }
 import ../rules/share { Share }
 import ../rules/tally { Choice }
 import ../words { percent }
@@ -27,12 +27,22 @@ fn is_rebel(person: Person, people: [Person], day: Int) -> Bool {
     and own != line
 }
 
-test "a vote's page has the model's result, counts and rebels" (people: [Person; 7], day: Day) {
-  tab = open_with(parliament_of(people, 1), "/votes/{day - 2}")
-  cast = people.filter_map(it => it.ballot(day))
+fn result_of(people: [Person], day: Int) -> (Text, Text) {
+  cast = recorded(people, day)
   (ayes, noes) = (cast.count(it => it == :aye), cast.count(it => it == :no))
   outcome = if cast.is_empty() { "No ballots" } else if ayes > noes { "Carried" } else { "Lost" }
-  expect tab.texts(css(".score")) == ["{ayes}–{noes} {outcome}"]
+  (outcome, "{ayes}–{noes}")
+}
+
+test "a bill lists every vote with the model's result" (people: [Person; 7]) {
+  expect open_with(parliament_of(people, 1), "/votes").texts(css(".result"))
+    == [2, 3, 4, 5, 6, 7].map(day => result_of(people, day)).map(it => "{it.0} {it.1}")
+}
+
+test "a vote's page has the model's result, counts and rebels" (people: [Person; 7], day: Day) {
+  tab = open_with(parliament_of(people, 1), "/votes/{day - 2}")
+  (outcome, score) = result_of(people, day)
+  expect tab.texts(css(".score")) == ["{score} {outcome}"]
 
   seated = sides.filter(party => people.any(it => it.seated <= day and it.party(day) == party))
   expect tab.texts(css(".count")) == seated.map(party => count_text(cast_in(people, party, day)))
