@@ -3,8 +3,8 @@ import ./companions { Companion, can_be_companion, closest_count, companions }
 import ./member { Member, could_attend }
 import ./register { Minimum, Register }
 import ./standing { Standing, standings }
-import ./tally { Choice, Tally }
-import ./vote { Mark, Seat, Vote, is_chamber_count, is_party_count }
+import ./tally { Tally }
+import ./vote { Mark, Vote, is_party_count }
 
 // The votes are in order of date, and the members in order of name.
 pub type Analysis {
@@ -120,31 +120,7 @@ pub fn Analysis.set_aside(self, own: Standing) -> List<Vote> {
   )
 }
 
-// Counts the ballots in the vote at this place in `votes`, from the seats that are `is_included`.
-fn Analysis.tally_where(self, at: Size, is_included: fn(Seat) -> Bool) -> Tally {
-  require at < @votes.size
-  claim every choice: Choice {
-    result.count(choice) == @standings.count(
-      it => is_included(it.marks[at].seat) and it.marks[at].seat.ballot == choice
-    )
-  }
-
-  var tally = Tally {}
-  for standing in @standings {
-    seat = standing.marks[at].seat
-    if is_included(seat) and seat.ballot is some(choice) { tally.add(choice) }
-  }
-
-  tally
-}
-
-pub fn Analysis.tally(self, at: Size) -> Tally {
-  require at < @votes.size
-  claim is_chamber_count(result, @votes[at])
-
-  @tally_where(at, _ => true)
-}
-
+// Counts a party's ballots in the vote at this place in `votes`.
 pub fn Analysis.party_tally(self, at: Size, party: Int) -> Tally {
   require at < @votes.size
   claim is_party_count(result, @members(), @votes[at], party)
@@ -154,5 +130,11 @@ pub fn Analysis.party_tally(self, at: Size, party: Int) -> Tally {
     if it.marks[at].seat.party == party { it.marks[at].follows_from(result) }
   }
 
-  @tally_where(at, seat => seat.party == party)
+  var tally = Tally {}
+  for standing in @standings {
+    seat = standing.marks[at].seat
+    if seat.party == party and seat.ballot is some(choice) { tally.add(choice) }
+  }
+
+  tally
 }

@@ -6,7 +6,7 @@ import ./register { Register }
 import ./revision { Revision }
 import ./tally { Choice, Tally, tally_of }
 import ./vote {
-  Mark, Vote, cast, is_chamber_count, is_party_count, order_is_ignored, party_ballots,
+  Mark, Vote, is_chamber_count, is_party_count, order_is_ignored, party_ballots,
 }
 
 pub data Voter { key id: Int, name: Text, mark: Mark }
@@ -57,11 +57,6 @@ proof fn seated_counts(everyone: [Voter], members: [Member], vote: Vote) {
   require is_roll(everyone, members, vote)
 
   spec seated = everyone.filter(it => it.mark.seat.duty != :out_of_office)
-  claim every choice: Choice {
-    seated.count(it => it.mark.seat.ballot == choice)
-      == members.count(member => cast(member, vote, choice))
-  }
-
   claim every party: Int? {
     every choice: Choice {
       seated.count(it => it.mark.seat.party == party and it.mark.seat.ballot == choice)
@@ -141,7 +136,7 @@ pub fn division_of(vote: Vote, register: Register) -> Division {
   claim result.benches.all_distinct(bench => bench.party)
   claim every bench in result.benches { bench.voters.all_distinct(voter => voter.id) }
 
-  // Just the ballots that aren't counted are pointed out.
+  // Just the ballots that are set aside are pointed out.
   claim every voter in result.set_aside {
     voter.is_true_of(all, vote) and vote.ballots.has(voter.id) and not voter.mark.was_expected()
   }
@@ -177,7 +172,7 @@ pub fn division_of(vote: Vote, register: Register) -> Division {
   }
 
   Division {
-    tally: tally_among(seated),
+    tally: vote.tally(),
     benches: benches_of(seated, parties),
     set_aside: everyone.filter(it => vote.ballots.has(it.id) and not it.mark.was_expected()),
   }

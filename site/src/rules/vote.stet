@@ -3,7 +3,7 @@ import json { Json }
 import time { Date }
 import ./member { Duty, Member, could_attend, held_office }
 import ./name { Name }
-import ./tally { Choice, Tally }
+import ./tally { Choice, Tally, tally_of }
 
 // `ballots` goes by the member's id. Someone who didn't vote has no entry.
 pub data Vote {
@@ -87,7 +87,15 @@ pub spec fn rebelled(members: [Member], member: Member, vote: Vote) -> Bool {
       or (choice != :abstain and has_majority(members, vote, party, :abstain)))
 }
 
-// A ballot that's recorded for a day on which the member couldn't attend is set aside.
+// The vote's result, as parliament decided it.
+pub fn Vote.tally(self) -> Tally {
+  claim is_chamber_count(result, self)
+
+  tally_of(@ballots.values())
+}
+
+// A ballot that's recorded for a day on which the member couldn't attend is set aside. It then
+// counts in the result, and in nothing else.
 pub fn Vote.seat_of(self, member: Member) -> Seat {
   duty = member.duty_on(@day)
   ballot = if duty == :expected { @ballots.get(member.id) } else { none }

@@ -12,8 +12,7 @@ test "the sample shows every verdict, and has a member who's too new to rank" {
 }
 
 test "no bill goes on after losing its second reading" {
-  analysis = analyze(vellmark)
-  for at, vote in analysis.votes {
-    if vote.question == "Second reading" { expect analysis.tally(at).is_carried() }
+  for _, vote in vellmark.votes {
+    if vote.question == "Second reading" { expect vote.tally().is_carried() }
   }
 }

@@ -93,7 +93,7 @@ view BillCard(bill: Bill) {
 
 view VoteRow(at: Size) {
   vote = state.analysis.votes.get(at) else return
-  tally = state.analysis.tally(at)
+  tally = vote.tally()
   rebels = state.analysis.standings.count(it => it.marks[at].verdict == :rebel)
 
   <li>

@@ -32,6 +32,12 @@ view Rules(minimum: Minimum) {
       "first and last days included. Abstaining is attending. A ballot that's on record for any "
       "other day is set aside, and pointed out."
     </p>
+    <h3>"The result is parliament's"</h3>
+    <p>
+      "A vote's result counts every ballot on record, so correcting a member's dates never changes "
+      "it. A ballot that's set aside counts for nothing else: not in a party's count or position, "
+      "nor in anyone's figures."
+    </p>
     <h3>"The party of the day"</h3>
     <p>
       "A membership runs from its first day until the next one begins. A member who changes party "

@@ -60,7 +60,8 @@ view SetAside(voters: [Voter]) {
 
   <p class="alert warning">
     "{voters.size.with_noun("ballot is", "ballots are")} set aside, since the register says that "
-    "{names} couldn't attend. Either the ballot or the dates need correcting."
+    "{names} couldn't attend. The result includes {if voters.size == 1 { "it" } else { "them" }}, "
+    "but no party's count or member's figures do. Either the ballot or the dates need correcting."
   </p>
 }
 

@@ -40,7 +40,7 @@ test "the chamber draws each seat in its party's color, with its ballot" {
     == "Fay: Abstain, while Blue voted aye."
 }
 
-test "a ballot from someone on leave is pointed out, and isn't counted" {
+test "a ballot from someone on leave is pointed out, and counts only in the result" {
   var register = small_parliament()
   register.put_vote(vote_on(15, "YYYNN-N"))
   tab = open_with(register, "/votes/115")
@@ -48,7 +48,7 @@ test "a ballot from someone on leave is pointed out, and isn't counted" {
     css(".alert"),
     "1 ballot is set aside, since the register says that Bob (on leave)",
   )
-  expect tab.texts(css(".score")) == ["2–3 Lost"]
+  expect tab.texts(css(".score")) == ["3–3 Lost"] and tab.texts(css(".count"))[0] == "2 aye, 0 no"
 }
 
 test "a party that mostly abstained has that position, and one with no majority has none" {
