@@ -1,5 +1,5 @@
 import ./rules/analysis { analyze }
-import ./rules/model { Person, cast_in, line_of, parliament_of }
+import ./rules/model { Person, cast_in, counted_days, line_of, parliament_of }
 import ./sample/sample { vellmark }
 
 test "a figure reads back from its slug" (figure: Figure) {
@@ -49,7 +49,7 @@ test "every kind of figure lists the model's votes, and they add up to it" (peop
     :unity(2),
   ] {
     evidence = evidence_for(figure, register, analysis) else panic("they're all in the register")
-    expected = [2, 3, 4, 5, 6, 7].map(day => (day, modeled(figure, people, day)))
+    expected = counted_days(people).map(day => (day, modeled(figure, people, day)))
     expect evidence.lines.map(it => (Int(it.vote.day.day), it.weight)) == expected
     expect evidence.share.part == expected.count(it => it.1 == :in_favor)
     expect evidence.share.whole

@@ -6,7 +6,7 @@ import ./standing { Standing, standings }
 import ./tally { Tally }
 import ./vote { Mark, Vote, is_party_count }
 
-// The votes are in order of date, and the members in order of name.
+// It has the votes that count, in order of date, and the members in order of name.
 pub type Analysis {
   pub readonly votes: List<Vote>,
   pub readonly standings: List<Standing>,
@@ -18,6 +18,8 @@ pub type Analysis {
   claim every it in @standings { it.has_true_loyalty(@members(), @votes) }
   claim every it in @standings { it.has_true_ranks(@standings, @minimum) }
   claim @standings.all_distinct(it => it.member.id)
+  // A vote with no ballots is in no figure, and makes nobody absent.
+  claim every vote in @votes { vote.counts() }
 
 pub spec fn Analysis.members(self) -> List<Member> { @standings.map(it => it.member) }
 
@@ -32,9 +34,9 @@ pub spec fn Analysis.has_rebels(self, at: Int, party: Int) -> Bool {
   }
 }
 
-// Whether it's counted over every member and every vote in the register, with that one's minimum.
+// Whether it's of the register's members, its votes that count and its minimum.
 pub spec fn Analysis.is_of(self, register: Register) -> Bool {
-  is_permutation(@votes, register.votes.values())
+  is_permutation(@votes, register.votes.values().filter(Vote.counts))
     and is_permutation(@members(), register.members.values())
     and @votes.sorted((a, b) => (a.day, a.id) < (b.day, b.id))
     and @members().sorted((a, b) => (a.name, a.id) < (b.name, b.id))

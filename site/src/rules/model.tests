@@ -1,6 +1,6 @@
 // Compares every figure with a slow, plain model, on small parliaments that are generated.
 import ./analysis { Analysis, analyze }
-import ./helpers { days, jan, member_of, register_of }
+import ./helpers { days, jan, member_of, register_of, vote_on }
 import ./impact { effects }
 import ./member { Leave, Member }
 import ./party_history { Membership }
@@ -37,6 +37,11 @@ pub fn recorded(people: [Person], day: Int) -> List<Choice> {
   people.filter_map(it => it.ballots[day - 2])
 }
 
+// The days whose votes count, which are those that have a ballot.
+pub fn counted_days(people: [Person]) -> List<Int> {
+  [2, 3, 4, 5, 6, 7].filter(day => not recorded(people, day).is_empty())
+}
+
 // The ballots that count for a party on a day.
 pub fn cast_in(people: [Person], party: Int?, day: Int) -> List<Choice> {
   people.filter(it => it.party(day) == party).filter_map(it => it.ballot(day))
@@ -52,7 +57,7 @@ pub fn line_of(people: [Person], party: Int?, day: Int) -> Choice? {
 // Returns the votes that the person could attend, attended, followed the party in and rebelled in.
 fn counts(person: Person, people: [Person]) -> (Int, Int, Int, Int) {
   var possible = 0, attended = 0, loyal = 0, rebel = 0
-  for day in 2..=7 {
+  for day in counted_days(people) {
     if person.could_vote(day) { possible += 1 }
     own = person.ballot(day) else continue
     attended += 1
@@ -97,6 +102,13 @@ test "attendance and loyalty match the model" (people: [Person; 7], minimum: Thr
       Int(it.rebellions()),
     ) == counts(people[id], people)
   }
+}
+
+test "a vote with no ballots changes nothing in an analysis" (people: [Person; 7], day: Day) {
+  var register = parliament_of(people, 1)
+  before = analyze(register)
+  register.put_vote(vote_on(day, ""))
+  expect analyze(register) == before
 }
 
 test "companions match the model" (people: [Person; 7], minimum: Threshold) {

@@ -87,6 +87,13 @@ pub spec fn rebelled(members: [Member], member: Member, vote: Vote) -> Bool {
       or (choice != :abstain and has_majority(members, vote, party, :abstain)))
 }
 
+// A vote counts once it has a ballot on record, even one that's set aside.
+pub fn Vote.counts(self) -> Bool {
+  claim result == any id: Int { @ballots.has(id) }
+
+  @ballots.size > 0
+}
+
 // The vote's result, as parliament decided it.
 pub fn Vote.tally(self) -> Tally {
   claim is_chamber_count(result, self)

@@ -1,7 +1,7 @@
 // Reads the screens back on generated parliaments, and compares them with the plain model.
 import test_tabs { css }
 import ../fixture { open_with }
-import ../rules/model { Day, Person, cast_in, line_of, parliament_of, recorded }
+import ../rules/model { Day, Person, cast_in, counted_days, line_of, parliament_of, recorded }
 import ../rules/share { Share }
 import ../rules/tally { Choice }
 import ../words { percent }
@@ -41,6 +41,11 @@ test "a bill lists every vote with the model's result" (people: [Person; 7]) {
 
 test "a vote's page has the model's result, counts and rebels" (people: [Person; 7], day: Day) {
   tab = open_with(parliament_of(people, 1), "/votes/{day - 2}")
+  if recorded(people, day).is_empty() {
+    expect tab.screen().contains("doesn't count yet") and not tab.screen().contains("Absent")
+    return
+  }
+
   (outcome, score) = result_of(people, day)
   expect tab.texts(css(".score")) == ["{score} {outcome}"]
 
@@ -52,7 +57,8 @@ test "a vote's page has the model's result, counts and rebels" (people: [Person;
 test "the parties' squares have the model's positions and rebels" (people: [Person; 7]) {
   tab = open_with(parliament_of(people, 1), "/parties")
   for (party, color) in [(1, "red"), (2, "blue")] {
-    for day in 2..=7 {
+    expect tab.count(css("li.party-{color} .square")) == counted_days(people).size
+    for day in counted_days(people) {
       square = ".party-{color} a[href='/votes/{day - 2}']"
       expect tab.attribute(css(square), "data-stance") == stance(people, party, day)
       expect (tab.count(css("{square}.has-rebels")) == 1)
