@@ -19,6 +19,9 @@ pub live is_unreadable = @saved.is_unreadable
 pub live is_unsaved = @saved.has_failed
 pub live analysis = analyze(@register)
 
+// Every vote, in order of date. The analysis has only those that count.
+pub live votes = @register.votes_by_date()
+
 fn warn_unsaved() {
   toasts.show("Your changes couldn't be saved on this device.", kind: :warning)
 }

@@ -85,7 +85,7 @@ view BallotSheet(division: Division, edit entered: Map<Int, Choice?>) {
   if division.benches.is_empty() { <p class="empty">"Nobody was in office on this day."</p> }
   <div class="benches">
     for at, bench in division.benches key at {
-      <BenchBallots bench={bench} entered={edit @entered}/>
+      <BenchBallots bench={bench} has_ballots={division.tally.total() > 0} entered={edit @entered}/>
     }
   </div>
   for voter in division.set_aside {
@@ -98,7 +98,8 @@ view BallotSheet(division: Division, edit entered: Map<Int, Choice?>) {
   }
 }
 
-view BenchBallots(bench: Bench, edit entered: Map<Int, Choice?>) {
+// Until the vote has a ballot, nobody is shown as absent unless they've been marked so here.
+view BenchBallots(bench: Bench, has_ballots: Bool, edit entered: Map<Int, Choice?>) {
   fn mark_all(ballot: Choice?) {
     for voter in bench.voters {
       if voter.mark.was_expected() { @entered[voter.id] = ballot }
@@ -118,9 +119,10 @@ view BenchBallots(bench: Bench, edit entered: Map<Int, Choice?>) {
       <div class="line">
         <span>{voter.name}</span>
         if voter.mark.was_expected() {
+          is_known = has_ballots or @entered.has(voter.id)
           <Choices
             who={voter.name}
-            chosen={label_of(voter.mark.seat.ballot)}
+            chosen={if is_known { label_of(voter.mark.seat.ballot) } else { "" }}
             on.pick={@entered[voter.id] = value}
           />
         } else {

@@ -17,7 +17,7 @@ pub type Analysis {
   claim every it in @standings { it.has_true_attendance(@votes) }
   claim every it in @standings { it.has_true_loyalty(@members(), @votes) }
   claim every it in @standings { it.has_true_ranks(@standings, @minimum) }
-  claim @standings.all_distinct(it => it.member.id)
+  claim @standings.all_distinct(it => it.member.id) and @votes.all_distinct(vote => vote.id)
   // A vote with no ballots is in no figure, and makes nobody absent.
   claim every vote in @votes { vote.counts() }
 
@@ -52,12 +52,22 @@ pub proof fn lists_each_member(analysis: Analysis, register: Register) {
   }
 }
 
+pub proof fn lists_each_vote(analysis: Analysis, register: Register) {
+  require analysis.is_of(register)
+  claim every vote in analysis.votes { identical(register.votes.get(vote.id), some(vote)) }
+  claim every _, vote in register.votes {
+    if vote.counts() {
+      any it in analysis.votes { identical(it, vote) }
+    }
+  }
+}
+
 pub fn analyze(register: Register) -> Analysis {
   claim result.is_of(register)
   claim result.standings.size == register.members.size
 
   members = register.members_by_name()
-  votes = register.votes.values().sorted_by(vote => (vote.day, vote.id))
+  votes = register.votes_by_date().filter(Vote.counts)
   found = standings(members, votes, register.minimum)
   Analysis { votes, standings: found, minimum: register.minimum }
 }

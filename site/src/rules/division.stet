@@ -5,9 +5,7 @@ import ./member { Member, could_attend, held_office }
 import ./register { Register }
 import ./revision { Revision }
 import ./tally { Choice, Tally, tally_of }
-import ./vote {
-  Mark, Vote, is_chamber_count, is_party_count, order_is_ignored, party_ballots,
-}
+import ./vote { Mark, Vote, is_chamber_count, is_party_count, order_is_ignored, party_ballots }
 
 pub data Voter { key id: Int, name: Text, mark: Mark }
 

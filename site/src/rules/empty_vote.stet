@@ -1,5 +1,5 @@
 // Adding, editing or removing a vote with no ballots changes no member's or party's figures.
-import ./analysis { Analysis }
+import ./analysis { Analysis, lists_each_vote }
 import ./change { Change }
 import ./register { Register }
 
@@ -26,4 +26,26 @@ pub proof fn changes_no_figure(
   require is_about_empty_vote(change, was) and change.turns(was, now)
   require before.is_of(was) and after.is_of(now)
   claim identical(before, after)
+
+  lists_each_vote(before, was)
+  lists_each_vote(after, now)
+  same_members_sorted(before.votes, after.votes, (a, b) => (a.day, a.id) < (b.day, b.id))
+  permutation_sorted(before.members(), after.members(), (a, b) => (a.name, a.id) < (b.name, b.id))
+  prove every at, it in before.standings {
+    other = after.standings[at]
+    identical(it.member, other.member)
+      and it.attendance == other.attendance
+      and it.loyalty == other.loyalty
+  }
+
+  prove every at, it in before.standings {
+    every i, mark in it.marks { mark == after.standings[at].marks[i] }
+  }
+
+  prove identical(
+    before.standings.map(it => it.attendance),
+    after.standings.map(it => it.attendance),
+  )
+  prove identical(before.standings.map(it => it.loyalty), after.standings.map(it => it.loyalty))
+  prove every at, it in before.standings { identical(it, after.standings[at]) }
 }

@@ -224,7 +224,6 @@ pub proof fn corrections_line_up(
   claim before.members().map(it => it.id) == after.members().map(it => it.id)
 
   prove identical(before.votes, after.votes) by {
-    permutation_distinct(after.votes, now.votes.values(), vote => vote.id)
     permutation_sorted(before.votes, after.votes, (a, b) => (a.day, a.id) < (b.day, b.id))
   }
 

@@ -64,6 +64,15 @@ pub fn Register.members_by_name(self) -> List<Member> {
   @members.values().sorted_by(member => (member.name[..], member.id))
 }
 
+// Returns every vote, including those that don't count yet.
+pub fn Register.votes_by_date(self) -> List<Vote> {
+  claim is_permutation(result, @votes.values())
+  claim result.all_distinct(vote => vote.id)
+  claim result.sorted((a, b) => (a.day, a.id) < (b.day, b.id))
+
+  @votes.values().sorted_by(vote => (vote.day, vote.id))
+}
+
 // Returns an id that none of these records has.
 pub fn unused_id<T>(records: Map<Int, T>) -> Int {
   claim not records.has(result)

@@ -56,7 +56,9 @@ pub spec fn is_party_count(tally: Tally, members: [Member], vote: Vote, party: I
 
 // A result counts every ballot on record, whatever the register says of the member who cast it.
 pub spec fn is_chamber_count(tally: Tally, vote: Vote) -> Bool {
-  every choice: Choice { tally.count(choice) == vote.ballots.values().count(it => it == choice) }
+  every choice: Choice {
+    tally.count(choice) == vote.ballots.values().count(it => it == choice)
+  }
 }
 
 pub spec fn has_majority(members: [Member], vote: Vote, party: Int, choice: Choice) -> Bool {

@@ -8,12 +8,13 @@ import ../forms/vote_draft { VoteDraft }
 import ../layout { Layout }
 import ../rules/register { Bill }
 import ../rules/tally { Tally }
+import ../rules/vote { Vote }
 import ../state
 import ../words { outcome }
 
-// Returns the places in the analysis of a bill's votes.
+// Returns the places of a bill's votes among all of them.
 fn places_of(bill: Bill) -> List<Size> {
-  votes = state.analysis.votes
+  votes = state.votes
   List.filled_by(votes.size, at => Size(at)).filter(at => votes[at].bill == bill.id)
 }
 
@@ -21,7 +22,7 @@ fn places_of(bill: Bill) -> List<Size> {
 fn listed(search: Str) -> List<Bill> {
   state.register.bills.values()
     .filter(bill => text_search.contains("{bill.title} {bill.summary}", search.trim()))
-    .sorted_by(bill => -(places_of(bill).last() else state.analysis.votes.size))
+    .sorted_by(bill => -(places_of(bill).last() else state.votes.size))
 }
 
 pub view Bills(edit search: Text = "") at "/votes" in Layout {
@@ -91,10 +92,15 @@ view BillCard(bill: Bill) {
   </article>
 }
 
+fn rebels_in(vote: Vote) -> Int {
+  at = state.analysis.votes.find_where(it => it.id == vote.id) else return 0
+  state.analysis.standings.count(it => it.marks[at].verdict == :rebel)
+}
+
 view VoteRow(at: Size) {
-  vote = state.analysis.votes.get(at) else return
+  vote = state.votes.get(at) else return
   tally = vote.tally()
-  rebels = state.analysis.standings.count(it => it.marks[at].verdict == :rebel)
+  rebels = rebels_in(vote)
 
   <li>
     <a href="/votes/{vote.id}">

@@ -38,6 +38,11 @@ view Rules(minimum: Minimum) {
       "it. A ballot that's set aside counts for nothing else: not in a party's count or position, "
       "nor in anyone's figures."
     </p>
+    <h3>"No ballots, no absences"</h3>
+    <p>
+      "Until a vote has a ballot on record, it counts in no figure, not even the simple table, and "
+      "nobody is absent from it. A vote whose ballots are all set aside does count."
+    </p>
     <h3>"The party of the day"</h3>
     <p>
       "A membership runs from its first day until the next one begins. A member who changes party "

@@ -44,11 +44,13 @@ pub view Overview() at "/" in Layout {
 
 view FirstSteps() {
   <div class="card">
-    <h2>"No votes yet"</h2>
+    <h2>
+      if state.votes.is_empty() { "No votes yet" } else { "No vote counts yet" }
+    </h2>
     <ol>
       <li><a href="/parties">"Add the parties."</a></li>
       <li><a href="/members">"Add the members,"</a>" with the day that each took office."</li>
-      <li><a href="/votes">"Add a bill,"</a>" and record its first vote."</li>
+      <li><a href="/votes">"Add a bill,"</a>" and record its first vote's ballots."</li>
     </ol>
   </div>
 }

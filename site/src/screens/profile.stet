@@ -33,7 +33,15 @@ pub view Profile(id: Int) at "/members/{id}" in Layout {
     <Figures standing={standing}/>
     <section>
       <h2>"Vote by vote"</h2>
-      if standing.marks.is_empty() { <p class="muted">"No votes have been recorded yet."</p> }
+      if standing.marks.is_empty() {
+        <p class="muted">
+          if state.votes.is_empty() {
+            "No votes have been recorded yet."
+          } else {
+            "No vote counts yet."
+          }
+        </p>
+      }
       <Timeline analysis={state.analysis} standing={standing}/>
       <TimelineKey standing={standing}/>
     </section>

@@ -16,9 +16,8 @@ import ../words { ballot_text, bill_title, party_name, position_text, tally_text
 pub view VotePage(id: Int) at "/votes/{id}" in Layout {
   var is_editing = false
 
-  if state.analysis.votes.find_where(vote => vote.id == id) is some(at) {
-    vote = state.analysis.votes[at]
-    division = division_of(vote, state.register)
+  if state.votes.find_where(vote => vote.id == id) is some(at) {
+    vote = state.votes[at]
     <title>"{vote_title(state.register, vote)} · Voting Record"</title>
     <header>
       <hgroup>
@@ -30,14 +29,13 @@ pub view VotePage(id: Int) at "/votes/{id}" in Layout {
         <button on.click={@is_editing = true}><Icon name={icons.pencil}/>"Edit vote"</button>
       </div>
     </header>
-    if not division.set_aside.is_empty() { <SetAside voters={division.set_aside}/> }
-    <div class="columns">
-      <div class="wide"><Chamber division={division}/></div>
-      <ul class="list benches" aria-label="Party positions">
-        for at_bench, bench in division.benches key at_bench { <BenchRow bench={bench}/> }
-      </ul>
-    </div>
-    <section><h2>"Every ballot"</h2><Ballots division={division}/></section>
+    if vote.counts() {
+      <Count division={division_of(vote, state.register)}/>
+    } else {
+      <p class="empty">
+        "No ballots are on record, so this vote doesn't count yet. Edit it to enter them."
+      </p>
+    }
     if @is_editing {
       <VoteDialog key={id} initial={draft_of(vote)} on.close={@is_editing = false}/>
     }
@@ -46,11 +44,22 @@ pub view VotePage(id: Int) at "/votes/{id}" in Layout {
   }
 }
 
+view Count(division: Division) {
+  if not division.set_aside.is_empty() { <SetAside voters={division.set_aside}/> }
+  <div class="columns">
+    <div class="wide"><Chamber division={division}/></div>
+    <ul class="list benches" aria-label="Party positions">
+      for at, bench in division.benches key at { <BenchRow bench={bench}/> }
+    </ul>
+  </div>
+  <section><h2>"Every ballot"</h2><Ballots division={division}/></section>
+}
+
 view Neighbors(at: Int) {
-  if state.analysis.votes.get(at - 1) is some(vote) {
+  if state.votes.get(at - 1) is some(vote) {
     <a class="button ghost" href="/votes/{vote.id}"><Icon name={icons.chevron_left}/>"Earlier"</a>
   }
-  if state.analysis.votes.get(at + 1) is some(vote) {
+  if state.votes.get(at + 1) is some(vote) {
     <a class="button ghost" href="/votes/{vote.id}">"Later"<Icon name={icons.chevron_right}/></a>
   }
 }
