@@ -1,6 +1,8 @@
 import json
 import test_tabs { BrowserTab, css, open_blank_tab, open_tab }
-import ../fixture { column_texts, figures, open_small, small_parliament }
+import ../fixture {
+  column_texts, figures, four_reds, give_leave, open_small, open_with, small_parliament,
+}
 import ../rules/helpers { days }
 import ../rules/member { Leave }
 
@@ -38,6 +40,27 @@ test "a file that isn't a sound register changes nothing" {
     open_file(tab, text)
     expect tab.has_text(css(".alert"), "That file isn't a register") and tab.is_disabled("Undo")
   }
+}
+
+test "a file with an unknown field is refused by that field's name, and changes nothing" {
+  tab = open_with(four_reds(), "/")
+  give_leave(tab, 1, "2024-03-01")
+  stored = tab.stored(:local, "register")
+  tab.visit("/method")
+  tab.click("Download the register")
+  file = tab.downloads()[0].text()
+  for (good, bad, name) in [
+    (`"leaves":[{`, `"leave":[{`, "leave"),
+    (`"first":"2024-03-15"`, `"first":"2024-03-15","end":"2024-03-20"`, "end"),
+  ] {
+    open_file(tab, file.replace(good, bad))
+    expect tab.count(css("dialog")) == 0 and tab.has_text(css(".alert"), "“{name}”")
+    expect tab.stored(:local, "register") == stored and tab.is_disabled("Undo")
+  }
+
+  open_file(tab, file)
+  tab.click("Replace")
+  expect tab.stored(:local, "register") == stored and tab.count(css(".alert")) == 0
 }
 
 // Opens a file in which Bob has his term twice, and a second leave inside his first.
