@@ -5,6 +5,7 @@ import json
 import uploads
 import widgets/dialog
 import ../layout { Layout }
+import ../register_file { read_register }
 import ../rules/heading { heading_of }
 import ../rules/register { Minimum, Register }
 import ../sample/sample { vellmark }
@@ -99,8 +100,8 @@ view DataFiles() {
     queue if running
 
     @problem = ""
-    opened = json.decode<Register>(await Files.read_text(file) else "") catch e {
-      @problem = "That file isn't a register, so nothing was changed. ({e})"
+    opened = read_register(await Files.read_text(file) else "") catch refused {
+      @problem = "That file isn't a register, so nothing was changed. ({refused.message})"
       return
     }
 
