@@ -1,4 +1,6 @@
 import ./fixture { small_parliament }
+import ./rules/model { Person, parliament_of }
+import ./rules/name { Name }
 import ./sample/sample { vellmark }
 
 // Returns why the file is refused, or nothing if it opens.
@@ -13,7 +15,9 @@ fn each_replaced(text: Str, from: Str, to: Str) -> List<Text> {
   List.filled_by(parts.size - 1, at => parts[..at + 1].join(from) + to + parts[at + 1..].join(from))
 }
 
-test "whatever the page downloads opens as it was" (register: Register) {
+test "whatever the page downloads opens as it was" (people: [Person; 7], name: Name) {
+  var register = parliament_of(people, 1)
+  register.name = name
   expect read_register(json.encode(register)) == register
 }
 
