@@ -1,5 +1,8 @@
 import test_tabs { BrowserTab, css }
 import ../fixture { attendance_of, four_reds, move_start, open_with }
+import ../rules/helpers { jan }
+import ../rules/model { Day, Person, counted_days, parliament_of }
+import ../rules/party_history { Membership }
 
 with test_tabs
 
@@ -48,4 +51,28 @@ test "someone whose first membership is as an independent has nothing pointed ou
   expect in_preview(tab).is_empty()
   tab.click("Save")
   expect on_page(tab).is_empty()
+}
+
+test "the preview and the page count the model's votes before a first membership" (
+  people: [Person; 2],
+  joins: Day,
+  is_in_party: Bool,
+) {
+  set_time_limit(5m)
+  var register = parliament_of(people, 1)
+  var member = copy (register.members.get(0) else panic("there's a member 0"))
+  member.parties.correct(1, Membership { since: jan(20), party: people[0].second_party })
+  register.put_member(member)
+
+  count = counted_days(people).count(day => day < joins and people[0].could_vote(day))
+  words = "no party for {count.with_noun("vote", "votes")}, before their first membership begins on Jan {joins}, 2025"
+  expected: List<Bool> = if is_in_party and count > 0 { [true] } else { [] }
+
+  tab = open_with(register, "/members/0")
+  tab.click(css(".dates li:nth-child(2) button"))
+  tab.type("Party", if is_in_party { "Red" } else { "Independent" })
+  tab.type("First day", "2025-01-0{joins}")
+  expect in_preview(tab).map(it => it.contains(words)) == expected
+  tab.click("Save")
+  expect on_page(tab).map(it => it.contains(words)) == expected
 }
