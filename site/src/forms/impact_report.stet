@@ -1,6 +1,7 @@
 // Shows whose figures a correction would change, and the votes that are the reason.
 import locale
 import ../parts/labels { PartyLabel }
+import ../parts/late_membership { LateMembershipNotice }
 import ../rules/analysis { Analysis }
 import ../rules/impact { Effect, Figures, Shift, effects, shifts, unity_changes }
 import ../rules/share { Share }
@@ -45,6 +46,7 @@ pub view ImpactReport(member: Int, after: Analysis) {
       "aside, as cast on a day when they couldn't attend."
     </p>
   }
+  <LateMembershipNotice analysis={after} id={member} is_preview={true}/>
   <h3 role="status">
     if @all.is_empty() and @unities.is_empty() {
       "Nobody's figures change"

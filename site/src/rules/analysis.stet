@@ -1,4 +1,5 @@
 // All the figures that follow from a register.
+import time { Date }
 import ./companions { Companion, can_be_companion, closest_count, companions }
 import ./member { Member, could_attend }
 import ./register { Minimum, Register }
@@ -130,6 +131,31 @@ pub fn Analysis.set_aside(self, own: Standing) -> List<Vote> {
   @votes.filter(
     vote => vote.ballots.has(own.member.id) and own.member.duty_on(vote.day) != :expected
   )
+}
+
+// A first membership that begins on `since`, after so many votes that its member could attend.
+pub data LateMembership { since: Date, votes: Size }
+
+// Returns none unless the member's first membership is in a party, and they could attend some vote
+// before it begins. They count as an independent in those votes, which is probably a slip.
+pub fn Analysis.late_membership(self, member: Member) -> LateMembership? {
+  claim (result is not none)
+    == (member.parties.memberships.first() is some(first)
+      and first.party is not none
+      and any vote in @votes { could_attend(member, vote.day) and vote.day < first.since })
+
+  // It gives the day on which they first have a party, and the votes that they have none for.
+  claim if result is some(late) {
+    member.parties.party_on(late.since) is not none
+      and (every day: Date { day >= late.since or member.parties.party_on(day) is none })
+      and late.votes
+        == @votes.count(vote => could_attend(member, vote.day) and vote.day < late.since)
+  }
+
+  joined = try member.parties.memberships.first()
+  if joined.party is none { return none }
+  votes = @votes.count(vote => vote.day < joined.since and member.duty_on(vote.day) == :expected)
+  if votes == 0 { none } else { LateMembership { since: joined.since, votes } }
 }
 
 // Counts a party's ballots in the vote at this place in `votes`.

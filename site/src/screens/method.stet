@@ -47,7 +47,9 @@ view Rules(minimum: Minimum) {
     <h3>"The party of the day"</h3>
     <p>
       "A membership runs from its first day until the next one begins. A member who changes party "
-      "is counted in the new one, and judged against it, from that day on."
+      "is counted in the new one, and judged against it, from that day on. Before their first "
+      "membership, a member counts as an independent. If that membership is in a party, and they "
+      "could attend votes before it begins, their page says so."
     </p>
     <h3>"No position, no rebellion"</h3>
     <p>

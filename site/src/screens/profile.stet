@@ -5,6 +5,7 @@ import ../forms/member_dialog { MemberDialog }
 import ../layout { Layout }
 import ../parts/figure { Opens }
 import ../parts/labels { Gauge, MemberLink, PartyLabel, party_class }
+import ../parts/late_membership { LateMembershipNotice }
 import ../parts/missing { Missing }
 import ../parts/set_aside { SetAsideBallots }
 import ../parts/timeline { Timeline, TimelineKey }
@@ -30,6 +31,7 @@ pub view Profile(id: Int) at "/members/{id}" in Layout {
       <button on.click={@is_editing = true}><Icon name={icons.pencil}/>"Edit member"</button>
     </header>
     <SetAsideBallots members={[standing]}/>
+    <LateMembershipNotice analysis={state.analysis} id={id}/>
     <Figures standing={standing}/>
     <section>
       <h2>"Vote by vote"</h2>
