@@ -40,7 +40,7 @@ pub spec fn Analysis.is_of(self, register: Register) -> Bool {
   is_permutation(@votes, register.votes.values().filter(Vote.counts))
     and is_permutation(@members(), register.members.values())
     and @votes.sorted((a, b) => (a.day, a.id) < (b.day, b.id))
-    and @members().sorted((a, b) => (a.name, a.id) < (b.name, b.id))
+    and @members().sorted((a, b) => a.name_order() < b.name_order())
     and @minimum == register.minimum
 }
 

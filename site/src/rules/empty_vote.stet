@@ -30,7 +30,7 @@ pub proof fn changes_no_figure(
   lists_each_vote(before, was)
   lists_each_vote(after, now)
   same_members_sorted(before.votes, after.votes, (a, b) => (a.day, a.id) < (b.day, b.id))
-  permutation_sorted(before.members(), after.members(), (a, b) => (a.name, a.id) < (b.name, b.id))
+  permutation_sorted(before.members(), after.members(), (a, b) => a.name_order() < b.name_order())
   prove every at, it in before.standings {
     other = after.standings[at]
     identical(it.member, other.member)

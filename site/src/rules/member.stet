@@ -1,5 +1,6 @@
 // A member of parliament, and the dates that decide which votes they're measured on.
 import json { Json }
+import text_search
 import time { Date }
 import ./name { Name }
 import ./party_history { Membership, PartyHistory }
@@ -31,6 +32,10 @@ pub fn newcomer(id: Int, name: Name, seated: Date, party: Int?) -> Member {
   parties.add(Membership { since: seated, party }) catch _ { panic("the history is empty") }
   Member { id, name, terms: [Period { first: seated }], parties }
 }
+
+// Members go by name, ignoring capitals and accents. Names that are then equal go by their exact
+// spelling, and namesakes by their ids.
+pub fn Member.name_order(self) -> (Text, Text, Int) { (text_search.fold(@name), @name, @id) }
 
 pub type Duty = out_of_office | on_leave | expected
 

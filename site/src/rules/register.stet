@@ -59,7 +59,7 @@ pub fn Register.new(name: Name) -> Register {
 pub fn Register.members_by_name(self) -> List<Member> {
   claim is_permutation(result, @members.values())
   claim result.all_distinct(member => member.id)
-  claim result.sorted((a, b) => (a.name, a.id) < (b.name, b.id))
+  claim result.sorted((a, b) => a.name_order() < b.name_order())
 
   @members.values().sorted_by(member => (member.name[..], member.id))
 }

@@ -52,3 +52,8 @@ test "a new record gets an id, even in an empty register or after the largest on
   expect unused_id(Map.of([1, 7], id => (id, true))) == 8
   expect unused_id(Map.of([1, Int.max_value(), 2], id => (id, true))) == 3
 }
+
+test "namesakes go by their ids" {
+  members = [7, 2, 5].map(id => Member { ..member_of(id, 1), name: "Ann" })
+  expect register_of(members, []).members_by_name().map(it => it.id) == [2, 5, 7]
+}

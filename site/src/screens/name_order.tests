@@ -1,6 +1,10 @@
 // Wherever members go by name, capitals and accents are ignored.
-import test_tabs { BrowserTab, css }
+import json
+import test_tabs { BrowserTab, css, open_blank_tab }
 import ../fixture { column_texts, four_reds, open_with }
+import ../rules/helpers { days, jan, member_of, register_of, vote_on }
+import ../rules/member { Leave, Member }
+import ../rules/party_history { Membership }
 
 with test_tabs
 
@@ -28,4 +32,52 @@ test "de Vries and Émile come before Zoe in the ballots, their form, the CSV an
   tab.click("Edit vote")
   expect tab.texts(css("dialog .line > span:not(.muted)")) == names
   expect csv_names(tab) == names
+}
+
+// These are in the right order, which was worked out by hand. One has a combining accent.
+const in_order: List<Text> = [
+  "Åberg", "ANN", "Ann", "ann", "Änne", "de Vries", "Dean", "E\u{301}douard", "Emile", "Émile",
+  "Łukasz", "Lund", "Ørsted", "Otto", "van Dijk", "Zoe", "Ωμέγα", "Ёлкин", "Елова",
+]
+
+// Draws a place in that list.
+type Pick = Int where 0 <= it < 19
+
+test "every list that goes by name, or breaks a tie by it, has the same order" (picks: [Pick; 4]) {
+  set_time_limit(5m)
+
+  // All four have the same record, with a leave, an absence and a change of party.
+  members = List.filled_by(4, id => {
+    var member = Member { ..member_of(id, 1), name: in_order[picks[id]] }
+    member.leaves.push(Leave { period: days(7, 7) })
+    member.parties.add(Membership { since: jan(20), party: 2 })
+    member
+  })
+
+  // A fifth member casts the ballots that make those votes count, and comes first everywhere.
+  votes = [vote_on(5, "YYYYY"), vote_on(6, "----Y"), vote_on(7, "----Y")]
+  other = Member { ..member_of(4, 1), name: "Aaron" }
+  tab = open_with(register_of(members + [other], votes), "/")
+  names = picks.sorted().map(at => in_order[at])
+  for list in [".wronged a", ".crossings a", ".absent a"] { expect tab.texts(css(list)) == names }
+  for path in ["/members", "/votes/105"] {
+    tab.visit(path)
+    expect column_texts(tab, 1)[1..] == names
+  }
+
+  expect csv_names(tab)[1..] == names
+}
+
+test "sorting a table by its members ignores capitals and accents, in any browser's language" {
+  members = List.filled_by(4, id => Member {
+    ..member_of(id, 1),
+    name: ["Zoe", "Åberg", "Émile", "de Vries"][id],
+  })
+
+  tab = open_blank_tab()
+  tab.set_language("sv")
+  tab.store(:local, "register", json.encode(register_of(members, [vote_on(5, "Y-Y-")])))
+  tab.visit(each("/members", "/votes/105"))
+  tab.click(css("th button", text: "Member"))
+  expect column_texts(tab, 1) == ["Åberg", "de Vries", "Émile", "Zoe"]
 }
