@@ -1,5 +1,5 @@
 // Adding, editing or removing a vote with no ballots changes no member's or party's figures.
-import ./analysis { Analysis, lists_each_vote }
+import ./analysis { Analysis, lists_each_member, lists_each_vote }
 import ./change { Change }
 import ./register { Register }
 
@@ -30,7 +30,9 @@ pub proof fn changes_no_figure(
   lists_each_vote(before, was)
   lists_each_vote(after, now)
   same_members_sorted(before.votes, after.votes, (a, b) => (a.day, a.id) < (b.day, b.id))
-  permutation_sorted(before.members(), after.members(), (a, b) => a.name_order() < b.name_order())
+  lists_each_member(before, was)
+  lists_each_member(after, now)
+  same_members_sorted(before.members(), after.members(), (a, b) => a.name_order() < b.name_order())
   prove every at, it in before.standings {
     other = after.standings[at]
     identical(it.member, other.member)

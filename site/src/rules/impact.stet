@@ -227,8 +227,8 @@ pub proof fn corrections_line_up(
     permutation_sorted(before.votes, after.votes, (a, b) => (a.day, a.id) < (b.day, b.id))
   }
 
-  spec a = before.members().map(it => (it.name, it.id))
-  spec b = after.members().map(it => (it.name, it.id))
+  spec a = before.members().map(it => it.name_order())
+  spec b = after.members().map(it => it.name_order())
   lists_each_member(before, was)
   lists_each_member(after, now)
   prove every other: Int { was.members.get(other)?.name == now.members.get(other)?.name }

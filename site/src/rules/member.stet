@@ -35,7 +35,7 @@ pub fn newcomer(id: Int, name: Name, seated: Date, party: Int?) -> Member {
 
 // Members go by name, ignoring capitals and accents. Names that are then equal go by their exact
 // spelling, and namesakes by their ids.
-pub fn Member.name_order(self) -> (Text, Text, Int) { (text_search.fold(@name), @name, @id) }
+pub spec fn Member.name_order(self) -> (Text, Text, Int) { (text_search.fold(@name), @name, @id) }
 
 pub type Duty = out_of_office | on_leave | expected
 

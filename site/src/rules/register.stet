@@ -1,5 +1,6 @@
 // Everything that the watchdog has recorded. No figure is stored here, since they're all derived.
 import json { Json }
+import text_search
 import ./member { Member }
 import ./name { Name }
 import ./vote { Vote }
@@ -61,7 +62,7 @@ pub fn Register.members_by_name(self) -> List<Member> {
   claim result.all_distinct(member => member.id)
   claim result.sorted((a, b) => a.name_order() < b.name_order())
 
-  @members.values().sorted_by(member => (member.name[..], member.id))
+  @members.values().sorted_by(member => (text_search.fold(member.name), member.name[..], member.id))
 }
 
 // Returns every vote, including those that don't count yet.

@@ -61,7 +61,8 @@ view Rules(minimum: Minimum) {
     <h3>"Too few votes, no rank"</h3>
     <p>
       "It takes {minimum.with_noun("counted vote", "counted votes")} to be ranked for attendance, "
-      "and as many to be ranked for loyalty. Equal records share a rank."
+      "and as many to be ranked for loyalty. Equal records share a rank, and are listed by name, "
+      "ignoring capitals and accents."
     </p>
     <h3>"Companions"</h3>
     <p>
