@@ -1,5 +1,6 @@
 // A saved register that can't be read is kept, and Method offers it for as long as it is.
 import test_tabs { BrowserTab, css, open_blank_tab, open_tab }
+import ../fixture { open_small }
 
 with test_tabs
 
@@ -43,4 +44,39 @@ test "a browser that never had one isn't offered it" {
   save_a_change(tab, 3)
   tab.reload()
   expect tab.count(css(".unreadable")) == 0
+}
+
+type Step = damage | save | save_elsewhere | fail_to_save | undo | reload
+
+test "every register that was ever unreadable is offered once, oldest first" (steps: [Step; 6]) {
+  set_time_limit(5m)
+  (tab, other) = (open_small("/method"), open_tab("/method"))
+
+  var kept = List<List<u8>>()
+  for at, step in steps {
+    tab.set_storage_full(step == :fail_to_save)
+    match step {
+      :damage => if not (tab.stored(:local, "register") else "").starts_with("broken") {
+        tab.store(:local, "register", "broken {at}")
+        kept.push("broken {at}".bytes)
+      }
+      :save | :fail_to_save => save_a_change(tab, 20 + at)
+      :save_elsewhere => save_a_change(other, 20 + at)
+      :undo => if tab.is_enabled("Undo") { tab.click("Undo") }
+      :reload => tab.reload()
+    }
+
+    expect offered(tab) == kept and offered(other) == kept
+  }
+}
+
+test "the tenth is offered after the ninth" {
+  tab = open_small("/method")
+  texts = List.filled_by(11, at => "broken {at}")
+  for text in texts {
+    tab.store(:local, "register", text)
+    save_a_change(tab, 3)
+  }
+
+  expect offered(tab) == texts.map(text => text.bytes.list())
 }
