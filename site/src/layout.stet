@@ -47,7 +47,7 @@ pub view Layout(children: view()) {
       if state.is_unreadable {
         <p class="alert warning" role="alert">
           "The register that was saved in this browser can't be read, so this is the fictional one. "
-          "Open a copy that you've downloaded, under Method."
+          "The unreadable one can be downloaded under Method, where you can also open a copy."
         </p>
       }
       if state.is_unsaved {

@@ -1,4 +1,5 @@
 // The register as this browser has saved it, and the figures that follow from it.
+import json
 import storage
 import extra/undo { History }
 import widgets/toasts
@@ -8,11 +9,13 @@ import ./rules/heading { Heading }
 import ./rules/register { Register }
 import ./sample/sample { vellmark }
 
+pub const storage_key = "register"
+
 pub var history = History<Register>.new(max_steps: 50)
 
 // After another tab's change, Undo would erase that tab's work, so the history starts over.
 live saved =
-  storage.slot("register", vellmark, shows_notice: false, on.outside_change: @history.clear())
+  storage.slot(storage_key, vellmark, shows_notice: false, on.outside_change: @history.clear())
 
 pub live register = @saved.value
 pub live is_unreadable = @saved.is_unreadable
@@ -21,6 +24,24 @@ pub live analysis = analyze(@register)
 
 // Every vote, in order of date. The analysis has only those that count.
 pub live votes = @register.votes_by_date()
+
+// Returns each saved register that couldn't be read, as it was stored, oldest first. One stays
+// where it is until the next save, when the slot copies it to "register.unread",
+// "register.unread.2" and so on.
+pub fn unreadable_texts() -> List<Text> {
+  copies = Storage.keys(:local).filter(key => key.starts_with("{storage_key}.unread"))
+  var texts = copies.sorted_by(key => key.size).filter_map(key => Storage.get(:local, key))
+
+  // While a change is unsaved, the slot doesn't follow what's in storage.
+  if (@is_unreadable or @is_unsaved)
+      and Storage.get(:local, storage_key) is some(text)
+      and json.try_decode<Register>(text) is none
+      and not texts.has(text) {
+    texts.push(text)
+  }
+
+  texts
+}
 
 fn warn_unsaved() {
   toasts.show("Your changes couldn't be saved on this device.", kind: :warning)

@@ -2,6 +2,7 @@
 import browser
 import icons { Icon }
 import json
+import storage
 import uploads
 import widgets/dialog
 import ../layout { Layout }
@@ -138,8 +139,41 @@ view DataFiles() {
     <button on.click={@offered = vellmark}>
       <Icon name={icons.rotate_ccw}/>"Restore the fictional parliament"
     </button>
+    <UnreadableFiles/>
     if @offered is some(next) { <ReplaceDialog next={next} on.close={@offered = none}/> }
   </section>
+}
+
+view UnreadableFiles() {
+  var texts = List<Text>()
+  live other_tabs =
+    storage.watch(state.storage_key, on.outside_change: @texts = state.unreadable_texts())
+
+  task look {
+    restart on state.is_unreadable
+
+    @texts = state.unreadable_texts()
+  }
+
+  if @texts.is_empty() { return }
+
+  <div class="files unreadable">
+    <p class="muted">
+      "A saved register that can't be read is kept just as it was stored. Download it to repair it, "
+      "and then open it here."
+    </p>
+    for at, text in @texts key at {
+      (label, name) = if @texts.size == 1 {
+        ("the unreadable register", "unreadable-register.json")
+      } else {
+        ("unreadable register {at + 1} of {@texts.size}", "unreadable-register-{at + 1}.json")
+      }
+
+      <button on.click={Files.download(File([text], name))}>
+        <Icon name={icons.download}/>"Download {label}"
+      </button>
+    }
+  </div>
 }
 
 view ReplaceDialog(next: Register, on.close) {

@@ -1,5 +1,5 @@
 // A saved register that can't be read is kept, and Method offers it for as long as it is.
-import test_tabs { BrowserTab, css, open_blank_tab, open_tab }
+import test_tabs { BrowserTab, css, open_blank_tab, open_tab, wait }
 import ../fixture { open_small }
 
 with test_tabs
@@ -17,6 +17,9 @@ fn open_stored(text: Str) -> BrowserTab {
 fn offered(tab: BrowserTab) -> List<List<u8>> {
   earlier = tab.downloads().size
   for label in tab.texts(css(offers)) { tab.click(label) }
+
+  // Only ten downloads can begin at once.
+  wait(3s)
   tab.downloads()[earlier..].map(file => file.body)
 }
 
@@ -73,10 +76,19 @@ test "every register that was ever unreadable is offered once, oldest first" (st
 test "the tenth is offered after the ninth" {
   tab = open_small("/method")
   texts = List.filled_by(11, at => "broken {at}")
-  for text in texts {
+  for at, text in texts {
     tab.store(:local, "register", text)
-    save_a_change(tab, 3)
+    save_a_change(tab, 20 + at)
   }
 
   expect offered(tab) == texts.map(text => text.bytes.list())
+}
+
+test "a tab whose own changes aren't saved still offers one that turns up" {
+  tab = open_small("/method")
+  tab.set_storage_full(true)
+  save_a_change(tab, 20)
+  expect offered(tab).is_empty()
+  tab.store(:local, "register", "broken")
+  expect offered(tab) == ["broken".bytes.list()]
 }
