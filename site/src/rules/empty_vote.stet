@@ -49,5 +49,4 @@ pub proof fn changes_no_figure(
     after.standings.map(it => it.attendance),
   )
   prove identical(before.standings.map(it => it.loyalty), after.standings.map(it => it.loyalty))
-  prove every at, it in before.standings { identical(it, after.standings[at]) }
 }

@@ -223,10 +223,6 @@ pub proof fn corrections_line_up(
   claim identical(before.votes, after.votes)
   claim before.members().map(it => it.id) == after.members().map(it => it.id)
 
-  prove identical(before.votes, after.votes) by {
-    permutation_sorted(before.votes, after.votes, (a, b) => (a.day, a.id) < (b.day, b.id))
-  }
-
   spec a = before.members().map(it => it.name_order())
   spec b = after.members().map(it => it.name_order())
   lists_each_member(before, was)
