@@ -27,12 +27,15 @@ pub proof fn changes_no_figure(
   require before.is_of(was) and after.is_of(now)
   claim identical(before, after)
 
+  // Both have the same votes and the same members, in the same order.
   lists_each_vote(before, was)
   lists_each_vote(after, now)
   same_members_sorted(before.votes, after.votes, (a, b) => (a.day, a.id) < (b.day, b.id))
   lists_each_member(before, was)
   lists_each_member(after, now)
   same_members_sorted(before.members(), after.members(), (a, b) => a.name_order() < b.name_order())
+
+  // Those decide the figures and the marks, and the figures decide the ranks.
   prove every at, it in before.standings {
     other = after.standings[at]
     identical(it.member, other.member)
