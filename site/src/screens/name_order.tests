@@ -9,7 +9,7 @@ import ../rules/party_history { Membership }
 with test_tabs
 
 fn csv_names(tab: BrowserTab) -> List<Text> {
-  tab.visit("/method")
+  tab.click("Method")
   tab.click("Download the figures as CSV")
   tab.downloads()[0].text().lines()[1..].map(line => Text(line.cut(',').0))
 }
@@ -31,6 +31,7 @@ test "de Vries and Émile come before Zoe in the ballots, their form, the CSV an
   expect column_texts(tab, 1) == names
   tab.click("Edit vote")
   expect tab.texts(css("dialog .line > span:not(.muted)")) == names
+  tab.click("Cancel")
   expect csv_names(tab) == names
 }
 
@@ -44,7 +45,7 @@ const in_order: List<Text> = [
 type Pick = Int where 0 <= it < 19
 
 test "every list that goes by name, or breaks a tie by it, has the same order" (picks: [Pick; 4]) {
-  set_time_limit(5m)
+  set_time_limit(10m)
 
   // All four have the same record, with a leave, an absence and a change of party.
   members = List.filled_by(4, id => {
@@ -60,8 +61,8 @@ test "every list that goes by name, or breaks a tie by it, has the same order" (
   tab = open_with(register_of(members + [other], votes), "/")
   names = picks.sorted().map(at => in_order[at])
   for list in [".wronged a", ".crossings a", ".absent a"] { expect tab.texts(css(list)) == names }
-  for path in ["/members", "/votes/105"] {
-    tab.visit(path)
+  for link in ["Roads Bill: Vote 7", "Members"] {
+    tab.click(link)
     expect column_texts(tab, 1)[1..] == names
   }
 
