@@ -11,7 +11,8 @@ import ./screens/profile
 import ./screens/vote_page
 import ./state
 
-// No screen goes around the proved changes: only saving one, Undo and Redo write to storage.
-claim never uses Storage.set except [state.save, state.undo, state.redo]
+// No screen goes around the proved changes: only saving one, Undo, Redo and discarding an
+// unreadable register write to storage.
+claim never uses Storage.set except [state.save, state.undo, state.redo, state.discard_unreadable]
 
 view NotFound(_error: CallError) at else in Layout { <Missing what="page"/> }

@@ -5,4 +5,5 @@
 .files { display: grid; gap: 0.5rem; }
 .files > h2, .files > p { margin: 0; }
 .files > :global(button) { justify-content: start; margin: 0; }
+.discard { color: var(--destructive); }
 .side { min-width: min(20rem, 100%); }

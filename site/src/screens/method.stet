@@ -155,12 +155,25 @@ view UnreadableFiles() {
     @texts = state.unreadable_texts()
   }
 
+  action discard(text: Text, label: Text) {
+    skip if running
+
+    is_sure = await dialog.confirm(
+      "Discard {label}?",
+      detail: "It will be deleted from this browser, and Undo won't bring it back. Download it first if you may want to repair it.",
+      accept: "Discard",
+      is_destructive: true,
+    )
+    if is_sure { state.discard_unreadable(text) }
+    @texts = state.unreadable_texts()
+  }
+
   if @texts.is_empty() { return }
 
   <div class="files unreadable">
     <p class="muted">
       "A saved register that can't be read is kept just as it was stored. Download it to repair it, "
-      "and then open it here."
+      "and then open it here. Discard it to free the storage that it takes up."
     </p>
     for at, text in @texts key at {
       (label, name) = if @texts.size == 1 {
@@ -171,6 +184,9 @@ view UnreadableFiles() {
 
       <button on.click={Files.download(File([text], name))}>
         <Icon name={icons.download}/>"Download {label}"
+      </button>
+      <button class="ghost discard" on.click={discard(text, label)}>
+        <Icon name={icons.trash_2}/>"Discard {label}"
       </button>
     }
   </div>

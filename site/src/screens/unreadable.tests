@@ -4,7 +4,7 @@ import ../fixture { open_small }
 
 with test_tabs
 
-const offers = ".unreadable button"
+const offers = ".unreadable button:not(.discard)"
 
 fn open_stored(text: Str) -> BrowserTab {
   tab = open_blank_tab()
@@ -28,6 +28,11 @@ fn save_a_change(tab: BrowserTab, minimum: Int) {
   tab.click("Save settings")
 }
 
+fn discard_oldest(tab: BrowserTab, answer: Str = "Discard") {
+  tab.click(tab.texts(css(".discard"))[0])
+  tab.click(answer)
+}
+
 test "an unreadable register can be downloaded as it was, even after a save and a reload" {
   text = each("\{broken", "", "\u{feff} É\r\n\u{0}🗳 \n")
   tab = open_stored(text)
@@ -49,9 +54,11 @@ test "a browser that never had one isn't offered it" {
   expect tab.count(css(".unreadable")) == 0
 }
 
-type Step = damage | save | save_elsewhere | fail_to_save | undo | reload
+type Step = damage | save | save_elsewhere | fail_to_save | undo | reload | discard
 
-test "every register that was ever unreadable is offered once, oldest first" (steps: [Step; 6]) {
+test "every register that was ever unreadable is offered once, oldest first, until it's discarded" (
+  steps: [Step; 6],
+) {
   set_time_limit(5m)
   (tab, other) = (open_small("/method"), open_tab("/method"))
 
@@ -67,6 +74,10 @@ test "every register that was ever unreadable is offered once, oldest first" (st
       :save_elsewhere => save_a_change(other, 20 + at)
       :undo => if tab.is_enabled("Undo") { tab.click("Undo") }
       :reload => tab.reload()
+      :discard => if not kept.is_empty() {
+        discard_oldest(tab)
+        _ = kept.remove(0)
+      }
     }
 
     expect offered(tab) == kept and offered(other) == kept
@@ -91,4 +102,77 @@ test "a tab whose own changes aren't saved still offers one that turns up" {
   expect offered(tab).is_empty()
   tab.store(:local, "register", "broken")
   expect offered(tab) == ["broken".bytes.list()]
+}
+
+test "discarding asks first, and leaves the register that was saved since" {
+  tab = open_stored("\{broken")
+  save_a_change(tab, 3)
+  discard_oldest(tab, answer: "Cancel")
+  expect offered(tab) == ["\{broken".bytes.list()]
+  discard_oldest(tab)
+  expect offered(tab).is_empty() and tab.is_enabled("Undo")
+  tab.reload()
+  expect offered(tab).is_empty() and tab.stored_keys(:local) == ["register"]
+  expect tab.value("Votes needed to be ranked") == "3"
+}
+
+test "discarding one before any save takes its notice away, in every tab" {
+  (tab, other) = (open_stored(each("\{broken", "")), open_tab("/method"))
+  discard_oldest(tab)
+  for it in [tab, other] {
+    expect offered(it).is_empty() and it.count(css("main > .alert")) == 0
+  }
+
+  expect tab.stored_keys(:local).is_empty()
+}
+
+test "the others stay in order when one is discarded" {
+  tab = open_small("/method")
+  for at, text in ["a", "b", "c", "d"] {
+    tab.store(:local, "register", text)
+    save_a_change(tab, 20 + at)
+    if text == "c" { discard_oldest(tab) }
+  }
+
+  expect offered(tab) == ["b", "c", "d"].map(text => text.bytes.list())
+}
+
+test "discarding leaves what another tab saves while the question is open" {
+  (tab, other) = (open_stored("\{broken"), open_tab("/method"))
+  tab.click("Discard the unreadable register")
+  save_a_change(other, 3)
+  tab.click("Discard")
+  tab.reload()
+  expect tab.value("Votes needed to be ranked") == "3" and offered(tab).is_empty()
+}
+
+test "discarding keeps the last good register, if the tab still shows it" {
+  tab = open_small("/method")
+  tab.store(:local, "register", "broken")
+  discard_oldest(tab)
+  tab.reload()
+  expect tab.value("Name of the parliament") == "Test Assembly" and offered(tab).is_empty()
+}
+
+test "a change that there was no room for is saved once discarding has made some" {
+  tab = open_stored("\{broken")
+  if each(true, false) { save_a_change(tab, 2) }
+  tab.set_storage_full(true)
+  save_a_change(tab, 3)
+  tab.set_storage_full(false)
+  discard_oldest(tab)
+  expect tab.count(css("main > .alert")) == 0
+  tab.reload()
+  expect tab.value("Votes needed to be ranked") == "3" and offered(tab).is_empty()
+}
+
+test "discarding in a tab that couldn't save leaves another tab's work alone" {
+  (tab, other) = (open_stored("\{broken"), open_tab("/method"))
+  tab.set_storage_full(true)
+  save_a_change(tab, 3)
+  tab.set_storage_full(false)
+  save_a_change(other, 4)
+  discard_oldest(tab)
+  tab.reload()
+  expect tab.value("Votes needed to be ranked") == "4" and offered(tab).is_empty()
 }
