@@ -26,6 +26,11 @@ pub fn ordinal(place: Int) -> Text {
 
 pub fn rank_text(rank: Int?) -> Text { rank.map(ordinal) else "Unranked" }
 
+// Tells a member from their namesakes.
+pub fn full_name(name: Str, constituency: Str) -> Text {
+  if constituency.is_blank() { name } else { "{name} of {constituency}" }
+}
+
 pub fn party_name(register: Register, party: Int?) -> Text {
   if party is some(id) and register.parties.get(id) is some(found) {
     found.name

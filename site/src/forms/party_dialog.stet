@@ -3,14 +3,10 @@ import ../rules/register { Color, Party, unused_id }
 import ../state
 import ./form_dialog { FormDialog }
 
-fn unused_color() -> Color {
-  Color.all.first_where(color => state.register.parties.all((_, it) => it.color != color)) else :red
-}
-
 // With no `party`, it adds one.
 pub view PartyDialog(party: Party?, on.close) {
   var name = party?.name else ""
-  var color = party?.color else unused_color()
+  var color = party?.color else state.register.unused_color()
   var seen = if party is some(it) { heading_of(state.register, :party(it.id)) } else { none }
 
   fn save() {

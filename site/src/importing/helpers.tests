@@ -1,6 +1,37 @@
+import ../rules/register { Register }
 import ./problem { Problem }
+import ./proposal { Preview, propose }
+
+pub const five_members = """
+  Member,Constituency,Party,From,To,Born
+  Ann Lee,North,Red,2024-01-01,,1970
+  Ben Roy,South,Blue,2024-04-01,,1965
+  Ben Roy,South,Red,2024-01-01,2024-03-31,1965
+  Émile Fox,East,red,2024-01-01,,1980
+  Jo Day,Hill,Blue,2024-01-01,,1975
+  Jo Day,Vale,,2024-04-01,,1990
+  """
 
 // Puts each problem as in "3 4: Its message."
 pub fn described(problems: [Problem]) -> List<Text> {
   problems.map(it => "{it.rows.map(row => "{row}").join(" ")}: {it.message}")
+}
+
+pub fn problems_of(register: Register, text: Str) -> List<Text> {
+  if propose(text, register) is :refused(problems) { described(problems) } else { [] }
+}
+
+pub fn preview_of(register: Register, text: Str) -> Preview {
+  match propose(text, register) {
+    :ready(preview) => preview
+    :refused(problems) => panic("{described(problems).join(" ")}")
+  }
+}
+
+// Imports the files into an empty register, in which one vote is enough to be ranked.
+pub fn imported(files: [Text]) -> Register {
+  var register = Register("Test Assembly")
+  register.minimum = 1
+  for text in files { register = preview_of(register, text).outcome.after }
+  register
 }

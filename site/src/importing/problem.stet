@@ -18,6 +18,6 @@ pub fn Problems.add(edit self, rows: [Int], message: Str) {
 // Returns them in the order of their first rows.
 pub fn Problems.listed(self) -> List<Problem> {
   @rows
-    .map((message, rows) => Problem { message, rows: rows.sorted() })
+    .map((message, rows) => Problem { message, rows: Set.of(rows).into_list().sorted() })
     .sorted_by(it => it.rows.first() else 0)
 }

@@ -86,6 +86,10 @@ pub fn unused_id<T>(records: Map<Int, T>) -> Int {
   id
 }
 
+pub fn Register.unused_color(self) -> Color {
+  Color.all.first_where(color => @parties.all((_, it) => it.color != color)) else :red
+}
+
 // Whether every record but the one with this id is as it was.
 pub spec fn others_stay<T>(was: Map<Int, T>, now: Map<Int, T>, id: Int) -> Bool {
   every other: Int { other == id or identical(now.get(other), was.get(other)) }

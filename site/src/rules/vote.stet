@@ -96,6 +96,12 @@ pub fn Vote.counts(self) -> Bool {
   @ballots.size > 0
 }
 
+pub fn Vote.is_missed_by(self, member: Member) -> Bool {
+  claim result == (@counts() and could_attend(member, @day) and not attended(member, self))
+
+  @counts() and not @ballots.has(member.id) and member.duty_on(@day) == :expected
+}
+
 // The vote's result, as parliament decided it.
 pub fn Vote.tally(self) -> Tally {
   claim is_chamber_count(result, self)
