@@ -44,6 +44,8 @@ pub fn Motion.key(self) -> VoteKey {
   VoteKey { day: @day, bill: @bill.key, question: @question.key }
 }
 
+pub fn Motion.title(self) -> Text { "“{@bill.text}: {@question.text}” on {@day}" }
+
 pub data Entry {
   row: Int,
   motion: Motion,
@@ -110,10 +112,7 @@ fn motion_in(
 
   motion = Motion { day: try day, bill: try bill, question: try question }
   if directory.shared_votes.get(motion.key()) is some(count) {
-    problems.add(
-      [row.number],
-      "“{motion.bill.text}: {motion.question.text}” on {motion.day} fits {count} votes in the register.",
-    )
+    problems.add([row.number], "{motion.title()} fits {count} votes in the register.")
   }
 
   motion

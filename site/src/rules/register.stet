@@ -3,6 +3,7 @@ import json { Json }
 import text_search
 import ./member { Member }
 import ./name { Name }
+import ./tally { Choice }
 import ./vote { Vote }
 
 pub type Color = red | orange | gold | green | teal | blue | violet | pink | brown
@@ -123,6 +124,19 @@ pub fn Register.put_vote(edit self, vote: Vote) {
   if not @bills.has(vote.bill) { fail Refusal.unknown_bill }
   if not has_voters(@members, vote) { fail Refusal.unknown_member }
   @votes[vote.id] = vote
+}
+
+// The ballot on record, which is none if there's no such vote.
+pub spec fn Register.ballot(self, vote: Int, member: Int) -> Choice? {
+  (try @votes.get(vote)).ballots.get(member)
+}
+
+// With no ballot, the member is absent.
+pub fn Register.set_ballot(edit self, vote: Int, member: Int, ballot: Choice?) {
+  require @votes.has(vote) and @members.has(member)
+
+  edit ballots = @votes[vote].ballots
+  if ballot is some(choice) { ballots[member] = choice } else { _ = ballots.swap_remove(member) }
 }
 
 pub fn Register.remove_party(edit self, id: Int) {
