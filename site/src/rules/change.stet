@@ -1,5 +1,6 @@
 // Every way of changing the register. A change is a value, so it can be tried on a copy first.
 import ./heading { Heading, Record, heading_of }
+import ./import_result { ImportResult }
 import ./member { Member }
 import ./name { Name }
 import ./register { Bill, Minimum, Party, Refusal, Register, drops_ballots, others_stay, sets }
@@ -19,6 +20,7 @@ pub type Change =
   | remove_vote(Int)
   | configure(name: Name, minimum: Minimum)
   | replace(Register)
+  | merge(ImportResult)
 
 pub data Refused { message: Text }
 
@@ -34,11 +36,13 @@ fn Change.record(self) -> Record? {
     :put_vote(vote) => :vote(vote.id)
     :remove_vote(id) => :vote(id)
     :configure(_, _) => :settings
-    :revise(_, _) | :replace(_) => none
+    :revise(_, _) | :replace(_) | :merge(_) => none
   }
 }
 
 fn Change.is_overtaken(self, register: Register, seen: Heading?) -> Bool {
+  // An import has no one heading. Its preview saw the whole register.
+  if self is :merge(outcome) { return seen is not none or outcome.before != register }
   @record() is some(record) and heading_of(register, record) != seen
 }
 
@@ -59,6 +63,10 @@ spec fn Change.sets_members(self, was: Map<Int, Member>, now: Map<Int, Member>) 
 // Whether `now` is `was` with this change made, and with nothing else changed.
 pub spec fn Change.turns(self, was: Register, now: Register) -> Bool {
   if self is :replace(other) { return identical(now, other) }
+  if self is :merge(outcome) {
+    return was == outcome.before and identical(now, outcome.after)
+  }
+
   @sets_members(was.members, now.members)
     and match self {
       :put_vote(vote) => sets(was.votes, now.votes, vote.id, vote)
@@ -160,5 +168,6 @@ fn make(edit register: Register, change: Change) {
     :remove_vote(id) => register.remove_vote(id)
     :configure(name, minimum) => (register.name, register.minimum) = (name, minimum)
     :replace(other) => register = other
+    :merge(outcome) => register = outcome.after
   }
 }

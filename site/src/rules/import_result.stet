@@ -13,6 +13,8 @@ pub fn ImportResult.new(take before: Register, take after: Register) -> ImportRe
   ImportResult { before, after }
 }
 
+pub fn ImportResult.changes_nothing(self) -> Bool { @after == @before }
+
 pub spec fn all_stay<T>(was: Map<Int, T>, now: Map<Int, T>) -> Bool {
   every id, record in was { identical(now.get(id), some(record)) }
 }

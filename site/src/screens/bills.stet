@@ -3,6 +3,7 @@ import icons { Icon }
 import locale
 import text_search
 import ../forms/bill_dialog { BillDialog }
+import ../forms/import_dialog { ImportButton }
 import ../forms/vote_dialog { VoteDialog }
 import ../forms/vote_draft { VoteDraft }
 import ../layout { Layout }
@@ -42,6 +43,7 @@ pub view Bills(edit search: Text = "") at "/votes" in Layout {
         placeholder="Search bills"
         value={edit @search}
       />
+      <ImportButton/>
       <button on.click={@is_adding = true}><Icon name={icons.plus}/>"Add a bill"</button>
     </div>
   </header>

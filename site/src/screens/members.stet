@@ -2,6 +2,7 @@
 import fields
 import icons { Icon }
 import extra/data_table { DataTable, Query, column }
+import ../forms/import_dialog { ImportButton }
 import ../forms/member_dialog { MemberDialog }
 import ../layout { Layout }
 import ../parts/figure { Opens }
@@ -81,7 +82,10 @@ pub view Members() at "/members" in Layout {
         "Click any figure for the votes behind it."
       </p>
     </hgroup>
-    <button on.click={@is_adding = true}><Icon name={icons.plus}/>"Add a member"</button>
+    <div class="row">
+      <ImportButton/>
+      <button on.click={@is_adding = true}><Icon name={icons.plus}/>"Add a member"</button>
+    </div>
   </header>
   <DataTable table={@table} label="Members" empty="There are no members yet.">
     view cell(row, field) {

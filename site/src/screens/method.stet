@@ -5,6 +5,7 @@ import json
 import storage
 import uploads
 import widgets/dialog
+import ../forms/import_dialog { ImportButton }
 import ../layout { Layout }
 import ../register_file { read_register }
 import ../rules/heading { heading_of }
@@ -133,6 +134,7 @@ view DataFiles() {
       <Icon name={icons.folder_open}/>"Open a register"
     </uploads.FileButton>
     if not @problem.is_empty() { <p class="alert danger" role="alert">{@problem}</p> }
+    <ImportButton/>
     <button on.click={@offered = Register("Our parliament")}>
       <Icon name={icons.file_plus}/>"Start an empty register"
     </button>

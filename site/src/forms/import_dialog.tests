@@ -1,0 +1,155 @@
+import json
+import test_tabs { BrowserTab, css, open_tab }
+import ../fixture { attendance_of, figures, open_with }
+import ../importing/helpers { five_members, imported }
+
+with test_tabs
+
+const two_votes = """
+  \u{feff}Date;Bill;Question;Member;Constituency;Ballot
+  2024-03-01;Roads;Q1;ANN LEE;;Yes
+  2024-03-01;Roads;Q1;Ben Roy;;No
+  2024-03-01;Roads;Q1;Emile  Fox;;Aye
+  2024-03-01;Roads;Q1;Jo Day;;For
+  2024-05-01;Roads;Q2;Ann Lee;;No
+  2024-05-01;Roads;Q2;Ben Roy;;Aye
+  2024-05-01;Roads;Q2;Jo Day;Vale;Against
+  2024-05-01;Roads;Q2;Jo Day;Hill;Aye
+  """.replace("\n", "\r\n")
+
+// The members are Ann (1), Ben (2), Émile (3), and Jo Day of Hill (4) and of Vale (5).
+fn open_imported(path: Str) -> BrowserTab { open_with(imported([five_members, two_votes]), path) }
+
+fn choose(tab: BrowserTab, contents: [u8]) {
+  if tab.count(css("dialog")) == 0 { tab.click("Import a spreadsheet") }
+  tab.add_file("chosen.csv", "text/csv", contents)
+  tab.type("Choose a CSV file", "chosen.csv")
+}
+
+fn shown(tab: BrowserTab, selector: Str) -> List<Text> { tab.texts(css("dialog {selector}")) }
+
+fn stored(tab: BrowserTab) -> Text? { tab.stored(:local, "register") }
+
+test "a list of members is previewed and saved" {
+  tab = open_with(imported([]), "/members")
+  choose(tab, five_members)
+  expect shown(tab, "h3") == ["This would add 5 members and 2 parties"]
+  expect shown(tab, ".ignored") == ["1 column is ignored: Born."]
+  tab.click("Save")
+  expect tab.count(css("dialog")) == 0 and stored(tab) == json.encode(imported([five_members]))
+  expect imported([five_members]).parties.map((_, it) => "{it.name} {it.color.name}")
+    == ["Red red", "Blue orange"]
+}
+
+test "a roll call is previewed and saved, as one step for Undo" {
+  tab = open_with(imported([five_members]), "/votes")
+  before = stored(tab)
+  choose(tab, two_votes)
+  expect shown(tab, "h3") == ["This would add 1 bill and 2 votes"]
+  tab.click("Save")
+  tab.click("Undo")
+  expect tab.is_visible("There are no bills yet.")
+    and stored(tab) == before
+    and tab.is_disabled("Undo")
+  tab.click("Redo")
+  expect tab.texts(css(".result")) == ["Carried 3–1", "Lost 2–2"]
+  expect [3, 4, 5].map(id => attendance_of(tab, id)[0]) == ["1 of 2", "2 of 2", "1 of 1"]
+  tab.visit("/members/2")
+  expect figures(tab)[3] == "1"
+}
+
+test "the same files would change nothing a second time" {
+  tab = open_imported("/method")
+  before = stored(tab)
+  for text in [five_members, two_votes] {
+    choose(tab, text)
+    expect shown(tab, "h3") == ["Nothing would change"] and tab.is_disabled("Save")
+    expect shown(tab, "table").is_empty()
+  }
+
+  tab.click("Cancel")
+  tab.click("Download the register")
+  expect tab.downloads()[0].text() == before
+}
+
+test "a file with problems lists them all, and can't be saved" {
+  tab = open_imported("/votes")
+  before = stored(tab)
+  text = """
+    Date,Bill,Question,Member,Ballot
+    2024-06-01,Roads,Q3,Ann Lee,aye
+    2024-06-01,Roads,Q3,Jo Day,aye
+    2024-06-01,Roads,Q3,Ben Ray,no
+    01/06/2024,Roads,Q3,Ben Roy,no
+    2024-06-01,Roads,Q3,Émile Fox,paired
+    2024-06-01,Roads,Q3,Ann Lee,no
+    2024-06-02,Roads,Q4,Ben Ray,aye
+    """
+  choose(tab, text)
+  expect shown(tab, ".alert") == ["This file has 5 problems, so none of it can be imported."]
+  expect shown(tab, ".problems tbody tr") == [
+    "Ann Lee of North has different ballots in “Roads: Q3” on 2024-06-01. Rows 2 and 7",
+    "Jo Day fits 2 members in the register. Row 3",
+    "Ben Ray isn't in the register. Rows 4 and 8",
+    "“01/06/2024” isn't a date such as 2024-03-01. Row 5",
+    "“paired” isn't a ballot such as aye, no, abstain or absent. Row 6",
+  ]
+  expect tab.is_disabled("Save") and stored(tab) == before
+}
+
+test "long lists of problems and of rows can be read to the end" {
+  tab = open_imported("/votes")
+  rows = List.filled_by(42, at => "2024-06-01,B,Q,Stranger {min(at, 29)},aye")
+  choose(tab, "Date,Bill,Question,Member,Ballot\n{rows.join("\n")}")
+  tab.click("Next page")
+  tab.click(css("summary", text: "13 rows, from row 31"))
+  expect shown(tab, ".unfolded") == ["Rows 31, 32, 33, 34, 35, 36, 37, 38, 39, 40, 41, 42 and 43"]
+}
+
+test "a file that isn't UTF-8 takes away the last one's preview" {
+  tab = open_with(imported([]), "/members")
+  choose(tab, five_members)
+  choose(tab, concat(["Member,Party,From\n", [0xc9], "mile,,2024-01-01"]))
+  expect tab.has_text(css("dialog .alert"), "UTF-8") and tab.is_disabled("Save")
+}
+
+test "the examples can be downloaded and imported on each screen" {
+  tab = open_with(imported([]), each("/members", "/votes", "/method"))
+  for at, kind in Kind.all {
+    tab.click("Import a spreadsheet")
+    tab.click("Download this {kind.label}")
+    choose(tab, tab.downloads()[at].body)
+    expect shown(tab, "h3")
+      == ["This would add {["2 members and 1 party", "1 bill and 2 votes"][at]}"]
+    tab.click("Save")
+  }
+}
+
+test "the preview follows another tab's change" {
+  (first, second) = (open_with(imported([five_members]), "/votes"), open_tab("/votes"))
+  for tab in [first, second] { choose(tab, two_votes) }
+  second.click("Save")
+  expect shown(first, "h3") == ["Nothing would change"] and first.is_disabled("Save")
+}
+
+test "an import isn't saved over a change that its preview hasn't heard of" {
+  tab = open_with(imported([five_members]), "/votes")
+  choose(tab, two_votes)
+  theirs = json.encode(imported([five_members, example_of(:members)]))
+  tab.store(:local, "register", theirs, is_heard: false)
+  tab.click("Save")
+  expect tab.has_text(css(".toast"), "changed in another tab") and stored(tab) == theirs
+}
+
+test "with storage full, the whole import stays in the tab, and none of it is stored" {
+  tab = open_with(imported([]), "/votes")
+  before = stored(tab)
+  tab.set_storage_full(true)
+  for text in [five_members, two_votes] {
+    choose(tab, text)
+    tab.click("Save")
+  }
+
+  expect tab.count(css(".result")) == 2 and stored(tab) == before
+  expect tab.has_text(css("main > .alert"), "aren't saved")
+}
