@@ -1,7 +1,8 @@
 import json
 import test_tabs { BrowserTab, css, open_tab }
-import ../fixture { attendance_of, figures, open_with }
+import ../fixture { attendance_of, figures, give_leave, open_with }
 import ../importing/helpers { five_members, imported }
+import ../rules/register { Register }
 
 with test_tabs
 
@@ -30,11 +31,15 @@ fn shown(tab: BrowserTab, selector: Str) -> List<Text> { tab.texts(css("dialog {
 
 fn stored(tab: BrowserTab) -> Text? { tab.stored(:local, "register") }
 
+fn saved(tab: BrowserTab) -> Register { json.decode<Register>(stored(tab) else "") }
+
 test "a list of members is previewed and saved" {
   tab = open_with(imported([]), "/members")
   choose(tab, five_members)
   expect shown(tab, "h3") == ["This would add 5 members and 2 parties"]
   expect shown(tab, ".ignored") == ["1 column is ignored: Born."]
+  expect shown(tab, ".notes tbody tr")
+    == ["Hill", "Vale"].map(it => "Jo Day of {it} Is new, and has the same name as another member.")
   tab.click("Save")
   expect tab.count(css("dialog")) == 0 and stored(tab) == json.encode(imported([five_members]))
   expect imported([five_members]).parties.map((_, it) => "{it.name} {it.color.name}")
@@ -46,6 +51,10 @@ test "a roll call is previewed and saved, as one step for Undo" {
   before = stored(tab)
   choose(tab, two_votes)
   expect shown(tab, "h3") == ["This would add 1 bill and 2 votes"]
+  expect shown(tab, ".votes tbody tr") == [
+    "Roads: Q1, Mar 1, 2024 Not on record Carried 3–1 0",
+    "Roads: Q2, May 1, 2024 Not on record Lost 2–2 1",
+  ]
   tab.click("Save")
   tab.click("Undo")
   expect tab.is_visible("There are no bills yet.")
@@ -70,6 +79,91 @@ test "the same files would change nothing a second time" {
   tab.click("Cancel")
   tab.click("Download the register")
   expect tab.downloads()[0].text() == before
+}
+
+test "a corrected roll call changes just the ballots that it lists" {
+  tab = open_imported("/votes")
+  before = saved(tab)
+  text = """
+    Member,Ballot,Date,Bill,Question
+    Émile Fox,aye,2024-05-01,roads,q2
+    Ann Lee,absent,2024-05-01,roads,q2
+    Ann Lee,absent,2024-05-01,roads,q2
+    """
+  choose(tab, text)
+  expect shown(tab, "h3") == ["This would change 1 vote on record"]
+  expect shown(tab, ".votes tbody tr > *") == [
+    "Roads: Q2, May 1, 2024",
+    "Lost 2–2",
+    "Carried 3–1",
+    "1",
+    "Ann Lee of North: no → absent Émile Fox of East: absent → aye",
+  ]
+  tab.click("Cancel")
+  expect saved(tab) == before and tab.is_disabled("Undo")
+
+  choose(tab, text)
+  tab.click("Save")
+  expect tab.texts(css("article h2, article b")) == ["Roads", "Q1", "Q2"]
+  expect saved(tab).votes[1] == before.votes[1]
+  expect saved(tab).votes[2].ballots.map((id, it) => "{id} {it.name}").sorted()
+    == ["2 aye", "3 aye", "4 aye", "5 no"]
+}
+
+test "a ballot during a leave is set aside, and another party is only pointed out" {
+  tab = open_imported("/")
+  give_leave(tab, 1, "2024-06-01")
+  before = saved(tab)
+  tab.click("Votes")
+  text = """
+    Date,Bill,Question,Member,Party,Ballot
+    2024-06-01,"Rail, Sea and Air",Q3,Ann Lee,Red,aye
+    2024-06-01,"Rail, Sea and Air",Q3,Ben Roy,Blue,no
+    2024-06-01,"Rail, Sea and Air",Q3,Émile Fox,Blue,aye
+    """
+  choose(tab, text)
+  expect shown(tab, ".votes tbody tr > *") == [
+    "Rail, Sea and Air: Q3, Jun 1, 2024",
+    "Not on record",
+    "Carried 2–1",
+    "2",
+    "Ann Lee of North: set aside",
+  ]
+  expect shown(tab, ".notes tbody tr > *") == [
+    "Émile Fox of East",
+    "The file has them in Blue on Jun 1, 2024, where the register has them in Red. A defection may have been missed.",
+  ]
+  tab.click("Save")
+  expect saved(tab).members == before.members
+  expect [3, 1].map(id => attendance_of(tab, id)[0]) == ["2 of 3", "2 of 2"]
+}
+
+test "a later list adds only its new members, and the parties that they need" {
+  tab = open_imported("/members")
+  before = saved(tab)
+  text = """
+    Member,Constituency,Party,From,To
+    Ann Lee,North,Gold,2024-02-01,
+    Kit Oak,West,Green,2024-01-01,2024-02-29
+    Kit Oak,West,Green,2024-04-01,
+    """
+  choose(tab, text.replace("2024-04-01", "2024-02-29"))
+  expect shown(tab, ".problems tbody tr")
+    == ["The spells of Kit Oak of West overlap on 2024-02-29. Rows 3 and 4"]
+
+  choose(tab, text)
+  expect shown(tab, "h3") == ["This would add 1 member and 1 party"]
+  expect shown(tab, ".notes tbody tr") == [
+    "Ann Lee of North The file disagrees about their terms, which stay as they are.",
+    "Ann Lee of North The file disagrees about their parties, which stay as they are.",
+    "Kit Oak of West Is new, and would be absent from 1 vote on record.",
+  ]
+  tab.click("Save")
+  after = saved(tab)
+  expect after.members[1] == before.members[1]
+  expect after.parties.map((_, it) => "{it.name}") == ["Red", "Blue", "Green"]
+  expect after.members[6].terms.size == 2 and after.members[6].parties.memberships.size == 1
+  expect attendance_of(tab, 6)[0] == "0 of 1"
 }
 
 test "a file with problems lists them all, and can't be saved" {

@@ -1,9 +1,15 @@
 // Shows what an import would do, or why it's refused.
 import fields
+import locale
 import extra/data_table { column }
+import ../importing/note { Note }
 import ../importing/problem { Problem }
 import ../importing/proposal { Preview }
+import ../importing/vote_change { BallotChange, VoteChange, vote_changes }
 import ../rules/import_result { ImportResult }
+import ../rules/register { Register }
+import ../rules/tally { Tally }
+import ../words { full_name, party_name, vote_title }
 
 fn summary(outcome: ImportResult) -> Text {
   if outcome.changes_nothing() { return "Nothing would change" }
@@ -29,12 +35,121 @@ fn summary(outcome: ImportResult) -> Text {
 }
 
 pub view ImportReport(preview: Preview) {
+  live changes = vote_changes(preview.outcome)
+
   <h3 role="status">{summary(preview.outcome)}</h3>
   if not preview.ignored.is_empty() {
     <p class="muted ignored">
       "{preview.ignored.size.with_noun("column is", "columns are")} ignored: {preview.ignored.join(", ")}."
     </p>
   }
+  if not preview.notes.is_empty() {
+    <Notes register={preview.outcome.after} notes={preview.notes}/>
+  }
+  if not @changes.is_empty() {
+    <Votes register={preview.outcome.after} changes={@changes}/>
+  }
+}
+
+fn name_of(register: Register, member: Int) -> Text {
+  full_name(register.members[member].name, register.members[member].constituency)
+}
+
+fn note_text(register: Register, note: Note) -> Text {
+  match note.finding {
+    :namesake => "Is new, and has the same name as another member."
+    :absent(votes) =>
+      "Is new, and would be absent from {votes.with_noun("vote", "votes")} on record."
+    :other_terms => "The file disagrees about their terms, which stay as they are."
+    :other_parties => "The file disagrees about their parties, which stay as they are."
+    :other_party(day, party) => {
+      recorded = register.members[note.member].parties.party_on(day)
+      theirs = party.map(it => "in {it.text}") else "as an independent"
+      ours = recorded.map(id => "in {party_name(register, id)}") else "as an independent"
+      "The file has them {theirs} on {locale.date(day)}, where the register has them {ours}. "
+        + "A defection may have been missed."
+    }
+  }
+}
+
+pub data NoteRow { place: Int, member: Text, note: Text }
+pub NoteRow is fields.Fields
+
+view Notes(register: Register, notes: [Note]) {
+  live columns = [column("member", "Member"), column("note", "To check")]
+  live rows = List.filled_by(notes.size, place => NoteRow {
+    place,
+    member: name_of(register, notes[place].member),
+    note: note_text(register, notes[place]),
+  })
+
+  live table = data_table.table(@rows, row => "{row.place}", @columns)
+
+  <data_table.Table table={@table} label="Members to check" class="report notes"/>
+  if @table.page_count > 1 {
+    <data_table.Footer table={@table} label="Members to check"/>
+  }
+}
+
+fn result_text(tally: Tally) -> Text {
+  if tally.total() == 0 {
+    words.outcome(tally)
+  } else {
+    "{words.outcome(tally)} {tally.ayes}–{tally.noes}"
+  }
+}
+
+fn change_text(register: Register, it: BallotChange) -> Text {
+  "{name_of(register, it.member)}: {it.before?.name else "absent"} → {it.after?.name else "absent"}"
+}
+
+pub data VoteRow { place: Int, vote: Text, before: Text, after: Text, absent: Int }
+pub VoteRow is fields.Fields
+
+view Votes(register: Register, changes: [VoteChange]) {
+  live columns = [
+    column("vote", "Vote"),
+    column("before", "Before", cell_class: "tally"),
+    column("after", "After", cell_class: "tally"),
+    column("absent", "Absent"),
+    column("ballots", "Ballots", sortable: false, has_data: false),
+  ]
+  live rows = List.filled_by(changes.size, place => {
+    change = changes[place]
+    vote = register.votes[change.id]
+    VoteRow {
+      place,
+      vote: "{vote_title(register, vote)}, {locale.date(vote.day)}",
+      before: change.before.map(result_text) else "Not on record",
+      after: result_text(change.after),
+      absent: change.absent,
+    }
+  })
+
+  live table = data_table.table(@rows, row => "{row.place}", @columns)
+
+  <data_table.Table table={@table} label="Votes" class="report votes">
+    view cell(row, field) {
+      if field != "ballots" {
+        "{@table.cell_text(row, field)}"
+      } else if changes.get(row.place) is some(change) {
+        <div>
+          <Lines summary="changed" lines={change.ballots.map(it => change_text(register, it))}/>
+          <Lines
+            summary="set aside"
+            lines={change.set_aside.map(id => "{name_of(register, id)}: set aside")}
+          />
+        </div>
+      }
+    }
+  </data_table.Table>
+  if @table.page_count > 1 { <data_table.Footer table={@table} label="Votes"/> }
+}
+
+view Lines(summary: Str, lines: [Text]) {
+  <Folded count={lines.size} summary="{lines.size} ballots {summary}">
+    for at, line in lines key at { <div>{line}</div> }
+  </Folded>
 }
 
 // `place` is the problem's place in the list.
