@@ -1,4 +1,4 @@
-.import { width: min(56rem, 100vw - 1.5rem); max-width: none; padding-bottom: 0; scroll-padding-bottom: 5rem; }
+.import { width: min(62rem, 100vw - 1.5rem); max-width: none; padding-bottom: 0; scroll-padding-bottom: 5rem; }
 form { display: flex; flex-direction: column; overflow-wrap: anywhere; }
 footer { position: sticky; bottom: 0; z-index: 5; padding-bottom: 1rem; background: var(--popover); }
 .example h3 { margin: 0; }
