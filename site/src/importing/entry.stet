@@ -1,7 +1,7 @@
 // Reads one row of a roll call.
 import time { Date }
 import ../rules/member { Member }
-import ../rules/register { Register }
+import ../rules/register { Bill, Register }
 import ../rules/tally { Choice }
 import ../rules/vote { Vote }
 import ../words { full_name }
@@ -14,12 +14,15 @@ import ./word { Word, key_of }
 // A vote is known by its date, and the keys of its bill and its question.
 pub data VoteKey { day: Date, bill: Text, question: Text }
 
-pub fn key_of_vote(register: Register, vote: Vote) -> VoteKey {
-  VoteKey {
-    day: vote.day,
-    bill: key_of(register.bills[vote.bill].title),
-    question: key_of(vote.question),
-  }
+pub fn key_of_vote(bills: Map<Int, Bill>, vote: Vote) -> VoteKey {
+  VoteKey { day: vote.day, bill: key_of(bills[vote.bill].title), question: key_of(vote.question) }
+}
+
+pub spec fn VoteKey.fits(self, bills: Map<Int, Bill>, vote: Vote) -> Bool {
+  vote.day == @day
+    and key_of(vote.question) == @question
+    and bills.get(vote.bill) is some(bill)
+    and key_of(bill.title) == @bill
 }
 
 pub table Ballot | choice: Choice? {
@@ -64,6 +67,7 @@ pub spec fn gives(
   member: Int,
   ballot: Choice?,
 ) -> Bool {
+  opaque
   optional_word(sheet, row, :date) is some(date)
     and Date.parse(date.text) == vote.day
     and optional_word(sheet, row, :bill)?.key == vote.bill
@@ -75,6 +79,14 @@ pub spec fn gives(
     and optional_word(sheet, row, :ballot) is some(word)
     and ballot_called(word.key) is some(given)
     and given.choice == ballot
+}
+
+pub spec fn Entry.is_from(self, sheet: Sheet, row: Row, members: Map<Int, Member>) -> Bool {
+  gives(sheet, row, members, @motion.key(), @member, @ballot)
+}
+
+pub spec fn Entry.is_in(self, register: Register, vote: Vote) -> Bool {
+  @motion.key().fits(register.bills, vote) and vote.ballots.get(@member) == @ballot
 }
 
 // The register's records, by what a row would call them. Of bills and votes, it has how many there
@@ -93,7 +105,7 @@ pub fn directory_of(register: Register) -> Directory {
   Directory {
     roll: Roll(register.members),
     shared_titles: repeats(register.bills.map((_, bill) => key_of(bill.title))),
-    shared_votes: repeats(register.votes.map((_, vote) => key_of_vote(register, vote))),
+    shared_votes: repeats(register.votes.map((_, vote) => key_of_vote(register.bills, vote))),
   }
 }
 
@@ -104,6 +116,17 @@ fn motion_in(
   directory: Directory,
   edit problems: Problems,
 ) -> Motion? {
+  claim if result is some(it) {
+    it.day == day
+      and it.bill == optional_word(sheet, row, :bill)
+      and it.question == optional_word(sheet, row, :question)
+  }
+
+  claim if problems.is_empty() {
+    old problems.is_empty()
+      and (result is not none or day is none or not sheet.has_columns_of(:roll_call))
+  }
+
   bill = needed_word(sheet, row, :bill, edit problems)
   question = needed_word(sheet, row, :question, edit problems)
   if bill is some(title) and directory.shared_titles.get(title.key) is some(count) {
@@ -119,6 +142,11 @@ fn motion_in(
 }
 
 fn voter_in(naming: Naming, row: Row, day: Date?, roll: Roll, edit problems: Problems) -> Int? {
+  claim if result is some(id) { day is some(it) and naming.names(roll.members, id, it) }
+  claim if problems.is_empty() {
+    old problems.is_empty() and (result is not none or day is none)
+  }
+
   if day is some(known) and roll.voter(naming, known) is some(id) { return id }
 
   count = roll.fitting(naming).size
@@ -136,6 +164,14 @@ fn voter_in(naming: Naming, row: Row, day: Date?, roll: Roll, edit problems: Pro
 }
 
 fn ballot_in(sheet: Sheet, row: Row, edit problems: Problems) -> Ballot? {
+  claim if result is not none {
+    optional_word(sheet, row, :ballot) is some(it) and ballot_called(it.key) == result
+  }
+
+  claim if problems.is_empty() {
+    old problems.is_empty() and (result is not none or not sheet.places.has(:ballot))
+  }
+
   word = try needed_word(sheet, row, :ballot, edit problems)
   ballot = ballot_called(word.key)
   if ballot is none {
@@ -147,8 +183,11 @@ fn ballot_in(sheet: Sheet, row: Row, edit problems: Problems) -> Ballot? {
 
 // It reads every cell before it gives up, so that all of the row's problems are found.
 pub fn entry_in(sheet: Sheet, row: Row, directory: Directory, edit problems: Problems) -> Entry? {
-  claim if result is some(it) {
-    gives(sheet, row, directory.roll.members, it.motion.key(), it.member, it.ballot)
+  claim if result is some(it) { it.is_from(sheet, row, directory.roll.members) }
+
+  // No row is passed over in silence.
+  claim if problems.is_empty() {
+    old problems.is_empty() and (result is not none or not sheet.has_columns_of(:roll_call))
   }
 
   day = date_in(needed_word(sheet, row, :date, edit problems), row, edit problems)

@@ -176,6 +176,7 @@ pub fn import_members(
   edit notes: List<Note>,
 ) -> Register {
   claim keeps_records(register, result) and identical(result.votes, register.votes)
+  claim if problems.is_empty() { old problems.is_empty() }
 
   list = read_list(sheet, register, edit problems)
   known = register.members.values().group_by(it => (key_of(it.name), key_of(it.constituency)))

@@ -9,6 +9,7 @@ pub data Naming { name: Word, constituency: Word? }
 // Another constituency means another person. But if the register gives none, and there's no
 // namesake, nothing says that this is someone else.
 pub spec fn Naming.fits(self, members: Map<Int, Member>, id: Int) -> Bool {
+  opaque
   member = members.get(id) else return false
   key_of(member.name) == @name.key
     and if @constituency is some(place) {
@@ -20,6 +21,7 @@ pub spec fn Naming.fits(self, members: Map<Int, Member>, id: Int) -> Bool {
 
 // Whether this is the only member who fits, or else the only such one who was in office.
 pub spec fn Naming.names(self, members: Map<Int, Member>, id: Int, day: Date) -> Bool {
+  opaque
   @fits(members, id) and every other, it in members {
     other == id
       or not @fits(members, other)
@@ -46,11 +48,26 @@ pub type Roll {
 pub fn Roll.new(members: Map<Int, Member>) -> Roll {
   claim identical(result.members, members)
 
-  Roll {
-    members,
-    by_name: members.keys().group_by(id => key_of(members[id].name)),
-    constituencies: Map.of(members.keys(), id => (id, key_of(members[id].constituency))),
+  var by_name = Map<Text, List<Int>>(), constituencies = Map<Int, Text>()
+  for id, member in members {
+    invariant every other, it in members {
+      _rest.has(other)
+        or (constituencies.get(other) == key_of(it.constituency)
+          and by_name.get(key_of(it.name)) is some(ids)
+          and ids.has(other))
+    }
+
+    invariant every key, ids in by_name {
+      ids.all_distinct(it => it) and every other in ids {
+        not _rest.has(other) and members.get(other) is some(it) and key_of(it.name) == key
+      }
+    }
+
+    by_name.get_or_insert(key_of(member.name), []).push(id)
+    constituencies[id] = key_of(member.constituency)
   }
+
+  Roll { members, by_name, constituencies }
 }
 
 pub fn Roll.has_name(self, name: Word) -> Bool { @by_name.has(name.key) }
@@ -65,11 +82,29 @@ pub fn Roll.fitting(self, naming: Naming) -> List<Int> {
   ids.filter(id => @constituencies[id] == place.key)
 }
 
+fn only_one(ids: [Int]) -> Int? {
+  proved require ids.all_distinct(id => id)
+  claim every id: Int {
+    (result == id) == (ids.has(id) and every other in ids { other == id })
+  }
+
+  prove ids.size < 2 or ids[0] != ids[1]
+  if ids.size == 1 { ids[0] } else { none }
+}
+
 pub fn Roll.voter(self, naming: Naming, day: Date) -> Int? {
-  claim every id: Int { (result == id) == naming.names(@members, id, day) }
+  claim if result is some(id) { naming.names(@members, id, day) }
+  claim every id: Int {
+    if naming.names(@members, id, day) { result == id }
+  }
 
   fitting = @fitting(naming)
-  if fitting.size == 1 { return fitting[0] }
+  if only_one(fitting) is some(id) { return id }
   in_office = fitting.filter(id => @members[id].duty_on(day) != :out_of_office)
-  if in_office.size == 1 { in_office[0] } else { none }
+  prove every id, it in @members {
+    in_office.has(id) == (naming.fits(@members, id) and held_office(it, day))
+  }
+
+  prove every id in fitting { @members.has(id) }
+  only_one(in_office)
 }

@@ -36,6 +36,10 @@ pub data Row { number: Int, cells: List<Text> }
 // Each row has a cell for every column. `places` leaves out a column that the file doesn't have.
 pub data Sheet { kind: Kind, places: Map<Column, Int>, ignored: List<Text>, rows: List<Row> }
 
+pub spec fn Sheet.has_columns_of(self, kind: Kind) -> Bool {
+  every column in needed_by(kind) { @places.has(column) }
+}
+
 // Returns the rows that aren't blank. It goes on after one that isn't CSV, to find every problem.
 fn rows_in(text: Str, separator: csv.Separator, edit problems: Problems) -> List<Row> {
   strict = csv.repair(text, separator, csv.Leniency { trim_around_quotes: true })
@@ -93,6 +97,8 @@ fn kind_of(columns: [Column]) -> Kind {
 
 // Returns none if the text has none of the columns. Otherwise it returns what it could read.
 pub fn read_sheet(text: Str, edit problems: Problems) -> Sheet? {
+  claim if problems.is_empty() { result is some(sheet) and sheet.has_columns_of(sheet.kind) }
+
   var rows = rows_in(text, separator_of(text), edit problems)
   header = if rows.is_empty() { Row { number: 1, cells: [] } } else { rows.remove(0) }
   columns = header.cells.filter_map(column_named)

@@ -2,7 +2,7 @@
 import ../rules/import_result { ImportResult }
 import ../rules/member { Member }
 import ../rules/tally { Choice, Tally }
-import ../rules/vote { Vote }
+import ../rules/vote { Vote, is_chamber_count }
 
 pub data BallotChange { member: Int, before: Choice?, after: Choice? }
 
@@ -26,6 +26,17 @@ fn ballot_changes(members: [Member], was: Vote, now: Vote) -> List<BallotChange>
 
 // Returns the votes that are added or changed.
 pub fn vote_changes(outcome: ImportResult) -> List<VoteChange> {
+  claim every id, vote in outcome.after.votes {
+    outcome.before.votes.get(id) == vote or any it in result { it.id == id }
+  }
+
+  claim every it in result {
+    outcome.after.votes.get(it.id) is some(vote)
+      and outcome.before.votes.get(it.id) != vote
+      and is_chamber_count(it.after, vote)
+      and it.before == outcome.before.votes.get(it.id)?.tally()
+  }
+
   members = outcome.after.members_by_name()
   var changes = List<VoteChange>()
   for id, vote in outcome.after.votes {

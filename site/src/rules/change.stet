@@ -64,7 +64,7 @@ spec fn Change.sets_members(self, was: Map<Int, Member>, now: Map<Int, Member>) 
 pub spec fn Change.turns(self, was: Register, now: Register) -> Bool {
   if self is :replace(other) { return identical(now, other) }
   if self is :merge(outcome) {
-    return was == outcome.before and identical(now, outcome.after)
+    return outcome.before == was and identical(now, outcome.after)
   }
 
   @sets_members(was.members, now.members)
@@ -112,6 +112,19 @@ pub spec fn Change.fits(self, register: Register) -> Bool {
   }
 }
 
+proof fn keeps_headings(register: Register, outcome: ImportResult) {
+  require outcome.before == register
+  claim every record: Record {
+    heading_of(register, record) is none
+      or heading_of(outcome.after, record) == heading_of(register, record)
+  }
+
+  prove every id, it in register.members { outcome.before.members.get(id) == it }
+  prove every id, it in register.parties { outcome.before.parties.get(id) == it }
+  prove every id, it in register.bills { outcome.before.bills.get(id) == it }
+  prove every id, it in register.votes { outcome.before.votes.get(id) == it }
+}
+
 // Returns the register with the change made, or fails with a sentence that says why it can't be.
 // `seen` is the record's heading when its form was opened, or none for a new record.
 pub fn changed(register: Register, change: Change, seen: Heading? = none) -> Register {
@@ -135,6 +148,10 @@ pub fn changed(register: Register, change: Change, seen: Heading? = none) -> Reg
 
   if change.is_overtaken(register, seen) {
     fail Refused { message: "This has been changed in another tab. Close it and open it again." }
+  }
+
+  if change is :merge(outcome) {
+    proof keeps_headings(register, outcome)
   }
 
   var next = register

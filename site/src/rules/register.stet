@@ -131,9 +131,28 @@ pub spec fn Register.ballot(self, vote: Int, member: Int) -> Choice? {
   (try @votes.get(vote)).ballots.get(member)
 }
 
+pub spec fn Register.differs_only_in_ballots(self, was: Register) -> Bool {
+  @name == was.name
+    and @minimum == was.minimum
+    and identical(@members, was.members)
+    and identical(@parties, was.parties)
+    and identical(@bills, was.bills)
+    and (every id, _ in @votes { was.votes.has(id) })
+    and every id, vote in was.votes {
+      @votes.get(id) is some(kept) and identical(kept, Vote { ..vote, ballots: kept.ballots })
+    }
+}
+
 // With no ballot, the member is absent.
 pub fn Register.set_ballot(edit self, vote: Int, member: Int, ballot: Choice?) {
   require @votes.has(vote) and @members.has(member)
+  claim @differs_only_in_ballots(old self)
+  claim every id: Int {
+    every voter: Int {
+      @ballot(id, voter)
+        == if id == vote and voter == member { ballot } else { (old self).ballot(id, voter) }
+    }
+  }
 
   edit ballots = @votes[vote].ballots
   if ballot is some(choice) { ballots[member] = choice } else { _ = ballots.swap_remove(member) }
