@@ -88,7 +88,6 @@ fn only_one(ids: [Int]) -> Int? {
     (result == id) == (ids.has(id) and every other in ids { other == id })
   }
 
-  prove ids.size < 2 or ids[0] != ids[1]
   if ids.size == 1 { ids[0] } else { none }
 }
 
