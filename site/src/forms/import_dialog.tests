@@ -247,3 +247,19 @@ test "with storage full, the whole import stays in the tab, and none of it is st
   expect tab.count(css(".result")) == 2 and stored(tab) == before
   expect tab.has_text(css("main > .alert"), "aren't saved")
 }
+
+test "no button but Save saves a preview" {
+  tab = open_with(imported([five_members]), "/votes")
+  choose(tab, two_votes)
+  for label in ["Choose a CSV file", "Absent"] { tab.click(label) }
+  expect saved(tab).votes.is_empty() and tab.is_enabled("Save")
+}
+
+test "the examples and a preview fit a phone" {
+  tab = open_with(imported([five_members]), "/votes")
+  tab.resize(360, 740)
+  tab.click("Import a spreadsheet")
+  expect not tab.overflows_horizontally(css("dialog"))
+  choose(tab, two_votes)
+  expect not tab.overflows_horizontally(css("dialog"))
+}
