@@ -40,7 +40,9 @@ view ImportDialog(on.close) {
 
   fn save() {
     some(:ready(preview)) = @proposal else return
-    if state.save(:merge(preview.outcome), "Imported the {preview.kind.label}.") { on.close() }
+    if state.save(:apply_import(preview.outcome), "Imported the {preview.kind.label}.") {
+      on.close()
+    }
   }
 
   <dialog.AlertDialog

@@ -20,7 +20,7 @@ pub type Change =
   | remove_vote(Int)
   | configure(name: Name, minimum: Minimum)
   | replace(Register)
-  | merge(ImportResult)
+  | apply_import(ImportResult)
 
 pub data Refused { message: Text }
 
@@ -36,13 +36,13 @@ fn Change.record(self) -> Record? {
     :put_vote(vote) => :vote(vote.id)
     :remove_vote(id) => :vote(id)
     :configure(_, _) => :settings
-    :revise(_, _) | :replace(_) | :merge(_) => none
+    :revise(_, _) | :replace(_) | :apply_import(_) => none
   }
 }
 
 fn Change.is_overtaken(self, register: Register, seen: Heading?) -> Bool {
   // An import has no one heading. Its preview saw the whole register.
-  if self is :merge(outcome) { return seen is not none or outcome.before != register }
+  if self is :apply_import(outcome) { return seen is not none or outcome.before != register }
   @record() is some(record) and heading_of(register, record) != seen
 }
 
@@ -63,7 +63,7 @@ spec fn Change.sets_members(self, was: Map<Int, Member>, now: Map<Int, Member>) 
 // Whether `now` is `was` with this change made, and with nothing else changed.
 pub spec fn Change.turns(self, was: Register, now: Register) -> Bool {
   if self is :replace(other) { return identical(now, other) }
-  if self is :merge(outcome) {
+  if self is :apply_import(outcome) {
     return outcome.before == was and identical(now, outcome.after)
   }
 
@@ -150,7 +150,7 @@ pub fn changed(register: Register, change: Change, seen: Heading? = none) -> Reg
     fail Refused { message: "This has been changed in another tab. Close it and open it again." }
   }
 
-  if change is :merge(outcome) {
+  if change is :apply_import(outcome) {
     proof keeps_headings(register, outcome)
   }
 
@@ -185,6 +185,6 @@ fn make(edit register: Register, change: Change) {
     :remove_vote(id) => register.remove_vote(id)
     :configure(name, minimum) => (register.name, register.minimum) = (name, minimum)
     :replace(other) => register = other
-    :merge(outcome) => register = outcome.after
+    :apply_import(outcome) => register = outcome.after
   }
 }
