@@ -25,3 +25,6 @@ pub fn Period.overlaps(self, other: Period) -> Bool {
 
   @covers(other.first) or other.covers(@first)
 }
+
+// Returns none if the period is still running, or ends on the last day that there is.
+pub fn Period.day_after(self) -> Date? { (try @last).plus_days(1) }
