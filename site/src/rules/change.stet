@@ -2,6 +2,7 @@
 import ./heading { Heading, Record, heading_of }
 import ./import_result { ImportResult }
 import ./member { Member }
+import ./merger { Merger }
 import ./name { Name }
 import ./register { Bill, Minimum, Party, Refusal, Register, drops_ballots, others_stay, sets }
 import ./revision { DateError, Revision, revised }
@@ -21,6 +22,7 @@ pub type Change =
   | configure(name: Name, minimum: Minimum)
   | replace(Register)
   | apply_import(ImportResult)
+  | merge(Merger)
 
 pub data Refused { message: Text }
 
@@ -29,6 +31,7 @@ fn Change.record(self) -> Record? {
   match self {
     :put_member(member) => :member(member.id)
     :rename_member(id, _, _) | :remove_member(id) => :member(id)
+    :merge(merger) => :member(merger.duplicate)
     :put_party(party) => :party(party.id)
     :remove_party(id) => :party(id)
     :put_bill(bill) => :bill(bill.id)
@@ -43,6 +46,7 @@ fn Change.record(self) -> Record? {
 fn Change.is_overtaken(self, register: Register, seen: Heading?) -> Bool {
   // An import has no one heading. Its preview saw the whole register.
   if self is :apply_import(outcome) { return seen is not none or outcome.before != register }
+  if self is :merge(merger) and merger.before != register { return true }
   @record() is some(record) and heading_of(register, record) != seen
 }
 
@@ -66,6 +70,8 @@ pub spec fn Change.turns(self, was: Register, now: Register) -> Bool {
   if self is :apply_import(outcome) {
     return outcome.before == was and identical(now, outcome.after)
   }
+
+  if self is :merge(merger) { return merger.before == was and identical(now, merger.after) }
 
   @sets_members(was.members, now.members)
     and match self {
@@ -186,5 +192,6 @@ fn make(edit register: Register, change: Change) {
     :configure(name, minimum) => (register.name, register.minimum) = (name, minimum)
     :replace(other) => register = other
     :apply_import(outcome) => register = outcome.after
+    :merge(merger) => register = merger.after
   }
 }
