@@ -1,35 +1,9 @@
 // The dates that decide what a member is measured on.
 import icons { Icon }
-import locale
 import ../forms/date_dialog { DateDialog }
 import ../forms/date_draft { DateDraft, Kind, draft_of }
-import ../parts/labels { PartyLabel }
+import ../parts/entry_label { EntryLabel, days_of, entries_of, title_of }
 import ../rules/member { Member }
-import ../rules/revision { Entry }
-import ../state
-import ../words { party_name, period_text }
-
-fn entries_of(member: Member) -> List<Entry> {
-  member.terms.map(it => Entry.term(it))
-    + member.parties.memberships.map(it => Entry.membership(it))
-    + member.leaves.map(it => Entry.leave(it))
-}
-
-fn title_of(entry: Entry) -> Text {
-  match entry {
-    :term(_) => "Term of office"
-    :leave(leave) => if leave.reason.is_blank() { "Leave" } else { leave.reason }
-    :membership(membership) => party_name(state.register, membership.party)
-  }
-}
-
-fn days_of(entry: Entry) -> Text {
-  match entry {
-    :term(term) => period_text(term)
-    :leave(leave) => period_text(leave.period)
-    :membership(membership) => "From {locale.date(membership.since)}"
-  }
-}
 
 pub view Dates(member: Member) {
   var editing: DateDraft? = none
@@ -39,15 +13,7 @@ pub view Dates(member: Member) {
     <ul class="list">
       for at, entry in entries_of(member) key at {
         <li>
-          <div>
-            if entry is :membership(it) {
-              <PartyLabel party={it.party}/>
-            } else {
-              "{title_of(entry)}"
-            }
-            " "
-            <small>{days_of(entry)}</small>
-          </div>
+          <EntryLabel entry={entry}/>
           <button
             class="small"
             aria-label="Correct {title_of(entry)}: {days_of(entry)}"

@@ -2,6 +2,7 @@
 import icons { Icon }
 import ../evidence { Figure }
 import ../forms/member_dialog { MemberDialog }
+import ../forms/merge_dialog { MergeButton }
 import ../layout { Layout }
 import ../parts/figure { Opens }
 import ../parts/labels { Gauge, MemberLink, PartyLabel, party_class }
@@ -28,7 +29,10 @@ pub view Profile(id: Int) at "/members/{id}" in Layout {
           if not member.constituency.is_blank() { " · {member.constituency}" }
         </p>
       </hgroup>
-      <button on.click={@is_editing = true}><Icon name={icons.pencil}/>"Edit member"</button>
+      <div class="row">
+        if state.register.members.size > 1 { <MergeButton key={id} member={member}/> }
+        <button on.click={@is_editing = true}><Icon name={icons.pencil}/>"Edit member"</button>
+      </div>
     </header>
     <SetAsideBallots members={[standing]}/>
     <LateMembershipNotice analysis={state.analysis} id={id}/>

@@ -1,0 +1,120 @@
+// Merges a duplicate into a member, and shows what that would give before it's saved.
+import icons { Icon }
+import router
+import text_search
+import widgets/combobox
+import widgets/dialog
+import ../rules/heading { Heading, heading_of }
+import ../rules/member { Member }
+import ../rules/merger { Clashes, Merger, merger_of }
+import ../rules/register { Refusal, Register }
+import ../state
+import ../words { full_name, party_name, period_text }
+import ./form_dialog { leaving_question }
+import ./merge_report { ClashReport, MergeReport }
+
+pub view MergeButton(member: Member) {
+  var is_open = false
+
+  <button on.click={@is_open = true}><Icon name={icons.merge}/>"Merge a duplicate"</button>
+  if @is_open {
+    <MergeDialog member={member} on.close={@is_open = false}/>
+  }
+}
+
+// `seen` is the duplicate's heading when they were chosen.
+data Chosen { id: Int, name: Text, seen: Heading? }
+
+// The duplicate is `gone` if another tab has removed them.
+type Proposal = gone | refused(Clashes) | ready(Merger)
+
+fn propose(register: Register, kept: Int, duplicate: Int) -> Proposal {
+  if not register.members.has(kept) or not register.members.has(duplicate) { return :gone }
+  Proposal.ready(merger_of(register, kept, duplicate)) catch clashes { :refused(clashes) }
+}
+
+fn name_of(member: Member) -> Text { full_name(member.name, member.constituency) }
+
+view MergeDialog(member: Member, on.close) {
+  var chosen: Chosen? = none
+  live proposal: Proposal? = @chosen.map(it => propose(state.register, member.id, it.id))
+
+  task keep_entries {
+    run while @chosen is not none
+
+    await router.ask_before_leaving(leaving_question)
+  }
+
+  fn choose(id: Int) {
+    duplicate = state.register.members.get(id) else return
+    @chosen = Chosen { id, name: name_of(duplicate), seen: heading_of(state.register, :member(id)) }
+  }
+
+  fn save() {
+    (some(duplicate), some(:ready(merger))) = (@chosen, @proposal) else return
+    done = "Merged {duplicate.name} into {name_of(member)}."
+    if state.save(:merge(merger), done, seen: duplicate.seen) { on.close() }
+  }
+
+  <dialog.AlertDialog class="merge" aria-label="Choose a duplicate to merge" on.close={on.close()}>
+    <form on.submit={save()}>
+      <h2>"Merge a duplicate"</h2>
+      <p class="muted">
+        "{name_of(member)} stays, and takes over the duplicate's terms, leaves, party memberships "
+        "and ballots. The duplicate is removed. Nothing is saved until you say so."
+      </p>
+      if @chosen is some(duplicate) {
+        <div class="row">
+          <span class="chosen">"Duplicate: "<b>{duplicate.name}</b></span>
+          <button type="button" class="small" autofocus on.click={@chosen = none}>
+            "Choose another"
+          </button>
+        </div>
+        match @proposal {
+          some(:ready(merger)) => <MergeReport merger={merger}/>
+          some(:refused(clashes)) => <ClashReport
+            clashes={clashes}
+            kept={member.id}
+            duplicate={duplicate.id}
+          />
+          else => <p class="alert danger" role="alert">{Refusal.unknown_member.message}</p>
+        }
+      } else {
+        <MemberPicker except={member.id} on.pick={choose(value)}/>
+      }
+      <footer>
+        <button type="button" on.click={on.close()}>"Cancel"</button>
+        <button class="primary" disabled={@proposal is not some(:ready(_))}>"Save"</button>
+      </footer>
+    </form>
+  </dialog.AlertDialog>
+}
+
+// Tells apart two records that have the same name and constituency.
+fn summary_of(member: Member) -> Text {
+  ([party_name(state.register, member.parties.latest())] + member.terms.map(period_text)).join(
+    " · "
+  )
+}
+
+view MemberPicker(except: Int, on.pick: Int) {
+  var query = ""
+  live others = state.register.members_by_name().filter(it => it.id != except)
+  live matches = @others.filter(it => text_search.contains(name_of(it), @query.trim()))
+
+  <combobox.Combobox
+    aria-label="Duplicate"
+    placeholder="Find the duplicate by name or constituency"
+    autofocus
+    mode={:always_open}
+    popup_label="Other members"
+    text={@query}
+    options={@matches}
+    on.input={@query = value}
+    on.pick={on.pick(value.id)}
+  >
+    view row(other) {
+      <div><span>{name_of(other)}</span>" "<small>{summary_of(other)}</small></div>
+    }
+  </combobox.Combobox>
+}

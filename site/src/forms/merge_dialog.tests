@@ -1,0 +1,225 @@
+import json
+import test_tabs { BrowserTab, css, role }
+import ../fixture { attendance_of, column_texts, figures, move_start, open_with }
+import ../importing/helpers { imported }
+
+with test_tabs
+
+const members = """
+  Member,Constituency,Party,From,To
+  Ann Lee,North,Red,2024-01-01,2024-03-31
+  Ann Lee,North East,Blue,2024-06-01,
+  Ben Roy,South,Red,2024-01-01,
+  Benjamin Roy,South,Red,2024-01-01,
+  Cy Ash,West,Red,2024-01-01,
+  Di Elm,East,Blue,2024-01-01,
+  Eva Oak,Hill,Blue,2024-01-01,
+  """
+
+const roll_call = """
+  Date,Bill,Question,Member,Ballot
+  2024-02-01,Roads,Q1,Ann Lee,aye
+  2024-02-01,Roads,Q1,Ben Roy,no
+  2024-02-01,Roads,Q1,Cy Ash,no
+  2024-02-01,Roads,Q1,Di Elm,aye
+  2024-02-01,Roads,Q1,Eva Oak,aye
+  2024-04-15,Roads,Q2,Ben Roy,aye
+  2024-04-15,Roads,Q2,Cy Ash,aye
+  2024-04-15,Roads,Q2,Di Elm,no
+  2024-07-01,Roads,Q3,Ann Lee,no
+  2024-07-01,Roads,Q3,Benjamin Roy,aye
+  2024-07-01,Roads,Q3,Cy Ash,aye
+  2024-07-01,Roads,Q3,Di Elm,no
+  2024-07-01,Roads,Q3,Eva Oak,no
+  2024-08-01,Roads,Q4,Benjamin Roy,no
+  2024-08-01,Roads,Q4,Cy Ash,no
+  2024-08-01,Roads,Q4,Di Elm,aye
+  2024-08-01,Roads,Q4,Eva Oak,aye
+  """
+
+const ann_of_north = 1
+const ann_of_north_east = 2
+const ben = 3
+const benjamin = 4
+const cy = 5
+
+fn open_split(more_files: [Text] = []) -> BrowserTab {
+  var register = imported([Text(members), Text(roll_call)] + more_files.list())
+  register.minimum = 3
+  open_with(register, "/members")
+}
+
+fn preview(tab: BrowserTab, kept: Int, duplicate: Str) {
+  tab.visit("/members/{kept}")
+  tab.click("Merge a duplicate")
+  tab.click(css("[role=option] span", text: duplicate))
+}
+
+fn shown(tab: BrowserTab, selector: Str) -> List<Text> { tab.texts(css("dialog {selector}")) }
+
+// Saves the merge, after which the page has to show the dates and figures that were previewed.
+fn save(tab: BrowserTab) {
+  (dates, totals) = (shown(tab, ".list li"), shown(tab, ".stats dd + dd"))
+  tab.click("Save")
+  expect tab.count(css("dialog")) == 0 and tab.texts(css(".dates li > div")) == dates
+  saved = tab.texts(css(".stats dd + dd"))
+  expect [saved[0], saved[2]] == totals
+}
+
+fn add_leave(tab: BrowserTab, member: Int, first: Str, last: Str, reason: Str) {
+  tab.visit("/members/{member}")
+  tab.click("Add a leave")
+  tab.type("First day", first)
+  tab.type("Last day, if known", last)
+  tab.type("Reason", reason)
+  tab.click("Save")
+}
+
+fn download(tab: BrowserTab, button: Str) -> Text {
+  tab.click("Method")
+  tab.click(button)
+  (tab.downloads().last() else panic("a file was downloaded")).text()
+}
+
+// On a vote's page, returns those whom its table calls absent.
+fn absentees(tab: BrowserTab) -> List<Text> {
+  tab.texts(css("tbody tr"))
+    .filter(it => it.contains("Absent"))
+    .map(it => Text(it.cut_text(" Red").0))
+}
+
+test "two terms in two constituencies become one member's, from either page" {
+  (kept, stays, goes) =
+    each((ann_of_north_east, "North East", "North"), (ann_of_north, "North", "North East"))
+  tab = open_split()
+  expect column_texts(tab, 1)[5..] == ["Ann Lee North", "Ann Lee North East"]
+  expect column_texts(tab, 4)[5..] == ["Unranked", "Unranked"]
+
+  preview(tab, kept, "Ann Lee of {goes}")
+  expect shown(tab, ".list li") == [
+    "Term of office Jan 1, 2024 to Mar 31, 2024",
+    "Term of office From Jun 1, 2024",
+    "Red From Jan 1, 2024",
+    "Blue From Jun 1, 2024",
+  ]
+  expect shown(tab, ".stats dd")
+    == ["66.7%", "2 of 3 votes · 4th", "50.0%", "1 of 2 votes · Unranked"]
+  expect shown(tab, ".alert").is_empty()
+
+  save(tab)
+  expect tab.texts(css("main hgroup")) == ["Ann Lee Blue · {stays}"] and figures(tab)[3] == "1"
+  tab.click("1")
+  expect shown(tab, "li a") == ["Roads: Q1"]
+  tab.visit("/members")
+  expect column_texts(tab, 1) == [
+    "Cy Ash West",
+    "Di Elm East",
+    "Eva Oak Hill",
+    "Ann Lee {stays}",
+    "Ben Roy South",
+    "Benjamin Roy South",
+  ]
+}
+
+test "two spellings become one member on every screen, and in the figures' CSV" {
+  tab = open_split()
+  expect [ben, benjamin].map(id => attendance_of(tab, id)[0]) == ["2 of 4", "2 of 4"]
+  tab.visit("/votes/1")
+  expect absentees(tab) == ["Benjamin Roy"]
+  expect download(tab, "Download the figures as CSV").contains("Benjamin Roy")
+
+  preview(tab, ben, "Benjamin Roy of South")
+  save(tab)
+  expect tab.texts(css(".dates li > div"))
+    == ["Term of office From Jan 1, 2024", "Red From Jan 1, 2024"]
+  expect tab.texts(css(".companions a"))[0] == "Cy Ash"
+  expect tab.texts(css(".companions .gauge"))[0] == "4 of 4 100%"
+  expect attendance_of(tab, ben)[0] == "4 of 4"
+  tab.visit("/votes/1")
+  expect absentees(tab).is_empty()
+  for path in ["/", "/members", "/members/{cy}", "/members/{benjamin}", "/votes/3", "/parties"] {
+    tab.visit(path)
+    expect not tab.screen().contains("Benjamin")
+  }
+
+  csv = download(tab, "Download the figures as CSV")
+  expect csv.contains("Ben Roy,South,Red,4,4,1,4,0,1") and not csv.contains("Benjamin")
+}
+
+test "terms with no day between them become one" {
+  tab = open_split()
+  move_start(tab, ann_of_north, "Term of office", "2024-01-01")
+  tab.type("Last day, if known", "2024-05-31")
+  tab.click("Save")
+  preview(tab, ann_of_north_east, "Ann Lee of North")
+  save(tab)
+  expect tab.texts(css(".dates li > div"))
+    == ["Term of office From Jan 1, 2024", "Red From Jan 1, 2024", "Blue From Jun 1, 2024"]
+  expect attendance_of(tab, ann_of_north_east)[0] == "2 of 4"
+}
+
+test "leaves that overlap become one, with both reasons" {
+  tab = open_split()
+  add_leave(tab, ben, "2024-03-01", "2024-03-10", "Illness")
+  add_leave(tab, benjamin, "2024-03-05", "2024-03-20", "Surgery")
+  preview(tab, ben, "Benjamin Roy of South")
+  save(tab)
+  expect tab.texts(css(".dates li > div"))[2..] == ["Illness; Surgery Mar 1, 2024 to Mar 20, 2024"]
+  expect attendance_of(tab, ben)[0] == "4 of 4"
+}
+
+test "Cancel changes nothing, one Undo brings both members back, and Redo outlasts a reload" {
+  tab = open_split()
+  before = download(tab, "Download the register")
+  preview(tab, ben, "Benjamin Roy of South")
+  tab.click("Cancel")
+  expect download(tab, "Download the register") == before and tab.is_disabled("Undo")
+
+  preview(tab, ben, "Benjamin Roy of South")
+  save(tab)
+  tab.click("Undo")
+  expect download(tab, "Download the register") == before and tab.is_disabled("Undo")
+  tab.click("Redo")
+  tab.reload()
+  expect attendance_of(tab, ben)[0] == "4 of 4"
+  expect not download(tab, "Download the register").contains("Benjamin")
+}
+
+test "a merge is offered only while there's another member" {
+  tab = open_split()
+  for id in [1, 2, 3, 4, 6, 7] {
+    tab.visit("/members/{id}")
+    expect tab.is_visible("Merge a duplicate")
+    tab.click("Edit member")
+    tab.click("Remove member")
+  }
+
+  tab.click("Cy Ash")
+  expect tab.is_visible("Edit member") and not tab.is_visible("Merge a duplicate")
+}
+
+test "every other member is listed, and can be found by name or constituency" {
+  tab = open_split()
+  tab.click("Benjamin Roy")
+  tab.click("Merge a duplicate")
+  expect tab.texts(role(:option)) == [
+    "Ann Lee of North Red · Jan 1, 2024 to Mar 31, 2024",
+    "Ann Lee of North East Blue · From Jun 1, 2024",
+    "Ben Roy of South Red · From Jan 1, 2024",
+    "Cy Ash of West Red · From Jan 1, 2024",
+    "Di Elm of East Blue · From Jan 1, 2024",
+    "Eva Oak of Hill Blue · From Jan 1, 2024",
+  ]
+  expect tab.is_disabled("Save") and tab.is_focused("Duplicate")
+  tab.type("Duplicate", "éast")
+  expect shown(tab, "[role=option] span") == ["Ann Lee of North East", "Di Elm of East"]
+
+  // Enter chooses, and pressing it again doesn't save.
+  tab.type("Duplicate", "ben")
+  tab.press("enter")
+  expect shown(tab, ".chosen") == ["Duplicate: Ben Roy of South"] and tab.is_enabled("Save")
+  tab.press("enter")
+  expect tab.count(role(:option)) == 6 and tab.is_disabled("Undo")
+  tab.press("escape")
+  expect tab.count(css("dialog")) == 0
+}
