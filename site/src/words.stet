@@ -56,6 +56,14 @@ pub fn outcome(tally: Tally) -> Str {
   if tally.total() == 0 { "No ballots" } else if tally.is_carried() { "Carried" } else { "Lost" }
 }
 
+pub fn result_text(tally: Tally) -> Text {
+  if tally.total() == 0 {
+    outcome(tally)
+  } else {
+    "{outcome(tally)} {tally.ayes}–{tally.noes}"
+  }
+}
+
 pub fn tally_text(tally: Tally) -> Text {
   sides = "{tally.ayes} aye, {tally.noes} no"
   if tally.abstentions == 0 { sides } else { "{sides}, {tally.abstentions} abstained" }

@@ -2,6 +2,7 @@
 import locale
 import ../parts/labels { PartyLabel }
 import ../parts/late_membership { LateMembershipNotice }
+import ../parts/set_aside { SetAsideWarning }
 import ../rules/analysis { Analysis }
 import ../rules/impact { Effect, Figures, Shift, effects, shifts, unity_changes }
 import ../rules/share { Share }
@@ -38,14 +39,7 @@ pub view ImpactReport(member: Int, after: Analysis) {
   live unities = unity_changes(state.analysis, after, state.register.parties.keys())
   live knock_on = @all.filter(effect => not effect.changes_counts())
 
-  set_aside = after.standing(member).map(it => after.set_aside(it).size) else 0
-
-  if set_aside > 0 {
-    <p class="alert warning">
-      "With these dates, {set_aside.with_noun("ballot", "ballots")} of this member's would be set "
-      "aside, as cast on a day when they couldn't attend."
-    </p>
-  }
+  <SetAsideWarning analysis={after} id={member}/>
   <LateMembershipNotice analysis={after} id={member} is_preview={true}/>
   <h3 role="status">
     if @all.is_empty() and @unities.is_empty() {

@@ -8,8 +8,7 @@ import ../importing/proposal { Preview }
 import ../importing/vote_change { BallotChange, VoteChange, vote_changes }
 import ../rules/import_result { ImportResult }
 import ../rules/register { Register }
-import ../rules/tally { Tally }
-import ../words { full_name, party_name, vote_title }
+import ../words { full_name, party_name, result_text, vote_title }
 
 fn summary(outcome: ImportResult) -> Text {
   if outcome.changes_nothing() { return "Nothing would change" }
@@ -88,14 +87,6 @@ view Notes(register: Register, notes: [Note]) {
   <data_table.Table table={@table} label="Members to check" class="report notes"/>
   if @table.page_count > 1 {
     <data_table.Footer table={@table} label="Members to check"/>
-  }
-}
-
-fn result_text(tally: Tally) -> Text {
-  if tally.total() == 0 {
-    words.outcome(tally)
-  } else {
-    "{words.outcome(tally)} {tally.ayes}–{tally.noes}"
   }
 }
 

@@ -2,3 +2,4 @@
 form { display: flex; flex-direction: column; overflow-wrap: anywhere; }
 footer { position: sticky; bottom: 0; z-index: 5; padding-bottom: 1rem; background: var(--popover); }
 small { display: block; color: var(--muted-foreground); }
+p { margin: 0; }

@@ -1,4 +1,3 @@
-import json
 import test_tabs { BrowserTab, css, role }
 import ../fixture { attendance_of, column_texts, figures, move_start, open_with }
 import ../importing/helpers { imported }
@@ -222,4 +221,70 @@ test "every other member is listed, and can be found by name or constituency" {
   expect tab.count(role(:option)) == 6 and tab.is_disabled("Undo")
   tab.press("escape")
   expect tab.count(css("dialog")) == 0
+}
+
+fn stored(tab: BrowserTab) -> Text? { tab.stored(:local, "register") }
+
+test "a merge that can't be made says why, and changes nothing" {
+  tab = open_split()
+  before = stored(tab)
+  preview(tab, ben, "Di Elm of East")
+  expect shown(tab, ".alert") == [
+    "On Jan 1, 2024, this member is in Red, but the duplicate is in Blue. If they're one person, correct a term or a membership first.",
+    "They have different ballots in 2 votes. If they're one person, correct the ballots first.",
+  ]
+  expect shown(tab, "tr") == [
+    "Vote This member The duplicate",
+    "Roads: Q1, Feb 1, 2024 No Aye",
+    "Roads: Q2, Apr 15, 2024 Aye No",
+  ]
+  expect tab.is_disabled("Save") and shown(tab, ".stats").is_empty()
+
+  tab.click("Choose another")
+  tab.click(css("[role=option] span", text: "Ann Lee of North East"))
+  expect shown(tab, ".alert").size == 1 and tab.has_text(css("dialog .alert"), "On Jun 1, 2024")
+  expect tab.is_disabled("Save") and stored(tab) == before
+}
+
+test "a ballot that both have is pointed out, with the votes whose outcome would change first" {
+  doubled = """
+    Date,Bill,Question,Member,Ballot
+    2024-02-01,Roads,Q1,Benjamin Roy,no
+    2024-02-01,Roads,Q1,Eva Oak,no
+    2024-04-15,Roads,Q2,Benjamin Roy,aye
+    2024-04-15,Roads,Q2,Eva Oak,no
+    2024-08-01,Roads,Q4,Ben Roy,no
+    """
+  tab = open_split([doubled])
+  preview(tab, ben, "Benjamin Roy of South")
+  expect shown(tab, ".alert") == [
+    "Both records have the same ballot in 3 votes, where it would count only once. Check that they're one person. The outcome of 1 vote would change.",
+  ]
+  expect shown(tab, "tbody tr") == [
+    "Roads: Q2, Apr 15, 2024 Carried 3–2 Lost 2–2",
+    "Roads: Q1, Feb 1, 2024 Lost 2–4 Lost 2–3",
+    "Roads: Q4, Aug 1, 2024 Lost 2–3 Lost 2–2",
+  ]
+  save(tab)
+  tab.click("Votes")
+  expect tab.texts(css(".result")) == ["Lost 2–3", "Lost 2–2", "Lost 2–3", "Lost 2–2"]
+}
+
+test "the preview says if one record's leave would set aside the other's ballots" {
+  tab = open_split()
+  add_leave(tab, ann_of_north, "2024-03-01", "", "Illness")
+  preview(tab, ann_of_north_east, "Ann Lee of North")
+  expect shown(tab, ".alert") == [
+    "With these dates, 1 ballot of this member's would be set aside, as cast on a day when they couldn't attend.",
+  ]
+  save(tab)
+  expect attendance_of(tab, ann_of_north_east)[0] == "1 of 1"
+}
+
+test "the preview says if the merged member's first membership would be late" {
+  tab = open_split()
+  move_start(tab, ann_of_north, "Red", "2024-03-01")
+  tab.click("Save")
+  preview(tab, ann_of_north_east, "Ann Lee of North")
+  expect tab.has_text(css("dialog .late-membership"), "Ann Lee would have no party for 1 vote")
 }

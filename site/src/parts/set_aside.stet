@@ -1,4 +1,5 @@
 // Points out ballots that are on record for days on which their members couldn't attend.
+import ../rules/analysis { Analysis }
 import ../rules/standing { Standing }
 import ../state
 import ../words { vote_title }
@@ -29,4 +30,16 @@ pub view SetAsideBallots(members: [Standing]) {
       }
     </ul>
   </details>
+}
+
+// In a preview, says how many of a member's ballots would be set aside.
+pub view SetAsideWarning(analysis: Analysis, id: Int) {
+  count = analysis.set_aside(analysis.standing(id) else return).size
+
+  if count > 0 {
+    <p class="alert warning">
+      "With these dates, {count.with_noun("ballot", "ballots")} of this member's would be set "
+      "aside, as cast on a day when they couldn't attend."
+    </p>
+  }
 }
