@@ -5,7 +5,7 @@ import ../fixture { open_small }
 
 with test_tabs
 
-type Form = new_member | member | leave | bill | question | ballot | party
+type Form = new_member | member | leave | bill | question | ballot | party | merge
 
 table clicks_to(form: Form) -> List<Text> {
   :new_member => ["Members", "Add a member"]
@@ -15,6 +15,7 @@ table clicks_to(form: Form) -> List<Text> {
   :question   => ["Votes", "Record a vote on Roads Bill"]
   :ballot     => ["Overview", "Roads Bill: Vote 25", "Edit vote"]
   :party      => ["Parties", "Edit Red"]
+  :merge      => ["Members", "Dan", "Merge a duplicate"]
 }
 
 fn open_form(form: Form) -> BrowserTab {
@@ -32,6 +33,7 @@ fn fill_in(tab: BrowserTab, form: Form) {
     :question => tab.type("Question", "Final passage")
     :ballot => tab.click("Ann: No")
     :party => tab.click("teal")
+    :merge => tab.press_in("Duplicate", "enter")
   }
 }
 

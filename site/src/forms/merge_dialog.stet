@@ -7,7 +7,7 @@ import widgets/dialog
 import ../rules/heading { Heading, heading_of }
 import ../rules/member { Member }
 import ../rules/merger { Clashes, Merger, merger_of }
-import ../rules/register { Refusal, Register }
+import ../rules/register { Register }
 import ../state
 import ../words { full_name, party_name, period_text }
 import ./form_dialog { leaving_question }
@@ -23,21 +23,26 @@ pub view MergeButton(member: Member) {
 }
 
 // `seen` is the duplicate's heading when they were chosen.
-data Chosen { id: Int, name: Text, seen: Heading? }
+data Chosen { id: Int, name: Text, seen: Heading }
 
-// The duplicate is `gone` if another tab has removed them.
-type Proposal = gone | refused(Clashes) | ready(Merger)
+// It's `overtaken` if another tab has renamed or removed the duplicate, whose id may by now be
+// someone else's.
+type Proposal = overtaken | refused(Clashes) | ready(Merger)
 
-fn propose(register: Register, kept: Int, duplicate: Int) -> Proposal {
-  if not register.members.has(kept) or not register.members.has(duplicate) { return :gone }
-  Proposal.ready(merger_of(register, kept, duplicate)) catch clashes { :refused(clashes) }
+fn propose(register: Register, kept: Int, duplicate: Chosen) -> Proposal {
+  if not register.members.has(kept)
+      or heading_of(register, :member(duplicate.id)) != duplicate.seen {
+    return :overtaken
+  }
+
+  Proposal.ready(merger_of(register, kept, duplicate.id)) catch clashes { :refused(clashes) }
 }
 
 fn name_of(member: Member) -> Text { full_name(member.name, member.constituency) }
 
 view MergeDialog(member: Member, on.close) {
   var chosen: Chosen? = none
-  live proposal: Proposal? = @chosen.map(it => propose(state.register, member.id, it.id))
+  live proposal: Proposal? = @chosen.map(it => propose(state.register, member.id, it))
 
   task keep_entries {
     run while @chosen is not none
@@ -45,9 +50,9 @@ view MergeDialog(member: Member, on.close) {
     await router.ask_before_leaving(leaving_question)
   }
 
-  fn choose(id: Int) {
-    duplicate = state.register.members.get(id) else return
-    @chosen = Chosen { id, name: name_of(duplicate), seen: heading_of(state.register, :member(id)) }
+  fn choose(duplicate: Member) {
+    seen = Heading.member(duplicate.name, duplicate.constituency)
+    @chosen = Chosen { id: duplicate.id, name: name_of(duplicate), seen }
   }
 
   fn save() {
@@ -77,7 +82,9 @@ view MergeDialog(member: Member, on.close) {
             kept={member.id}
             duplicate={duplicate.id}
           />
-          else => <p class="alert danger" role="alert">{Refusal.unknown_member.message}</p>
+          else => <p class="alert danger" role="alert">
+            "That member has been changed or removed in another tab. Choose again."
+          </p>
         }
       } else {
         <MemberPicker except={member.id} on.pick={choose(value)}/>
@@ -97,7 +104,7 @@ fn summary_of(member: Member) -> Text {
   )
 }
 
-view MemberPicker(except: Int, on.pick: Int) {
+view MemberPicker(except: Int, on.pick: Member) {
   var query = ""
   live others = state.register.members_by_name().filter(it => it.id != except)
   live matches = @others.filter(it => text_search.contains(name_of(it), @query.trim()))
@@ -111,7 +118,7 @@ view MemberPicker(except: Int, on.pick: Int) {
     text={@query}
     options={@matches}
     on.input={@query = value}
-    on.pick={on.pick(value.id)}
+    on.pick={on.pick(value)}
   >
     view row(other) {
       <div><span>{name_of(other)}</span>" "<small>{summary_of(other)}</small></div>

@@ -1,4 +1,5 @@
-import test_tabs { BrowserTab, css, role }
+import json
+import test_tabs { BrowserTab, css, open_tab, role }
 import ../fixture { attendance_of, column_texts, figures, move_start, open_with }
 import ../importing/helpers { imported }
 
@@ -287,4 +288,70 @@ test "the preview says if the merged member's first membership would be late" {
   tab.click("Save")
   preview(tab, ann_of_north_east, "Ann Lee of North")
   expect tab.has_text(css("dialog .late-membership"), "Ann Lee would have no party for 1 vote")
+}
+
+test "the preview follows another tab's change, which the merge then keeps" {
+  (first, second) = (open_split(), open_tab("/"))
+  preview(first, ben, "Benjamin Roy of South")
+  add_leave(second, benjamin, "2024-08-01", "2024-08-01", "Surgery")
+  expect shown(first, ".stats dd + dd")[0] == "3 of 3 votes · 1st"
+  save(first)
+  expect attendance_of(second, ben)[0] == "3 of 3"
+}
+
+test "a refusal follows another tab's change too" {
+  (first, second) = (open_split(), open_tab("/votes/1"))
+  preview(first, ben, "Di Elm of East")
+  second.click("Edit vote")
+  second.click("Remove vote")
+  expect shown(first, "tbody tr") == ["Roads: Q2, Apr 15, 2024 Aye No"]
+}
+
+test "a merge isn't saved over a change that its preview hasn't heard of" {
+  tab = open_split()
+  preview(tab, ben, "Benjamin Roy of South")
+  theirs = json.encode(imported([members]))
+  tab.store(:local, "register", theirs, is_heard: false)
+  tab.click("Save")
+  expect tab.has_text(css(".toast"), "changed in another tab") and stored(tab) == theirs
+}
+
+test "a duplicate whom another tab renames or removes has to be chosen again" {
+  (first, second) = (open_split(), open_tab("/members/{benjamin}"))
+  preview(first, ben, "Benjamin Roy of South")
+  second.click("Edit member")
+  second.type("Name", "Bea Roy")
+  second.click(each("Save", "Remove member"))
+  expect shown(first, ".alert")
+    == ["That member has been changed or removed in another tab. Choose again."]
+  expect first.is_disabled("Save")
+}
+
+test "two tabs that merge the same pair each way don't lose both members" {
+  (first, second) = (open_split(), open_tab("/"))
+  preview(first, ben, "Benjamin Roy of South")
+  preview(second, benjamin, "Ben Roy of South")
+  save(first)
+  expect second.count(css("dialog")) == 0 and second.is_visible("There's no such member")
+  expect attendance_of(second, ben)[0] == "4 of 4"
+}
+
+test "with storage full, the whole merge stays in the tab, and none of it is stored" {
+  tab = open_split()
+  before = stored(tab)
+  tab.set_storage_full(true)
+  preview(tab, ben, "Benjamin Roy of South")
+  save(tab)
+  expect stored(tab) == before and tab.has_text(css("main > .alert"), "aren't saved")
+  tab.click("Undo")
+  expect download(tab, "Download the register") == before
+}
+
+test "the list, a preview and a refusal fit a phone" {
+  tab = open_split()
+  tab.resize(360, 740)
+  preview(tab, ben, each("Cy Ash of West", "Di Elm of East"))
+  expect tab.count(css("dialog table")) == 1 and not tab.overflows_horizontally(css("dialog"))
+  tab.click("Choose another")
+  expect not tab.overflows_horizontally(css("dialog"))
 }
