@@ -57,11 +57,7 @@ pub fn outcome(tally: Tally) -> Str {
 }
 
 pub fn result_text(tally: Tally) -> Text {
-  if tally.total() == 0 {
-    outcome(tally)
-  } else {
-    "{outcome(tally)} {tally.ayes}–{tally.noes}"
-  }
+  if tally.total() == 0 { outcome(tally) } else { "{outcome(tally)} {tally.ayes}–{tally.noes}" }
 }
 
 pub fn tally_text(tally: Tally) -> Text {

@@ -51,7 +51,9 @@ view DoubledWarning(merger: Merger, votes: [Int]) {
   <p class="alert warning">
     "Both records have the same ballot in {votes.size.with_noun("vote", "votes")}, where it would "
     "count only once. Check that they're one person."
-    if turned > 0 { " The outcome of {turned.with_noun("vote", "votes")} would change." }
+    if turned > 0 {
+      " The outcome of {turned.with_noun("vote", "votes")} would change."
+    }
   </p>
 }
 
@@ -102,7 +104,12 @@ pub data VoteRow { id: Int, vote: Text, left: Text, right: Text }
 pub VoteRow is fields.Fields
 
 fn row_of(vote: Vote, left: Str, right: Str) -> VoteRow {
-  VoteRow { id: vote.id, vote: "{vote_title(state.register, vote)}, {locale.date(vote.day)}", left, right }
+  VoteRow {
+    id: vote.id,
+    vote: "{vote_title(state.register, vote)}, {locale.date(vote.day)}",
+    left,
+    right,
+  }
 }
 
 view VoteTable(label: Str, left: Str, right: Str, rows: [VoteRow]) {
