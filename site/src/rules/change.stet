@@ -131,6 +131,19 @@ proof fn keeps_headings(register: Register, outcome: ImportResult) {
   prove every id, it in register.votes { outcome.before.votes.get(id) == it }
 }
 
+proof fn keeps_other_headings(register: Register, merger: Merger) {
+  require merger.before == register
+  claim every record: Record {
+    record == :member(merger.duplicate)
+      or heading_of(merger.after, record) == heading_of(register, record)
+  }
+
+  prove every id: Int { merger.before.members.get(id) == register.members.get(id) }
+  prove every id: Int { merger.before.parties.get(id) == register.parties.get(id) }
+  prove every id: Int { merger.before.bills.get(id) == register.bills.get(id) }
+  prove every id: Int { merger.before.votes.get(id) == register.votes.get(id) }
+}
+
 // Returns the register with the change made, or fails with a sentence that says why it can't be.
 // `seen` is the record's heading when its form was opened, or none for a new record.
 pub fn changed(register: Register, change: Change, seen: Heading? = none) -> Register {
@@ -158,6 +171,10 @@ pub fn changed(register: Register, change: Change, seen: Heading? = none) -> Reg
 
   if change is :apply_import(outcome) {
     proof keeps_headings(register, outcome)
+  }
+
+  if change is :merge(merger) {
+    proof keeps_other_headings(register, merger)
   }
 
   var next = register

@@ -12,10 +12,28 @@ fn extended(earlier: Period, later: Period) -> Period {
   }
 }
 
+spec fn any_covers(periods: [Period], day: Date) -> Bool {
+  any it in periods { it.covers(day) }
+}
+
+pub spec fn is_away(leaves: [Leave], day: Date) -> Bool {
+  any it in leaves { it.period.covers(day) }
+}
+
 // Terms that overlap, or have no day between them, become one.
 pub fn joined_terms(terms: [Period]) -> List<Period> {
+  claim every day: Date { any_covers(result, day) == any_covers(terms, day) }
+  claim result.sorted((a, b) => a.day_after() is some(gap) and gap < b.first)
+
+  sorted = terms.sorted_by(it => it.first)
   var joined = List<Period>()
-  for term in terms.sorted_by(it => it.first) {
+  for at, term in sorted {
+    invariant every day: Date { any_covers(joined, day) == any_covers(sorted[..at], day) }
+    invariant joined.sorted((a, b) => a.day_after() is some(gap) and gap < b.first)
+    invariant every it in joined {
+      every later in sorted[at..] { it.first <= later.first }
+    }
+
     if edit joined.last() is some(run)
         and (run.covers(term.first) or run.day_after() == term.first) {
       run = extended(run, term)
@@ -42,8 +60,18 @@ fn both_reasons(earlier: Str, later: Str) -> Text {
 
 // Leaves that overlap become one, with both reasons. Those that only touch stay apart.
 pub fn joined_leaves(leaves: [Leave]) -> List<Leave> {
+  claim every day: Date { is_away(result, day) == is_away(leaves, day) }
+  claim result.sorted((a, b) => a.period.last is some(end) and end < b.period.first)
+
+  sorted = leaves.sorted_by(it => it.period.first)
   var joined = List<Leave>()
-  for leave in leaves.sorted_by(it => it.period.first) {
+  for at, leave in sorted {
+    invariant every day: Date { is_away(joined, day) == is_away(sorted[..at], day) }
+    invariant joined.sorted((a, b) => a.period.last is some(end) and end < b.period.first)
+    invariant every it in joined {
+      every later in sorted[at..] { it.period.first <= later.period.first }
+    }
+
     if edit joined.last() is some(run) and run.period.covers(leave.period.first) {
       run = Leave {
         period: extended(run.period, leave.period),

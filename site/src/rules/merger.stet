@@ -1,9 +1,10 @@
 // Merges a duplicate into the member who stays.
 import time { Date }
-import ./joined_parties { joined_parties }
-import ./joined_periods { joined_leaves, joined_terms }
-import ./member { Member }
+import ./joined_parties { joined_parties, parties_clash }
+import ./joined_periods { is_away, joined_leaves, joined_terms }
+import ./member { Member, held_office }
 import ./register { Register }
+import ./tally { Choice }
 import ./vote { Vote }
 
 // The register before a merge, and as it would be afterward.
@@ -13,22 +14,123 @@ pub type Merger {
   pub readonly before: Register,
   pub readonly after: Register,
 }
+  claim @kept != @duplicate
+  claim leaves_others_alone(@before, @after, @kept, @duplicate)
+  // The member who stays keeps their name and constituency, and the duplicate is gone.
+  claim @before.members.get(@kept) is some(was)
+    and @after.members.get(@kept) is some(now)
+    and now.name == was.name
+    and now.constituency == was.constituency
+  claim @before.members.has(@duplicate) and not @after.members.has(@duplicate)
+  claim has_dates_of_both(
+    @after.members[@kept],
+    @before.members[@kept],
+    @before.members[@duplicate],
+  )
+  claim is_joined_up(@after.members[@kept])
+  // No ballot of either record is lost or altered, and none is made up.
+  claim every vote: Int {
+    every choice: Choice {
+      (@after.ballot(vote, @kept) == choice)
+        == (@before.ballot(vote, @kept) == choice or @before.ballot(vote, @duplicate) == choice)
+    }
+  }
+
+// Whether every membership of the record is still true on its first day, and on each of its days in
+// office.
+spec fn keeps_parties(merged: Member, record: Member) -> Bool {
+  every it in record.parties.memberships {
+    every day: Date {
+      if it.since == day or (it.since < day and held_office(record, day)) {
+        merged.parties.party_on(day) == record.parties.party_on(day)
+      }
+    }
+  }
+}
+
+spec fn sat_with(member: Member, party: Int?, day: Date) -> Bool {
+  held_office(member, day) and member.parties.party_on(day) == party
+}
+
+// Whether no day in office or on leave is gained or lost, and the member is never judged against a
+// party that neither record sat with that day.
+spec fn has_dates_of_both(merged: Member, a: Member, b: Member) -> Bool {
+  keeps_parties(merged, a) and keeps_parties(merged, b) and every day: Date {
+    party = merged.parties.party_on(day)
+    held_office(merged, day) == (held_office(a, day) or held_office(b, day))
+      and is_away(merged.leaves, day) == (is_away(a.leaves, day) or is_away(b.leaves, day))
+      and (if held_office(merged, day) { sat_with(a, party, day) or sat_with(b, party, day) })
+  }
+}
+
+// Whether there's a day between any two terms, no leaves overlap, and no membership repeats the one
+// before.
+spec fn is_joined_up(member: Member) -> Bool {
+  memberships = member.parties.memberships
+  member.terms.sorted((a, b) => a.day_after() is some(gap) and gap < b.first)
+    and member.leaves.sorted((a, b) => a.period.last is some(end) and end < b.period.first)
+    and every at in 1..memberships.size { memberships[at - 1].party != memberships[at].party }
+}
+
+// Whether all is as it was, but for these two members and their ballots.
+spec fn leaves_others_alone(was: Register, now: Register, kept: Int, duplicate: Int) -> Bool {
+  now.name == was.name
+    and now.minimum == was.minimum
+    and identical(now.parties, was.parties)
+    and identical(now.bills, was.bills)
+    and (every id, _ in now.votes { was.votes.has(id) })
+    and (every id, vote in was.votes {
+      now.votes.get(id) is some(it) and identical(it, Vote { ..vote, ballots: it.ballots })
+    })
+    and every other: Int {
+      other == kept
+        or other == duplicate
+        or (identical(now.members.get(other), was.members.get(other))
+          and every vote: Int { now.ballot(vote, other) == was.ballot(vote, other) })
+    }
+}
 
 // What the two records disagree about: the first day on which their parties differ, and the votes
 // in which their ballots do, in order of date.
 pub data Clashes { party_day: Date?, votes: List<Int> }
 
-fn has_both(vote: Vote, kept: Int, duplicate: Int) -> Bool {
-  vote.ballots.has(kept) and vote.ballots.has(duplicate)
+spec fn ballots_differ(register: Register, vote: Int, kept: Int, duplicate: Int) -> Bool {
+  register.ballot(vote, kept) is some(one)
+    and register.ballot(vote, duplicate) is some(other)
+    and one != other
+}
+
+// Returns the votes in which both members have a ballot, in order of date.
+fn shared_votes(register: Register, kept: Int, duplicate: Int) -> List<Int> {
+  claim every id: Int {
+    result.has(id)
+      == (register.ballot(id, kept) is not none and register.ballot(id, duplicate) is not none)
+  }
+
+  votes = register.votes_by_date()
+  prove every vote in votes { identical(register.votes.get(vote.id), some(vote)) }
+  votes.filter(it => it.ballots.has(kept) and it.ballots.has(duplicate)).map(it => it.id)
 }
 
 fn clashing_votes(register: Register, kept: Int, duplicate: Int) -> List<Int> {
-  register.votes_by_date()
-    .filter(it => has_both(it, kept, duplicate) and it.ballots[kept] != it.ballots[duplicate])
-    .map(it => it.id)
+  claim every id: Int {
+    result.has(id) == ballots_differ(register, id, kept, duplicate)
+  }
+
+  shared_votes(register, kept, duplicate)
+    .filter(id => register.votes[id].ballots[kept] != register.votes[id].ballots[duplicate])
 }
 
 fn merged_member(kept: Member, duplicate: Member) -> Member {
+  claim fails == any day: Date { parties_clash(kept, duplicate, day) }
+  claim if succeeds {
+    has_dates_of_both(result, kept, duplicate) and is_joined_up(result)
+  }
+
+  claim if succeeds {
+    result.id == kept.id and result.name == kept.name and result.constituency == kept.constituency
+  }
+
   Member {
     ..kept,
     terms: joined_terms(kept.terms + duplicate.terms),
@@ -38,16 +140,69 @@ fn merged_member(kept: Member, duplicate: Member) -> Member {
 }
 
 fn with_ballots_copied(register: Register, from: Int, to: Int) -> Register {
+  require register.members.has(to)
+  claim result.differs_only_in_ballots(register)
+  claim every vote: Int {
+    every voter: Int {
+      result.ballot(vote, voter)
+        == if voter == to and register.ballot(vote, from) is not none {
+          register.ballot(vote, from)
+        } else {
+          register.ballot(vote, voter)
+        }
+    }
+  }
+
   var copied = register
   for id, vote in register.votes {
+    invariant copied.differs_only_in_ballots(register)
+    invariant every done: Int {
+      every voter: Int {
+        copied.ballot(done, voter)
+          == if voter == to and not _rest.has(done) and register.ballot(done, from) is not none {
+            register.ballot(done, from)
+          } else {
+            register.ballot(done, voter)
+          }
+      }
+    }
+
     if vote.ballots.get(from) is some(choice) { copied.set_ballot(id, to, choice) }
   }
 
   copied
 }
 
+// Puts in the merged member, gives them the duplicate's ballots, and removes the duplicate.
+fn with_one_member(register: Register, merged: Member, duplicate: Int) -> Register {
+  require merged.id != duplicate and register.members.has(merged.id)
+  claim leaves_others_alone(register, result, merged.id, duplicate)
+  claim identical(result.members.get(merged.id), some(merged)) and not result.members.has(duplicate)
+  claim every vote: Int {
+    result.ballot(vote, merged.id)
+      == if register.ballot(vote, duplicate) is none {
+        register.ballot(vote, merged.id)
+      } else {
+        register.ballot(vote, duplicate)
+      }
+  }
+
+  var after = with_ballots_copied(register, duplicate, merged.id)
+  after.put_member(merged) catch _ { panic("both records' parties are in the register") }
+  after.remove_member(duplicate)
+  after
+}
+
 pub fn merger_of(register: Register, kept: Int, duplicate: Int) -> Merger {
   require kept != duplicate and register.members.has(kept) and register.members.has(duplicate)
+  claim fails
+    == ((any vote: Int { ballots_differ(register, vote, kept, duplicate) }) or any day: Date {
+      parties_clash(register.members[kept], register.members[duplicate], day)
+    })
+
+  claim if succeeds {
+    identical(result.before, register) and result.kept == kept and result.duplicate == duplicate
+  }
 
   votes = clashing_votes(register, kept, duplicate)
   member = merged_member(register.members[kept], register.members[duplicate]) catch clash {
@@ -56,13 +211,8 @@ pub fn merger_of(register: Register, kept: Int, duplicate: Int) -> Merger {
 
   if not votes.is_empty() { fail Clashes { party_day: none, votes } }
 
-  var after = with_ballots_copied(register, duplicate, kept)
-  after.put_member(member) catch _ { panic("both records' parties are in the register") }
-  after.remove_member(duplicate)
-  Merger { kept, duplicate, before: register, after }
+  Merger { kept, duplicate, before: register, after: with_one_member(register, member, duplicate) }
 }
 
 // Returns the votes in which both records have a ballot, which is kept only once.
-pub fn Merger.doubled_votes(self) -> List<Int> {
-  @before.votes_by_date().filter(it => has_both(it, @kept, @duplicate)).map(it => it.id)
-}
+pub fn Merger.doubled_votes(self) -> List<Int> { shared_votes(@before, @kept, @duplicate) }

@@ -38,12 +38,30 @@ pub fn PartyHistory.party_on(self, day: Date) -> Int? {
   @memberships[at].party
 }
 
+// A party changes only on a day when a membership begins.
+pub proof fn party_lasts(history: PartyHistory, from: Date, to: Date) {
+  require from <= to and every it in history.memberships { it.since <= from or to < it.since }
+  claim history.party_on(to) == history.party_on(from)
+
+  if history.memberships.find_last_where(it => it.since <= from) is some(at) {
+    prove history.is_current(history.memberships[at], from)
+    prove history.is_current(history.memberships[at], to)
+  }
+}
+
 pub fn PartyHistory.latest(self) -> Int? { (try @memberships.last()).party }
 
 pub fn PartyHistory.add(edit self, added: Membership) {
   claim fails == (old @memberships).any(membership => membership.since == added.since)
   claim if fails { identical(self, old self) } else { @party_on(added.since) == added.party }
   claim if succeeds { is_permutation(@memberships, old @memberships + [added]) }
+  claim if succeeds and (old @memberships).all(it => it.since <= added.since) {
+    @memberships == old @memberships + [added]
+  }
+
+  claim every day: Date {
+    if day < added.since { @party_on(day) == (old self).party_on(day) }
+  }
 
   if @memberships.any(membership => membership.since == added.since) { fail OrderError.same_day }
   at = @memberships.find_where(membership => added.since < membership.since) else @memberships.size

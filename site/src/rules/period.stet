@@ -27,4 +27,10 @@ pub fn Period.overlaps(self, other: Period) -> Bool {
 }
 
 // Returns none if the period is still running, or ends on the last day that there is.
-pub fn Period.day_after(self) -> Date? { (try @last).plus_days(1) }
+pub fn Period.day_after(self) -> Date? {
+  claim every day: Date {
+    (result is some(next) and next <= day) == (@last is some(last) and last < day)
+  }
+
+  (try @last).plus_days(1)
+}
