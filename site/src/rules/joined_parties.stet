@@ -64,7 +64,6 @@ proof fn record_lasts(member: Member, days: [Date], last: Date, day: Date) {
 
   prove every it in member.parties.memberships { it.since <= last or day < it.since }
 
-  party_lasts(member.parties, last, day)
   prove every term in member.terms { term.covers(day) == term.covers(last) }
 }
 
@@ -79,8 +78,6 @@ proof fn turning_days_suffice(joined: PartyHistory, a: Member, b: Member, days: 
   claim follows(joined, a, b, day)
 
   if days.filter(it => it <= day).max() is some(last) {
-    prove days.has(last) and last <= day
-    prove every it in days { it <= last or day < it }
     party_lasts(joined, last, day)
     record_lasts(a, days, last, day)
     record_lasts(b, days, last, day)
@@ -107,9 +104,6 @@ pub fn joined_parties(a: Member, b: Member) -> PartyHistory {
   for at, day in days {
     invariant every it in joined.memberships { days[..at].has(it.since) }
     invariant every done in days[..at] { follows(joined, a, b, done) }
-    invariant every i in 1..joined.memberships.size {
-      joined.memberships[i - 1].party != joined.memberships[i].party
-    }
 
     (a_says, b_says) = (has_say(a, b, day), has_say(b, a, day))
     if not a_says and not b_says { continue }

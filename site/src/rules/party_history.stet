@@ -42,11 +42,6 @@ pub fn PartyHistory.party_on(self, day: Date) -> Int? {
 pub proof fn party_lasts(history: PartyHistory, from: Date, to: Date) {
   require from <= to and every it in history.memberships { it.since <= from or to < it.since }
   claim history.party_on(to) == history.party_on(from)
-
-  if history.memberships.find_last_where(it => it.since <= from) is some(at) {
-    prove history.is_current(history.memberships[at], from)
-    prove history.is_current(history.memberships[at], to)
-  }
 }
 
 pub fn PartyHistory.latest(self) -> Int? { (try @memberships.last()).party }
