@@ -73,3 +73,75 @@ The first four follow from choices or limits in README.md, but could hurt someon
   scripts. 15 odd register files: cut short, doubled, or with repeated, negative or huge ids.
 - 650 members with 400 votes, and 100 with 3,000. Previewing the import took up to 4 s, and no other
   step took 2 s.
+
+## 2027-01-09, of 402dac0 (a second look, at the screens and corrections)
+
+The code is the same as in the review above, so its two bugs are still open. I looked at what it
+didn't: what's drawn for a long record, the correction dialog, the tables and the addresses. There
+are three more bugs, all in one tab. None loses data or gives a wrong number.
+
+Examples start from the same two files, unless they say otherwise. All were seen in Chromium, on the
+built site, in a window 1,280 pixels wide.
+
+### Bugs
+
+**1. With a few hundred votes, a party's No is drawn as Aye. With more, no vote is drawn.**
+
+- Input: import 246 more votes, in each of which Cy Ash votes aye and Di Elm votes no, and open
+  Parties. Then import 350 more, and open Parties and Cy's page.
+- Right: Blue's squares are hollow, as the key gives No, and Red's are solid. Parties says "Each
+  square is a vote". README.md counts 200 votes as one year, and reports on a register of 400.
+- Seen, with 250 votes: Blue's squares are as solid as Red's, so by the key Blue voted Aye every
+  time. At a phone's width of 390 pixels, that happens with 100 votes.
+- Seen, with 600: there are no squares on Parties, under Cy's "Vote by vote", or in his correction
+  dialog, where the slider is meant to move between them. The keys remain, and nothing says why. A
+  window of 1,920 pixels doesn't help, and on a phone a member's squares are gone by 450 votes.
+
+**2. In a large register, typing a leave's reason can hold up the page for over a minute.**
+
+- Input: take 650 members and 400 votes, with 85% turnout and two parties that have no rebels. For a
+  member who never missed a vote, add a leave of one month. Enter its dates, and then type the
+  reason "Attending the NATO Parliamentary Assembly", at five letters a second.
+- Right: the field keeps up, and is done in 8 s, as it is if the reason is typed before the dates.
+  A reason changes no figure. README.md gives 2.3 s for previewing such a leave.
+- Seen: it took 68 s, with the page stalling for about 1.6 s at each letter. For an ordinary member,
+  among five parties that have a few rebels, it took 19 s. No letter was lost.
+
+**3. A long party name is drawn under or over its neighbors.**
+
+- Input: rename Red to "Social Democratic and Labour Party", and open Q1. Then rename it to "Group
+  of the Progressive Alliance of Socialists and Democrats in the European Parliament", and choose
+  "Edit vote".
+- Right: each party's name and position can be read, and are in its own column.
+- Seen: the first name's end is hidden by its position. The second runs off the page. In the form
+  it's printed over "Blue", which can't be read, and its No stands in Blue's column, beside Blue's
+  Aye.
+
+### For the owner to decide
+
+The first three follow from choices in README.md, but could hurt someone.
+
+1. **Should changing a vote's date warn of the ballots that it drops?** The form opens on today.
+   Choose "Record a vote", mark all Red as Aye and all Blue as No, and only then set the date to
+   Mar 1, 2024. "Lost: 3 aye, 3 no" becomes "Carried: 3 aye, 2 no", with no warning. The No of Ann
+   Lee of North East is dropped, and Ann Lee of North, who was then Red, is saved as absent.
+2. **Should a party of one be ranked for loyalty?** Its member can't rebel, so three ballots of any
+   kind give them 100% and joint 1st place.
+3. **Is 1 aye, 1 no and 3 abstentions an even split?** Both members who took a side are named as
+   rebels. Method says that if a party "split evenly", nobody is a rebel, so they could dispute it.
+4. **Should a membership that hasn't begun give a member's party?** Give Cy one in Blue from 2042, a
+   slip for 2024. The preview says "Nobody's figures change". His page's heading and the figures'
+   CSV then call him Blue, though he's Red today and in every vote.
+
+### Tried, with nothing wrong
+
+- 94 random corrections to terms, leaves and memberships, by field and by slider, against a separate
+  model. Each preview had the right members, figures, ranks and companions, the right number of
+  changed positions, and the right parties for unity. The saved member's companions, and the counts
+  behind their attendance and loyalty, were right too.
+- Dates typed a key at a time, half-typed and with short years, and the years 1 and 9999 in a list.
+- The tables' search, filters and pages, with odd party names, and after a rename or a new register.
+  Markup and formulas in names. 13 odd addresses, and Back through figures and between members.
+- Four browser languages and time zones, blocked storage, going offline, and a register that's
+  downloaded, replaced and opened again.
+- 50 saves and 50 Undos with 650 members and 650 votes, which gave back the same register.
