@@ -1,53 +1,13 @@
 import json
 import test_tabs { BrowserTab, css, open_tab, role }
-import ../fixture { attendance_of, column_texts, figures, move_start, open_with }
+import ../fixture { attendance_of, column_texts, figures, move_start }
 import ../importing/helpers { imported }
+import ../split_fixture {
+  add_leave, ann_of_north, ann_of_north_east, ben, benjamin, cy, download, members, open_split,
+  stored,
+}
 
 with test_tabs
-
-const members = """
-  Member,Constituency,Party,From,To
-  Ann Lee,North,Red,2024-01-01,2024-03-31
-  Ann Lee,North East,Blue,2024-06-01,
-  Ben Roy,South,Red,2024-01-01,
-  Benjamin Roy,South,Red,2024-01-01,
-  Cy Ash,West,Red,2024-01-01,
-  Di Elm,East,Blue,2024-01-01,
-  Eva Oak,Hill,Blue,2024-01-01,
-  """
-
-const roll_call = """
-  Date,Bill,Question,Member,Ballot
-  2024-02-01,Roads,Q1,Ann Lee,aye
-  2024-02-01,Roads,Q1,Ben Roy,no
-  2024-02-01,Roads,Q1,Cy Ash,no
-  2024-02-01,Roads,Q1,Di Elm,aye
-  2024-02-01,Roads,Q1,Eva Oak,aye
-  2024-04-15,Roads,Q2,Ben Roy,aye
-  2024-04-15,Roads,Q2,Cy Ash,aye
-  2024-04-15,Roads,Q2,Di Elm,no
-  2024-07-01,Roads,Q3,Ann Lee,no
-  2024-07-01,Roads,Q3,Benjamin Roy,aye
-  2024-07-01,Roads,Q3,Cy Ash,aye
-  2024-07-01,Roads,Q3,Di Elm,no
-  2024-07-01,Roads,Q3,Eva Oak,no
-  2024-08-01,Roads,Q4,Benjamin Roy,no
-  2024-08-01,Roads,Q4,Cy Ash,no
-  2024-08-01,Roads,Q4,Di Elm,aye
-  2024-08-01,Roads,Q4,Eva Oak,aye
-  """
-
-const ann_of_north = 1
-const ann_of_north_east = 2
-const ben = 3
-const benjamin = 4
-const cy = 5
-
-fn open_split(more_files: [Text] = []) -> BrowserTab {
-  var register = imported([Text(members), Text(roll_call)] + more_files.list())
-  register.minimum = 3
-  open_with(register, "/members")
-}
 
 fn preview(tab: BrowserTab, kept: Int, duplicate: Str) {
   tab.visit("/members/{kept}")
@@ -64,21 +24,6 @@ fn save(tab: BrowserTab) {
   expect tab.count(css("dialog")) == 0 and tab.texts(css(".dates li > div")) == dates
   saved = tab.texts(css(".stats dd + dd"))
   expect [saved[0], saved[2]] == totals
-}
-
-fn add_leave(tab: BrowserTab, member: Int, first: Str, last: Str, reason: Str) {
-  tab.visit("/members/{member}")
-  tab.click("Add a leave")
-  tab.type("First day", first)
-  tab.type("Last day, if known", last)
-  tab.type("Reason", reason)
-  tab.click("Save")
-}
-
-fn download(tab: BrowserTab, button: Str) -> Text {
-  tab.click("Method")
-  tab.click(button)
-  (tab.downloads().last() else panic("a file was downloaded")).text()
 }
 
 // On a vote's page, returns those whom its table calls absent.
@@ -223,8 +168,6 @@ test "every other member is listed, and can be found by name or constituency" {
   tab.press("escape")
   expect tab.count(css("dialog")) == 0
 }
-
-fn stored(tab: BrowserTab) -> Text? { tab.stored(:local, "register") }
 
 test "a merge that can't be made says why, and changes nothing" {
   tab = open_split()

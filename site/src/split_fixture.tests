@@ -1,0 +1,72 @@
+// An imported register in which two people have each been entered twice: Ann Lee, who changed
+// seats, and Ben Roy, whose name has two spellings. It takes three votes to be ranked.
+import test_tabs { BrowserTab }
+import ./fixture { open_with }
+import ./importing/helpers { imported }
+import ./rules/register { Register }
+
+pub const members = """
+  Member,Constituency,Party,From,To
+  Ann Lee,North,Red,2024-01-01,2024-03-31
+  Ann Lee,North East,Blue,2024-06-01,
+  Ben Roy,South,Red,2024-01-01,
+  Benjamin Roy,South,Red,2024-01-01,
+  Cy Ash,West,Red,2024-01-01,
+  Di Elm,East,Blue,2024-01-01,
+  Eva Oak,Hill,Blue,2024-01-01,
+  """
+
+const roll_call = """
+  Date,Bill,Question,Member,Ballot
+  2024-02-01,Roads,Q1,Ann Lee,aye
+  2024-02-01,Roads,Q1,Ben Roy,no
+  2024-02-01,Roads,Q1,Cy Ash,no
+  2024-02-01,Roads,Q1,Di Elm,aye
+  2024-02-01,Roads,Q1,Eva Oak,aye
+  2024-04-15,Roads,Q2,Ben Roy,aye
+  2024-04-15,Roads,Q2,Cy Ash,aye
+  2024-04-15,Roads,Q2,Di Elm,no
+  2024-07-01,Roads,Q3,Ann Lee,no
+  2024-07-01,Roads,Q3,Benjamin Roy,aye
+  2024-07-01,Roads,Q3,Cy Ash,aye
+  2024-07-01,Roads,Q3,Di Elm,no
+  2024-07-01,Roads,Q3,Eva Oak,no
+  2024-08-01,Roads,Q4,Benjamin Roy,no
+  2024-08-01,Roads,Q4,Cy Ash,no
+  2024-08-01,Roads,Q4,Di Elm,aye
+  2024-08-01,Roads,Q4,Eva Oak,aye
+  """
+
+pub const ann_of_north = 1
+pub const ann_of_north_east = 2
+pub const ben = 3
+pub const benjamin = 4
+pub const cy = 5
+pub const eva = 7
+
+pub fn split_register(more_files: [Text] = []) -> Register {
+  var register = imported([Text(members), Text(roll_call)] + more_files.list())
+  register.minimum = 3
+  register
+}
+
+pub fn open_split(more_files: [Text] = []) -> BrowserTab {
+  open_with(split_register(more_files), "/members")
+}
+
+pub fn add_leave(tab: BrowserTab, member: Int, first: Str, last: Str, reason: Str) {
+  tab.visit("/members/{member}")
+  tab.click("Add a leave")
+  tab.type("First day", first)
+  tab.type("Last day, if known", last)
+  tab.type("Reason", reason)
+  tab.click("Save")
+}
+
+pub fn download(tab: BrowserTab, button: Str) -> Text {
+  tab.click("Method")
+  tab.click(button)
+  (tab.downloads().last() else panic("a file was downloaded")).text()
+}
+
+pub fn stored(tab: BrowserTab) -> Text? { tab.stored(:local, "register") }
