@@ -1,0 +1,106 @@
+// What's entered in a form is saved for the member, bill or party that it was entered for, or the
+// save is refused, whatever another tab does meanwhile.
+import json
+import test_tabs { BrowserTab, css, open_tab }
+import ../sample/sample { vellmark }
+import ../split_fixture { ben, download, eva, open_split, stored }
+
+with test_tabs
+
+fn edit_q2(tab: BrowserTab, ballot: Str) {
+  tab.visit("/votes/2")
+  tab.click("Edit vote")
+  tab.click(ballot)
+}
+
+fn record_q5(tab: BrowserTab, ballots: [Text]) {
+  tab.visit("/votes")
+  tab.click("Record a vote on Roads")
+  tab.type("Question", "Q5")
+  tab.type("Date", "2024-09-02")
+  for label in ballots { tab.click(label) }
+}
+
+fn replace_eva(tab: BrowserTab, name: Str, constituency: Str) {
+  tab.visit("/members/{eva}")
+  tab.click("Edit member")
+  tab.click("Remove member")
+  tab.click("Add a member")
+  tab.type("Name", name)
+  tab.type("Constituency", constituency)
+  tab.type("First day in office", "2024-01-01")
+  tab.type("Party", "Red")
+  tab.click("Save")
+}
+
+fn merge_benjamin(tab: BrowserTab) {
+  tab.visit("/members/{ben}")
+  tab.click("Merge a duplicate")
+  tab.click(css("[role=option] span", text: "Benjamin Roy of South"))
+  tab.click("Save")
+}
+
+fn restore_fiction(tab: BrowserTab) {
+  tab.visit("/method")
+  tab.click("Restore the fictional parliament")
+  tab.click("Replace")
+}
+
+// Tries to save, which has to change nothing and leave the form open. Returns the reason.
+fn refusal(tab: BrowserTab) -> Text {
+  before = stored(tab)
+  if tab.is_enabled("Save") { tab.click("Save") }
+  expect stored(tab) == before and tab.count(css("dialog")) == 1
+  expect tab.count(css(".toast[data-kind=success]")) == 0
+  tab.texts(css("dialog [role=alert], .toast")).join(" ")
+}
+
+test "a removed member's ballot doesn't go to whoever is added next" {
+  (first, second) = (open_split(), open_tab("/"))
+  edit_q2(first, "Eva Oak: No")
+  replace_eva(second, "Zed Fox", "Vale")
+  expect refusal(first).contains("Eva Oak")
+  expect first.attribute("Zed Fox: Absent", "aria-pressed") == "true"
+  second.visit("/votes/2")
+  expect second.texts(css(".score")) == ["2–1 Carried"]
+  expect second.texts(css("tbody tr")).has("Zed Fox Red Absent Absent")
+}
+
+test "a ballot isn't dropped because another tab merges its member" {
+  (first, second) = (open_split(), open_tab("/"))
+  record_q5(first, ["Benjamin Roy: Aye", "Cy Ash: Aye", "Di Elm: No"])
+  merge_benjamin(second)
+  expect refusal(first).contains("Benjamin Roy")
+  first.click("Cancel")
+  first.click("Discard")
+  record_q5(first, ["Ben Roy: Aye", "Cy Ash: Aye", "Di Elm: No"])
+  first.click("Save")
+  expect first.texts(css(".score")) == ["2–1 Carried"]
+}
+
+test "a leave isn't saved in a register that's opened meanwhile" {
+  (first, second) = (open_split(), open_tab("/"))
+  first.click("Ben Roy")
+  first.click("Add a leave")
+  first.type("First day", "2025-01-01")
+  first.type("Last day, if known", "2025-12-31")
+  restore_fiction(second)
+  expect refusal(first).contains("Ben Roy") and first.texts(css("dialog hgroup p")) == ["Ben Roy"]
+  expect download(second, "Download the register") == json.encode(vellmark)
+}
+
+test "a new vote isn't saved in a register that's opened meanwhile" {
+  (first, second) = (open_split(), open_tab("/"))
+  record_q5(first, ["All Red: Aye", "All Blue: No"])
+  restore_fiction(second)
+  expect refusal(first).contains("Roads")
+  expect download(second, "Download the register") == json.encode(vellmark)
+}
+
+test "a ballot is still saved if another tab corrects someone else's" {
+  (first, second) = (open_split(), open_tab("/"))
+  edit_q2(first, "Eva Oak: No")
+  edit_q2(second, "Cy Ash: No")
+  for tab in [second, first] { tab.click("Save") }
+  expect first.texts(css(".score")) == ["1–3 Lost"]
+}
