@@ -42,6 +42,7 @@ pub const ann_of_north_east = 2
 pub const ben = 3
 pub const benjamin = 4
 pub const cy = 5
+pub const di = 6
 pub const eva = 7
 
 pub fn split_register(more_files: [Text] = []) -> Register {
