@@ -8,7 +8,7 @@ import ../rules/tally { Choice }
 import ../state
 import ../words { outcome, party_name, position_text, tally_text }
 import ./form_dialog { FormDialog }
-import ./vote_draft { VoteDraft }
+import ../rules/vote_draft { VoteDraft }
 
 const ballots: List<Choice?> = [Choice.aye, Choice.no, Choice.abstain, none]
 
@@ -22,10 +22,11 @@ pub view VoteDialog(initial: VoteDraft, on.close) {
   live vote = @draft.vote(state.register)
 
   fn save() {
-    entered = copy (@vote else return)
-    if not state.save(:put_vote(entered), "Saved the vote.", seen: @seen) { return }
+    if not state.save(:enter_vote(@draft), "Saved the vote.", seen: @seen) { return }
     on.close()
-    if initial.id is none { router.push("/votes/{entered.id}") }
+    if initial.id is none and state.register.votes.keys().last() is some(added) {
+      router.push("/votes/{added}")
+    }
   }
 
   fn remove() {

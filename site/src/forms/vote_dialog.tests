@@ -1,5 +1,6 @@
+import json
 import test_tabs { BrowserTab, css, open_tab }
-import ../fixture { column_texts, figures, open_small }
+import ../fixture { column_texts, figures, open_small, small_parliament }
 
 with test_tabs
 
@@ -64,6 +65,17 @@ test "two tabs can correct different ballots in one vote" {
   second.click("Gus: No")
   for tab in [first, second] { tab.click("Save") }
   expect first.texts(css(".score")) == ["2–4 Lost"]
+}
+
+test "a ballot that this tab hasn't heard of isn't put back as it was" {
+  tab = open_small("/votes/105")
+  tab.click("Edit vote")
+  tab.click("Ann: No")
+  var theirs = small_parliament()
+  theirs.set_ballot(105, 6, :no)
+  tab.store(:local, "register", json.encode(theirs), is_heard: false)
+  tab.click("Save")
+  expect tab.texts(css(".score")) == ["2–4 Lost"]
 }
 
 test "a removed vote comes back with Undo" {

@@ -4,9 +4,11 @@ import ./import_result { ImportResult }
 import ./member { Member }
 import ./merger { Merger }
 import ./name { Name }
-import ./register { Bill, Minimum, Party, Refusal, Register, drops_ballots, others_stay, sets }
+import ./register {
+  Bill, Minimum, Party, Refusal, Register, drops_ballots, others_stay, sets, unused_id,
+}
 import ./revision { DateError, Revision, revised }
-import ./vote { Vote }
+import ./vote_draft { VoteDraft }
 
 pub type Change =
   | revise(member: Int, revision: Revision)
@@ -17,7 +19,7 @@ pub type Change =
   | remove_party(Int)
   | put_bill(Bill)
   | remove_bill(Int)
-  | put_vote(Vote)
+  | enter_vote(VoteDraft)
   | remove_vote(Int)
   | configure(name: Name, minimum: Minimum)
   | replace(Register)
@@ -27,7 +29,7 @@ pub type Change =
 pub data Refused { message: Text }
 
 // The record that the change adds, saves over or removes. A revision checks its own old entry.
-fn Change.record(self) -> Record? {
+fn Change.record(self, register: Register) -> Record? {
   match self {
     :put_member(member) => :member(member.id)
     :rename_member(id, _, _) | :remove_member(id) => :member(id)
@@ -36,7 +38,7 @@ fn Change.record(self) -> Record? {
     :remove_party(id) => :party(id)
     :put_bill(bill) => :bill(bill.id)
     :remove_bill(id) => :bill(id)
-    :put_vote(vote) => :vote(vote.id)
+    :enter_vote(draft) => :vote(draft.id else unused_id(register.votes))
     :remove_vote(id) => :vote(id)
     :configure(_, _) => :settings
     :revise(_, _) | :replace(_) | :apply_import(_) => none
@@ -47,7 +49,7 @@ fn Change.is_overtaken(self, register: Register, seen: Heading?) -> Bool {
   // An import has no one heading. Its preview saw the whole register.
   if self is :apply_import(outcome) { return seen is not none or outcome.before != register }
   if self is :merge(merger) and merger.before != register { return true }
-  @record() is some(record) and heading_of(register, record) != seen
+  @record(register) is some(record) and heading_of(register, record) != seen
 }
 
 spec fn Change.sets_members(self, was: Map<Int, Member>, now: Map<Int, Member>) -> Bool {
@@ -75,7 +77,8 @@ pub spec fn Change.turns(self, was: Register, now: Register) -> Bool {
 
   @sets_members(was.members, now.members)
     and match self {
-      :put_vote(vote) => sets(was.votes, now.votes, vote.id, vote)
+      :enter_vote(draft) =>
+        draft.vote(was) is some(vote) and sets(was.votes, now.votes, vote.id, vote)
       :remove_vote(id) => sets(was.votes, now.votes, id, none)
       :remove_member(id) => drops_ballots(was.votes, now.votes, id)
       else => identical(now.votes, was.votes)
@@ -112,8 +115,7 @@ pub spec fn Change.fits(self, register: Register) -> Bool {
       every it in member.parties.memberships { it.party != id }
     }
     :remove_bill(id) => every _, vote in register.votes { vote.bill != id }
-    :put_vote(vote) => register.bills.has(vote.bill)
-      and every id, _ in vote.ballots { register.members.has(id) }
+    :enter_vote(draft) => register.bills.has(draft.bill) and draft.day is not none
     else => true
   }
 }
@@ -204,7 +206,7 @@ fn make(edit register: Register, change: Change) {
     :remove_party(id) => register.remove_party(id)
     :put_bill(bill) => register.put_bill(bill)
     :remove_bill(id) => register.remove_bill(id)
-    :put_vote(vote) => register.put_vote(vote)
+    :enter_vote(draft) => register.put_vote(draft.vote(register) else fail Refusal.undated_vote)
     :remove_vote(id) => register.remove_vote(id)
     :configure(name, minimum) => (register.name, register.minimum) = (name, minimum)
     :replace(other) => register = other

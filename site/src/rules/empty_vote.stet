@@ -9,7 +9,9 @@ spec fn has_no_ballots(register: Register, id: Int) -> Bool {
 
 spec fn is_about_empty_vote(change: Change, register: Register) -> Bool {
   match change {
-    :put_vote(vote) => vote.ballots.size == 0 and has_no_ballots(register, vote.id)
+    :enter_vote(draft) => draft.vote(register) is some(vote)
+      and vote.ballots.size == 0
+      and has_no_ballots(register, vote.id)
     :remove_vote(id) => has_no_ballots(register, id)
     else => false
   }

@@ -22,6 +22,7 @@ pub table Refusal | message: Str {
   unknown_member  | "That member is no longer in the register."
   unknown_party   | "That party is no longer in the register."
   unknown_bill    | "That bill is no longer in the register."
+  undated_vote    | "A vote has to have a date."
   party_in_use    | "Members have belonged to this party, so it has to stay in the register."
   bill_in_use     | "This bill has votes. Remove those first."
 }

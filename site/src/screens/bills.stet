@@ -5,7 +5,7 @@ import text_search
 import ../forms/bill_dialog { BillDialog }
 import ../forms/import_dialog { ImportButton }
 import ../forms/vote_dialog { VoteDialog }
-import ../forms/vote_draft { VoteDraft }
+import ../rules/vote_draft { VoteDraft }
 import ../layout { Layout }
 import ../rules/register { Bill }
 import ../rules/tally { Tally }

@@ -4,7 +4,7 @@ import icons { Icon }
 import locale
 import extra/data_table { DataTable, column }
 import ../forms/vote_dialog { VoteDialog }
-import ../forms/vote_draft { draft_of }
+import ../rules/vote_draft { draft_of }
 import ../layout { Layout }
 import ../parts/chamber { Chamber }
 import ../parts/labels { MemberLink, PartyLabel }

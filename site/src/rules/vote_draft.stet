@@ -1,9 +1,9 @@
 // A vote while its ballots are being entered.
 import time { Date }
-import ../rules/member { could_attend }
-import ../rules/register { Register, unused_id }
-import ../rules/tally { Choice }
-import ../rules/vote { Vote }
+import ./member { could_attend }
+import ./register { Register, unused_id }
+import ./tally { Choice }
+import ./vote { Vote }
 
 // `id` is none for a new vote. `entered` has only the ballots that were changed here, with none for
 // an absence, so that saving doesn't undo another tab's changes to the rest.
