@@ -4,8 +4,9 @@ import storage
 import extra/undo { History }
 import widgets/toasts
 import ./rules/analysis { analyze }
-import ./rules/change { Change, changed }
+import ./rules/change { Change }
 import ./rules/heading { Heading }
+import ./rules/meant { Meant, changed_as_meant }
 import ./rules/register { Register }
 import ./sample/sample { vellmark }
 
@@ -81,9 +82,17 @@ fn warn_unsaved() {
 }
 
 // Makes the change and says `done`, or else says why it can't be made and returns false. A form
-// that edits or removes a record passes the heading that it was opened with.
-pub fn save(change: Change, done: Str, seen: Heading? = none) -> ignorable Bool {
-  before = @saved.change(it => replace(edit it, changed(it, change, seen: seen))) catch refused {
+// that edits or removes a record passes the heading that it was opened with, and one that refers to
+// members, bills or parties passes those that it means.
+pub fn save(
+  change: Change,
+  done: Str,
+  seen: Heading? = none,
+  meant: Meant = Meant(),
+) -> ignorable Bool {
+  before = @saved.change(
+    it => replace(edit it, changed_as_meant(it, change, seen, meant))
+  ) catch refused {
     toasts.show(refused.message, kind: :warning)
     return false
   }

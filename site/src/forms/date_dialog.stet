@@ -4,18 +4,34 @@ import router
 import widgets/dialog
 import ../parts/timeline { Timeline, TimelineKey }
 import ../rules/analysis { Analysis, analyze }
+import ../rules/meant { advised }
 import ../state
-import ./date_draft { DateDraft }
+import ./date_draft { DateDraft, Proposal }
 import ./day_slider { DaySlider }
 import ./fields { PartyField }
 import ./form_dialog { leaving_question }
 import ./impact_report { ImpactReport }
+import ./meaning { meaning }
 
 pub view DateDialog(initial: DateDraft, on.close) {
   var draft = initial
-  live proposal = @draft.propose(state.register)
+  var name: Text = state.register.members[initial.member].name
+  live watch = meaning(@draft.subjects())
+
+  // If nobody has the member's number, the draft's own refusal says so.
+  live doubt = if state.register.members.has(initial.member) {
+    @watch.meant.first_doubt(state.register)
+  } else {
+    none
+  }
+
+  live proposal: Proposal = if @doubt is some(reason) {
+    :refused(advised(reason))
+  } else {
+    @draft.propose(state.register)
+  }
+
   live preview: Analysis? = if @proposal is :ready(_, register) { analyze(register) } else { none }
-  live name = state.register.members.get(initial.member)?.name else "A member who has been removed"
   live verb = if @draft.is_removed {
     "Remove"
   } else if initial.original is none {
@@ -32,7 +48,7 @@ pub view DateDialog(initial: DateDraft, on.close) {
 
   fn save() {
     :ready(change, _) = @proposal else return
-    if state.save(change, "Saved.") { on.close() }
+    if state.save(change, "Saved.", meant: @watch.meant) { on.close() }
   }
 
   <dialog.AlertDialog
@@ -44,7 +60,9 @@ pub view DateDialog(initial: DateDraft, on.close) {
       <hgroup><p>{@name}</p><h2>"{@verb} a {initial.kind.name}"</h2></hgroup>
       <div class="body">
         <DateFields draft={edit @draft}/>
-        <Record analysis={@preview else state.analysis} initial={initial} draft={edit @draft}/>
+        if @doubt is none {
+          <Record analysis={@preview else state.analysis} initial={initial} draft={edit @draft}/>
+        }
         <div>
           if @proposal is :refused(message) {
             <p class="alert danger" role="alert">{message}</p>

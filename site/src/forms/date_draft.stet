@@ -1,6 +1,7 @@
 // A term, a leave or a membership while it's being filled in.
 import time { Date }
 import ../rules/change { Change, Refused, changed }
+import ../rules/meant { Subject, party_in }
 import ../rules/member { Leave }
 import ../rules/party_history { Membership }
 import ../rules/period { Period }
@@ -55,6 +56,12 @@ pub fn draft_of(member: Int, entry: Entry) -> DateDraft {
     }
     :membership(it) => DateDraft { ..base, kind: :membership, first: it.since, party: it.party }
   }
+}
+
+// The member comes first, and then the parties of the old membership and the new.
+pub fn DateDraft.subjects(self) -> List<Subject> {
+  chosen = if @kind == :membership { @party.map(id => Subject.party(id)) } else { none }
+  [Subject.member(@member)] + [party_in(@original), chosen].filter_map(it => it)
 }
 
 fn DateDraft.entry(self, first: Date) -> Entry {

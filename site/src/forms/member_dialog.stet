@@ -1,11 +1,13 @@
 import router
 import time { Date }
 import ../rules/heading { heading_of }
+import ../rules/meant { Subject }
 import ../rules/member { Member, newcomer }
 import ../rules/register { unused_id }
 import ../state
 import ./fields { PartyField }
 import ./form_dialog { FormDialog }
+import ./meaning { meaning }
 
 // With no `member`, it adds one. An existing member's dates have a dialog of their own.
 pub view MemberDialog(member: Member?, on.close) {
@@ -16,6 +18,13 @@ pub view MemberDialog(member: Member?, on.close) {
 
   // There's no default, since a wrong guess would blame them for votes before their time.
   var seated: Date? = none
+  live subject: Subject? = if member is some(it) {
+    Subject.member(it.id)
+  } else {
+    @party.map(id => Subject.party(id))
+  }
+
+  live watch = meaning([@subject].filter_map(it => it))
 
   fn add() {
     id = unused_id(state.register.members)
@@ -24,11 +33,18 @@ pub view MemberDialog(member: Member?, on.close) {
       constituency: @constituency.trim(),
     }
 
-    if state.save(:put_member(added), "Added {added.name}.") { router.push("/members/{id}") }
+    if state.save(:put_member(added), "Added {added.name}.", meant: @watch.meant) {
+      router.push("/members/{id}")
+    }
   }
 
   fn rename(id: Int) {
-    if state.save(:rename_member(id, @name.trim(), @constituency.trim()), "Saved.", seen: @seen) {
+    if state.save(
+      :rename_member(id, @name.trim(), @constituency.trim()),
+      "Saved.",
+      seen: @seen,
+      meant: @watch.meant,
+    ) {
       on.close()
     }
   }
@@ -36,7 +52,9 @@ pub view MemberDialog(member: Member?, on.close) {
   fn remove() {
     removed = member else return
     done = "Removed {removed.name} and their ballots."
-    if state.save(:remove_member(removed.id), done, seen: @seen) { router.replace("/members") }
+    if state.save(:remove_member(removed.id), done, seen: @seen, meant: @watch.meant) {
+      router.replace("/members")
+    }
   }
 
   <FormDialog

@@ -4,13 +4,15 @@ import router
 import text_search
 import widgets/combobox
 import widgets/dialog
-import ../rules/heading { Heading, heading_of }
+import ../rules/heading { Heading }
+import ../rules/meant { Meant, Subject, advised }
 import ../rules/member { Member }
 import ../rules/merger { Clashes, Merger, merger_of }
 import ../rules/register { Register }
 import ../state
 import ../words { full_name, party_name, period_text }
 import ./form_dialog { leaving_question }
+import ./meaning { meaning }
 import ./merge_report { ClashReport, MergeReport }
 
 pub view MergeButton(member: Member) {
@@ -25,24 +27,22 @@ pub view MergeButton(member: Member) {
 // `seen` is the duplicate's heading when they were chosen.
 data Chosen { id: Int, name: Text, seen: Heading }
 
-// It's `overtaken` if another tab has renamed or removed the duplicate, whose id may by now be
+// It's `overtaken` if another tab has renamed or removed either member, whose id may by now be
 // someone else's.
 type Proposal = overtaken | refused(Clashes) | ready(Merger)
 
-fn propose(register: Register, kept: Int, duplicate: Chosen) -> Proposal {
-  if not register.members.has(kept)
-      or heading_of(register, :member(duplicate.id)) != duplicate.seen {
-    return :overtaken
-  }
-
-  Proposal.ready(merger_of(register, kept, duplicate.id)) catch clashes { :refused(clashes) }
+fn propose(register: Register, kept: Int, duplicate: Int, meant: Meant) -> Proposal {
+  if meant.first_doubt(register) is not none { return :overtaken }
+  Proposal.ready(merger_of(register, kept, duplicate)) catch clashes { :refused(clashes) }
 }
 
 fn name_of(member: Member) -> Text { full_name(member.name, member.constituency) }
 
 view MergeDialog(member: Member, on.close) {
   var chosen: Chosen? = none
-  live proposal: Proposal? = @chosen.map(it => propose(state.register, member.id, it))
+  live watch = meaning([some(member.id), @chosen?.id].filter_map(id => Subject.member(try id)))
+  live proposal: Proposal? =
+    @chosen.map(it => propose(state.register, member.id, it.id, @watch.meant))
 
   task keep_entries {
     run while @chosen is not none
@@ -58,7 +58,7 @@ view MergeDialog(member: Member, on.close) {
   fn save() {
     (some(duplicate), some(:ready(merger))) = (@chosen, @proposal) else return
     done = "Merged {duplicate.name} into {name_of(member)}."
-    if state.save(:merge(merger), done, seen: duplicate.seen) { on.close() }
+    if state.save(:merge(merger), done, seen: duplicate.seen, meant: @watch.meant) { on.close() }
   }
 
   <dialog.AlertDialog class="merge" aria-label="Choose a duplicate to merge" on.close={on.close()}>
@@ -68,7 +68,9 @@ view MergeDialog(member: Member, on.close) {
         "{name_of(member)} stays, and takes over the duplicate's terms, leaves, party memberships "
         "and ballots. The duplicate is removed. Nothing is saved until you say so."
       </p>
-      if @chosen is some(duplicate) {
+      if @watch.meant.doubt(:member(member.id), state.register) is some(reason) {
+        <p class="alert danger" role="alert">{advised(reason)}</p>
+      } else if @chosen is some(duplicate) {
         <div class="row">
           <span class="chosen">"Duplicate: "<b>{duplicate.name}</b></span>
           <button type="button" class="small" autofocus on.click={@chosen = none}>

@@ -3,7 +3,7 @@
 import json
 import test_tabs { BrowserTab, css, open_tab }
 import ../sample/sample { vellmark }
-import ../split_fixture { ben, download, eva, open_split, stored }
+import ../split_fixture { add_leave, ben, download, eva, open_split, stored }
 
 with test_tabs
 
@@ -103,4 +103,47 @@ test "a ballot is still saved if another tab corrects someone else's" {
   edit_q2(second, "Cy Ash: No")
   for tab in [second, first] { tab.click("Save") }
   expect first.texts(css(".score")) == ["1–3 Lost"]
+}
+
+test "a ballot doesn't go to a namesake who takes a removed member's place" {
+  (first, second) = (open_split(), open_tab("/"))
+  edit_q2(first, "Eva Oak: No")
+  replace_eva(second, "Eva Oak", "Hill")
+  expect refusal(first).contains("Eva Oak has been removed or changed in another tab.")
+}
+
+test "a stray ballot can be discarded, and the rest of what was entered is then saved" {
+  (first, second) = (open_split(), open_tab("/"))
+  edit_q2(first, "Eva Oak: No")
+  first.click("Cy Ash: No")
+  replace_eva(second, "Zed Fox", "Vale")
+  first.click("Discard the ballot entered for Eva Oak")
+  first.click("Zed Fox: Abstain")
+  first.click("Save")
+  expect first.texts(css(".score")) == ["1–2 Lost"]
+  expect first.texts(css("tbody tr")).has("Zed Fox Red Abstain No party position")
+}
+
+test "another tab's leave stops a ballot only if it covers the vote" {
+  (first, second) = (open_split(), open_tab("/"))
+  edit_q2(first, "Eva Oak: No")
+  add_leave(second, eva, "2024-04-15", "2024-04-15", "Illness")
+  expect refusal(first).contains("Eva Oak's dates have been changed in another tab")
+  second.click("Undo")
+  add_leave(second, eva, "2024-04-16", "2024-04-16", "Illness")
+  first.click("Save")
+  expect first.texts(css(".score")) == ["2–2 Lost"]
+}
+
+test "a party that another tab adds while a form is open can be chosen in it" {
+  (first, second) = (open_split(), open_tab("/parties"))
+  first.click("Add a member")
+  first.type("Name", "Hal")
+  first.type("First day in office", "2025-01-01")
+  second.click("Add a party")
+  second.type("Name", "Green")
+  second.click("Save")
+  first.type("Party", "Green")
+  first.click("Save")
+  expect first.texts(css("main hgroup")) == ["Hal Green"]
 }

@@ -4,10 +4,12 @@ import widgets/dialog
 import ../parts/labels { PartyLabel, party_class }
 import ../rules/division { Bench, Division, division_of }
 import ../rules/heading { heading_of }
+import ../rules/meant { Stray, subjects_of }
 import ../rules/tally { Choice }
 import ../state
 import ../words { outcome, party_name, position_text, tally_text }
 import ./form_dialog { FormDialog }
+import ./meaning { meaning }
 import ../rules/vote_draft { VoteDraft }
 
 const ballots: List<Choice?> = [Choice.aye, Choice.no, Choice.abstain, none]
@@ -16,13 +18,24 @@ fn label_of(ballot: Choice?) -> Str {
   if ballot is some(choice) { choice.label } else { "Absent" }
 }
 
+// A stray ballot mustn't be drawn on the row of whoever has its member's number now.
+fn without(take draft: VoteDraft, strays: [Stray]) -> VoteDraft {
+  for stray in strays { _ = draft.entered.swap_remove(stray.member) }
+  draft
+}
+
 pub view VoteDialog(initial: VoteDraft, on.close) {
   var draft = initial
   var seen = if initial.id is some(id) { heading_of(state.register, :vote(id)) } else { none }
-  live vote = @draft.vote(state.register)
+  live watch = meaning(subjects_of(:enter_vote(@draft), state.register))
+  live strays = @watch.meant.strays(@draft, state.register)
+  live vote = without(@draft, @strays).vote(state.register)
 
   fn save() {
-    if not state.save(:enter_vote(@draft), "Saved the vote.", seen: @seen) { return }
+    if not state.save(:enter_vote(@draft), "Saved the vote.", seen: @seen, meant: @watch.meant) {
+      return
+    }
+
     on.close()
     if initial.id is none and state.register.votes.keys().last() is some(added) {
       router.push("/votes/{added}")
@@ -30,7 +43,12 @@ pub view VoteDialog(initial: VoteDraft, on.close) {
   }
 
   fn remove() {
-    if state.save(:remove_vote(initial.id else return), "Removed the vote.", seen: @seen) {
+    if state.save(
+      :remove_vote(initial.id else return),
+      "Removed the vote.",
+      seen: @seen,
+      meant: @watch.meant,
+    ) {
       router.replace("/votes")
     }
   }
@@ -71,6 +89,14 @@ pub view VoteDialog(initial: VoteDraft, on.close) {
       </label>
       <label>"Date" <input type="date" required value={edit @draft.day}/></label>
     </div>
+    for stray in @strays {
+      <p class="alert danger" role="alert">
+        "{stray.reason} "
+        <button type="button" class="link" on.click={_ = @draft.entered.swap_remove(stray.member)}>
+          "Discard the ballot entered for {stray.name}"
+        </button>
+      </p>
+    }
     if @vote is some(entered) {
       <BallotSheet division={division_of(entered, state.register)} entered={edit @draft.entered}/>
     } else {
