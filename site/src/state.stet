@@ -23,6 +23,9 @@ pub live is_unreadable = @saved.is_unreadable
 pub live is_unsaved = @saved.has_failed
 pub live analysis = analyze(@register)
 
+// Whether the latest change was this tab's own.
+pub live was_changed_here = @history.can_undo() or @history.can_redo()
+
 // Every vote, in order of date. The analysis has only those that count.
 pub live votes = @register.votes_by_date()
 

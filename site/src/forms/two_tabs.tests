@@ -55,3 +55,29 @@ test "no form saves over another tab's edit, or removes its record, until it's o
   first.click("Save")
   expect (second.stored(:local, "register") else "").contains("Mine")
 }
+
+test "what's typed in the settings isn't dropped because another tab saves them" {
+  (first, second) = (open_small("/method"), open_tab("/method"))
+  first.type("Name of the parliament", "Mine")
+  second.type("Votes needed to be ranked", "4")
+  second.click("Save settings")
+  stored = second.stored(:local, "register")
+  first.click("Save settings")
+  expect first.stored(:local, "register") == stored and warnings(first).size == 1
+  expect first.value("Name of the parliament") == "Mine"
+
+  first.click("Start again from the saved settings")
+  expect first.value("Votes needed to be ranked") == "4"
+  first.type("Name of the parliament", "Mine")
+  first.click("Save settings")
+  expect second.value("Name of the parliament") == "Mine"
+}
+
+test "the settings follow this tab's own Undo, even if something has been typed in them" {
+  tab = open_small("/method")
+  tab.type("Votes needed to be ranked", "4")
+  tab.click("Save settings")
+  tab.type("Name of the parliament", "Mine")
+  tab.click("Undo")
+  expect tab.value("Votes needed to be ranked") == "3" and tab.count(css("form .alert")) == 0
+}

@@ -8,7 +8,7 @@ import widgets/dialog
 import ../forms/import_dialog { ImportButton }
 import ../layout { Layout }
 import ../register_file { read_register }
-import ../rules/heading { heading_of }
+import ../rules/heading { Heading, heading_of }
 import ../rules/register { Minimum, Register }
 import ../sample/sample { vellmark }
 import ../spreadsheet { figures_csv }
@@ -20,7 +20,7 @@ pub view Method() at "/method" in Layout {
   <div class="columns">
     <Rules minimum={state.register.minimum}/>
     <div class="side">
-      <Settings key="{state.register.minimum} {state.register.name}" register={state.register}/>
+      <Settings register={state.register}/>
       <DataFiles/>
     </div>
   </div>
@@ -78,6 +78,20 @@ view Settings(register: Register) {
   var name: Text = register.name
   var minimum: Minimum? = register.minimum
   var seen = heading_of(register, :settings)
+  live saved = heading_of(register, :settings)
+  live is_untouched =
+    @minimum is some(votes) and not @name.is_blank() and @seen == Heading.settings(@name, votes)
+
+  fn start_again() {
+    (@name, @minimum, @seen) = (register.name, register.minimum, @saved)
+  }
+
+  // Another tab's change mustn't wipe out what's been typed.
+  task follow {
+    restart on @saved
+
+    if @is_untouched or state.was_changed_here { start_again() }
+  }
 
   fn save() {
     if @minimum is some(votes) and not @name.is_blank() {
@@ -92,6 +106,14 @@ view Settings(register: Register) {
       <label>
         "Votes needed to be ranked" <input required inputmode="numeric" value={edit @minimum}/>
       </label>
+      if @seen != @saved {
+        <p class="alert danger" role="alert">
+          "These have been changed in another tab. "
+          <button type="button" class="link" on.click={start_again()}>
+            "Start again from the saved settings"
+          </button>
+        </p>
+      }
       <div><button disabled={@name.is_blank()}>"Save settings"</button></div>
     </form>
   </section>
