@@ -1,0 +1,53 @@
+// However many votes there are, each has a square that can be read by the key.
+import test_tabs { BoundingBox, BrowserTab, css }
+import ../fixture { in_2024, open_with }
+import ../split_fixture { eva, split_register }
+
+with test_tabs
+
+const red = ".parties > li:nth-child(1)"
+const blue = ".parties > li:nth-child(2)"
+
+// After Q1 to Q4 there's a vote a day, in which only Cy Ash votes aye and only Di Elm votes no.
+fn open_with_votes(count: Int, path: Str, width: Int) -> BrowserTab {
+  var roll_call = "Date,Bill,Question,Member,Ballot"
+  for at in 0..count - 4 {
+    vote = "{in_2024(9, 1).plus_days(at) else panic("there's such a day")},Roads,Q{at + 5}"
+    roll_call.add("\n{vote},Cy Ash,aye\n{vote},Di Elm,no")
+  }
+
+  tab = open_with(split_register(if count > 4 { [roll_call] } else { [] }), path)
+  tab.resize(width, 800)
+  tab
+}
+
+// A hollow square's outline takes 3 pixels, and it looks solid unless there's more than that
+// inside.
+fn is_readable(square: BoundingBox) -> Bool { square.width >= 7.0 and square.height >= 7.0 }
+
+fn readable(tab: BrowserTab, selector: Str) -> Int {
+  if tab.count(css(selector)) == 0 {
+    0
+  } else {
+    tab.bounding_boxes(css(selector)).count(is_readable)
+  }
+}
+
+test "a party's Ayes can be told from its Noes in years of votes" {
+  set_time_limit(2m)
+  count = each(250, 600)
+  tab = open_with_votes(count, "/parties", each(1280, 390))
+  expect [blue, red].map(row => ["aye", "no"].map(it => readable(tab, "{row} [data-stance={it}]")))
+    == [[2, count - 2], [count - 2, 2]]
+}
+
+test "a member's ballots can be told from their absences, and the slider still moves the date" {
+  set_time_limit(2m)
+  tab = open_with_votes(600, "/members/{eva}", each(1280, 390))
+  expect ["loyal", "absent"].map(it => readable(tab, ".timeline [data-verdict={it}]")) == [3, 597]
+  tab.click("Correct Blue: From Jan 1, 2024")
+  expect ["loyal", "absent"].map(it => readable(tab, "dialog .timeline [data-verdict={it}]"))
+    == [3, 597]
+  tab.type("Move the date through the votes", "599")
+  expect tab.value("First day") == "2026-04-19"
+}
