@@ -1,7 +1,7 @@
 // However many votes there are, each has a square that can be read by the key.
 import test_tabs { BoundingBox, BrowserTab, css }
 import ../fixture { in_2024, open_with }
-import ../split_fixture { eva, split_register }
+import ../split_fixture { ann_of_north_east, eva, split_register }
 
 with test_tabs
 
@@ -50,4 +50,31 @@ test "a member's ballots can be told from their absences, and the slider still m
     == [3, 597]
   tab.type("Move the date through the votes", "599")
   expect tab.value("First day") == "2026-04-19"
+}
+
+// Scrolls to the last square, and expects all to be readable, apart and within reach.
+fn expect_squares(tab: BrowserTab, row: Str, count: Int, width: Int) {
+  squares = tab.bounding_boxes(css("{row} .square"))
+  expect squares.size == count and squares.all(is_readable)
+  for at in 1..count { expect not squares[at].overlaps(squares[at - 1]) }
+  expect not tab.overflows_horizontally(css("html, dialog"))
+
+  tab.scroll_by(css(row), -1e6, 0.0)
+  expect tab.bounding_boxes(css("{row} .square"))[0].x >= 0.0
+  tab.scroll_by(css(row), 1e6, 0.0)
+  expect tab.bounding_boxes(css("{row} .square")).all(it => it.x + it.width <= F64(width))
+}
+
+test "wherever there are squares, every vote has one that can be read, on a desk or a phone" {
+  set_time_limit(5m)
+  (count, width) = (each(4, 36, 100, 1500), each(1280, 390))
+  tab = open_with_votes(count, "/parties", width)
+  for row in [red, blue] { expect_squares(tab, "{row} .squares", count, width) }
+
+  // Ann was out of office at first, and the correction gives her a band of one vote.
+  tab.visit("/members/{ann_of_north_east}")
+  expect_squares(tab, "main .timeline", count, width)
+  tab.click("Correct Blue: From Jun 1, 2024")
+  tab.type("First day", "2024-07-02")
+  expect_squares(tab, "dialog .timeline", count, width)
 }
