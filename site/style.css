@@ -8,6 +8,9 @@
   --radius: 8px;
   --background: light-dark(#fcfaf5, #161513);
   --party: var(--input);
+
+  /* A vote's square that's any narrower can't be seen to be hollow. */
+  --least-square: 8px;
 }
 
 h1, h2, h3, .brand { font-family: var(--font-heading); letter-spacing: -0.01em; }

@@ -120,7 +120,7 @@ view Record(analysis: Analysis, initial: DateDraft, edit draft: DateDraft) {
   if analysis.votes.is_empty() { return }
 
   <div>
-    <Timeline analysis={analysis} standing={standing} has_links={false}/>
+    <Timeline analysis={analysis} standing={standing} has_links={false} shown_day={@draft.first}/>
     if initial.kind == :membership and not @draft.is_removed {
       <DaySlider votes={analysis.votes} original={initial.first} day={edit @draft.first}/>
     }

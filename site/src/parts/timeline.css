@@ -1,3 +1,16 @@
+.timeline { container-type: inline-size; --length: calc(var(--votes) * (var(--least-square) + 2px)); }
+
+/* A record that's too long for its squares to be read scrolls sideways. */
+.strip { overflow-x: auto; scrollbar-width: thin; }
+.bands, .track { min-width: var(--length); }
+
+/* This is as wide as the strip. Scrolled into view, it puts a point that's a third of the way along
+   the bands a third of the way across the strip, which is where a slider's thumb would be. */
+.window { position: relative; left: var(--along); width: 100cqw; height: 2px; translate: calc(-1 * var(--along)); }
+
+/* It takes no room unless the strip scrolls. */
+.hint { font-size: clamp(0px, (var(--length) - 100cqw) * 99, 1em); }
+
 .bands, .squares { display: flex; }
 .band { flex-basis: 0; min-width: 0; }
 
@@ -8,6 +21,16 @@
   border-bottom: 3px solid var(--party);
   font-size: 0.85rem;
   font-weight: 600;
+  overflow: clip;
+}
+
+/* The name stays in view while any of its band is. */
+.band-label span {
+  display: block;
+  position: sticky;
+  left: 0;
+  width: fit-content;
+  max-width: min(100%, 100cqw);
   white-space: nowrap;
   overflow: hidden;
   text-overflow: ellipsis;
@@ -19,7 +42,7 @@
   flex: 1 1 0;
   min-width: 0;
   height: 2.1rem;
-  margin-inline: min(1px, 0.1vw);
+  margin-inline: 1px;
   border-radius: 3px;
   background: color-mix(in srgb, var(--party) 42%, transparent);
 }

@@ -73,8 +73,29 @@ test "wherever there are squares, every vote has one that can be read, on a desk
 
   // Ann was out of office at first, and the correction gives her a band of one vote.
   tab.visit("/members/{ann_of_north_east}")
-  expect_squares(tab, "main .timeline", count, width)
+  expect_squares(tab, "main .strip", count, width)
   tab.click("Correct Blue: From Jun 1, 2024")
   tab.type("First day", "2024-07-02")
-  expect_squares(tab, "dialog .timeline", count, width)
+  expect_squares(tab, "dialog .strip", count, width)
+}
+
+// Expects the membership to begin over the thumb of a slider that's at this stop, out of 600.
+fn expect_over_thumb(tab: BrowserTab, stop: Int) {
+  strip = tab.bounding_box(css("dialog .strip"))
+  joined = tab.bounding_boxes(css("dialog .band"))[1]
+  expect (joined.x - (strip.x + strip.width * F64(stop) / 600.0)).abs() < 2.0
+}
+
+test "the strip opens at the date that's being corrected, and follows the slider" {
+  set_time_limit(2m)
+  tab = open_with_votes(600, "/members/{eva}", each(1280, 390))
+  tab.click("Correct Blue: From Jan 1, 2024")
+  for stop in [450, 150] {
+    tab.type("Move the date through the votes", "{stop}")
+    expect_over_thumb(tab, stop)
+  }
+
+  tab.click("Save")
+  tab.click("Correct Blue: From Jan 25, 2025")
+  expect_over_thumb(tab, 150)
 }

@@ -2,14 +2,13 @@
 .parties li { margin: 0; padding: 0.7rem 0 1.3rem; border-top: 1px solid var(--border); }
 h2 { margin: 0; font-size: 1.2rem; }
 .unity { display: flex; align-items: baseline; gap: 0.8rem; }
-.squares { display: flex; margin-top: 0.5rem; }
+
+/* Squares that would be too narrow to read go on to another line. The gap leaves room for rebels. */
+.squares { display: grid; grid-template-columns: repeat(auto-fit, minmax(var(--least-square), 1fr)); gap: 9px 2px; margin-top: 0.5rem; }
 
 .square {
   position: relative;
-  flex: 1 1 0;
-  min-width: 0;
   height: 1.5rem;
-  margin-inline: min(1px, 0.1%);
   border-radius: 3px;
 }
 
