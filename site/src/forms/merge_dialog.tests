@@ -225,6 +225,36 @@ test "the preview says if one record's leave would set aside the other's ballots
   expect attendance_of(tab, ann_of_north_east)[0] == "1 of 1"
 }
 
+test "a leave with no last day has to be given one before it can excuse the other record's term" {
+  tab = open_split(["Date,Bill,Question,Member,Ballot\n2024-07-01,Roads,Q3,Ann Lee,absent"])
+  add_leave(tab, ann_of_north, "2024-03-01", "", "Illness")
+  expect [ann_of_north, ann_of_north_east].map(id => attendance_of(tab, id)[0])
+    == ["1 of 1", "0 of 2"]
+  (kept, goes) = each((ann_of_north_east, "North"), (ann_of_north, "North East"))
+  preview(tab, kept, "Ann Lee of {goes}")
+  expect tab.is_disabled("Save")
+    and shown(tab, ".alert") == [
+      "Ann Lee of North's leave from Mar 1, 2024 (Illness) has no last day, so it would cover Jun 1, 2024, when only the other record is in office. Give it a last day first.",
+    ]
+
+  tab.click("Cancel")
+  move_start(tab, ann_of_north, "Illness", "2024-03-01")
+  tab.type("Last day, if known", "2024-03-31")
+  tab.click("Save")
+  preview(tab, kept, "Ann Lee of {goes}")
+  save(tab)
+  expect attendance_of(tab, kept)[0] == "1 of 3"
+}
+
+test "a leave keeps having no last day if its own record is in office whenever the other is" {
+  tab = open_split()
+  add_leave(tab, benjamin, "2024-09-01", "", "")
+  preview(tab, ben, "Benjamin Roy of South")
+  save(tab)
+  expect tab.texts(css(".dates li > div"))[2..] == ["Leave From Sep 1, 2024"]
+  expect attendance_of(tab, ben)[0] == "4 of 4"
+}
+
 test "the preview says if the merged member's first membership would be late" {
   tab = open_split()
   move_start(tab, ann_of_north, "Red", "2024-03-01")
