@@ -14,7 +14,12 @@ fn band_label(mark: Mark) -> Text {
 
 // The squares are for the pointer. The keyboard and screen readers get the same votes, as a list,
 // by opening a figure. If the strip scrolls, it follows `shown_day`.
-pub view Timeline(analysis: Analysis, standing: Standing, has_links: Bool = true, shown_day: Date? = none) {
+pub view Timeline(
+  analysis: Analysis,
+  standing: Standing,
+  has_links: Bool = true,
+  shown_day: Date? = none,
+) {
   live earlier: Int? = shown_day.map(day => analysis.votes.count(vote => vote.day < day))
 
   task follow {
@@ -30,7 +35,11 @@ pub view Timeline(analysis: Analysis, standing: Standing, has_links: Bool = true
       <Bands analysis={analysis} standing={standing} has_links={has_links}/>
       if @earlier is some(count) {
         <div class="track">
-          <div id="timeline-window" class="window" style.--along="{100.0 * F64(count) / F64(analysis.votes.size)}%"></div>
+          <div
+            id="timeline-window"
+            class="window"
+            style.--along="{100.0 * F64(count) / F64(analysis.votes.size)}%"
+          ></div>
         </div>
       }
     </div>
