@@ -2,7 +2,7 @@
 import time { Date }
 import ./joined_parties { joined_parties, parties_clash }
 import ./joined_periods { is_away, joined_leaves, joined_terms }
-import ./member { Member, held_office }
+import ./member { Member, could_attend, held_office }
 import ./register { Register }
 import ./tally { Choice }
 import ./vote { Vote }
@@ -28,6 +28,8 @@ pub type Merger {
     @before.members[@duplicate],
   )
   claim is_joined_up(@after.members[@kept])
+  claim keeps_duties(@after.members[@kept], @before.members[@kept], @before.members[@duplicate])
+  claim keeps_duties(@after.members[@kept], @before.members[@duplicate], @before.members[@kept])
   // No ballot of either record is lost or altered, and none is made up.
   claim every vote: Int {
     every choice: Choice {
@@ -60,6 +62,17 @@ spec fn has_dates_of_both(merged: Member, a: Member, b: Member) -> Bool {
     held_office(merged, day) == (held_office(a, day) or held_office(b, day))
       and is_away(merged.leaves, day) == (is_away(a.leaves, day) or is_away(b.leaves, day))
       and (if held_office(merged, day) { sat_with(a, party, day) or sat_with(b, party, day) })
+  }
+}
+
+// Whether each day on which the record could attend still counts, unless the other record was in
+// office then too, or has a leave that's known to have lasted until then.
+spec fn keeps_duties(merged: Member, record: Member, other: Member) -> Bool {
+  every day: Date {
+    if could_attend(record, day) and not could_attend(merged, day) {
+      held_office(other, day)
+        or any it in other.leaves { it.period.last is not none and it.period.covers(day) }
+    }
   }
 }
 
