@@ -216,7 +216,7 @@ test "a ballot that both have is pointed out, with the votes whose outcome would
 
 test "the preview says if one record's leave would set aside the other's ballots" {
   tab = open_split()
-  add_leave(tab, ann_of_north, "2024-03-01", "", "Illness")
+  add_leave(tab, ann_of_north, "2024-03-01", "2024-12-31", "Illness")
   preview(tab, ann_of_north_east, "Ann Lee of North")
   expect shown(tab, ".alert") == [
     "With these dates, 1 ballot of this member's would be set aside, as cast on a day when they couldn't attend.",

@@ -8,10 +8,11 @@ import ../parts/late_membership { LateMembershipNotice }
 import ../parts/set_aside { SetAsideWarning }
 import ../rules/analysis { analyze }
 import ../rules/merger { Clashes, Merger }
+import ../rules/overrun { Overrun }
 import ../rules/share { Share }
 import ../rules/vote { Vote }
 import ../state
-import ../words { fraction, party_name, percent, rank_text, result_text, vote_title }
+import ../words { fraction, full_name, party_name, percent, rank_text, result_text, vote_title }
 
 pub view MergeReport(merger: Merger) {
   live after = analyze(merger.after)
@@ -78,6 +79,7 @@ pub view ClashReport(clashes: Clashes, kept: Int, duplicate: Int) {
       "{allegiance(duplicate, day)}. If they're one person, correct a term or a membership first."
     </p>
   }
+  for at, overrun in clashes.overruns key at { <OverrunAlert overrun={overrun}/> }
   if not clashes.votes.is_empty() {
     <p class="alert danger" role="alert">
       "They have different ballots in {clashes.votes.size.with_noun("vote", "votes")}. If they're "
@@ -93,6 +95,17 @@ pub view ClashReport(clashes: Clashes, kept: Int, duplicate: Int) {
       })}
     />
   }
+}
+
+view OverrunAlert(overrun: Overrun) {
+  (member, leave) = (state.register.members[overrun.member], overrun.leave)
+  reason = if leave.reason.is_blank() { "" } else { " ({leave.reason})" }
+
+  <p class="alert danger" role="alert">
+    "{full_name(member.name, member.constituency)}'s leave from {locale.date(leave.period.first)}"
+    "{reason} has no last day, so it would cover {locale.date(overrun.day)}, when only the other "
+    "record is in office. Give it a last day first."
+  </p>
 }
 
 fn allegiance(member: Int, day: Date) -> Text {

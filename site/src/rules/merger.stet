@@ -3,6 +3,7 @@ import time { Date }
 import ./joined_parties { joined_parties, parties_clash }
 import ./joined_periods { is_away, joined_leaves, joined_terms }
 import ./member { Member, could_attend, held_office }
+import ./overrun { Overrun, has_overrun, overruns }
 import ./register { Register }
 import ./tally { Choice }
 import ./vote { Vote }
@@ -103,9 +104,9 @@ spec fn leaves_others_alone(was: Register, now: Register, kept: Int, duplicate: 
     }
 }
 
-// What the two records disagree about: the first day on which their parties differ, and the votes
-// in which their ballots do, in order of date.
-pub data Clashes { party_day: Date?, votes: List<Int> }
+// What the two records disagree about: the first day on which their parties differ, the votes in
+// which their ballots do, in order of date, and the leaves that would run into the other's term.
+pub data Clashes { party_day: Date?, votes: List<Int>, overruns: List<Overrun> }
 
 spec fn ballots_differ(register: Register, vote: Int, kept: Int, duplicate: Int) -> Bool {
   register.ballot(vote, kept) is some(one)
@@ -208,21 +209,28 @@ fn with_one_member(register: Register, merged: Member, duplicate: Int) -> Regist
 
 pub fn merger_of(register: Register, kept: Int, duplicate: Int) -> Merger {
   require kept != duplicate and register.members.has(kept) and register.members.has(duplicate)
+  spec a = register.members[kept]
+  spec b = register.members[duplicate]
   claim fails
-    == ((any vote: Int { ballots_differ(register, vote, kept, duplicate) }) or any day: Date {
-      parties_clash(register.members[kept], register.members[duplicate], day)
-    })
+    == ((any vote: Int { ballots_differ(register, vote, kept, duplicate) })
+      or (any day: Date { parties_clash(a, b, day) })
+      or has_overrun(a, b)
+      or has_overrun(b, a))
 
   claim if succeeds {
     identical(result.before, register) and result.kept == kept and result.duplicate == duplicate
   }
 
   votes = clashing_votes(register, kept, duplicate)
-  member = merged_member(register.members[kept], register.members[duplicate]) catch clash {
-    fail Clashes { party_day: clash.day, votes }
+  (one, other) = (register.members[kept], register.members[duplicate])
+  leaves = overruns(one, other) + overruns(other, one)
+  member = merged_member(one, other) catch clash {
+    fail Clashes { party_day: clash.day, votes, overruns: leaves }
   }
 
-  if not votes.is_empty() { fail Clashes { party_day: none, votes } }
+  if not votes.is_empty() or not leaves.is_empty() {
+    fail Clashes { party_day: none, votes, overruns: leaves }
+  }
 
   Merger { kept, duplicate, before: register, after: with_one_member(register, member, duplicate) }
 }

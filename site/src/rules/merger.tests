@@ -29,15 +29,29 @@ test "the same ballot from both is kept once" {
 
 test "every clash is found at once, with the votes in order of date" {
   register = three([vote_on(9, "YAN"), vote_on(7, "YYY"), vote_on(5, "YN-")])
-  expect merger_of(register, 0, 1) fails Clashes { party_day: none, votes: [105, 109] }
-  expect merger_of(register, 0, 2) fails Clashes { party_day: some(jan(1)), votes: [109] }
-  expect merger_of(three([]), 0, 2) fails Clashes { party_day: some(jan(1)), votes: [] }
+  expect merger_of(register, 0, 1) fails Clashes {
+    party_day: none,
+    votes: [105, 109],
+    overruns: [],
+  }
+
+  expect merger_of(register, 0, 2) fails Clashes {
+    party_day: some(jan(1)),
+    votes: [109],
+    overruns: [],
+  }
+
+  expect merger_of(three([]), 0, 2) fails Clashes {
+    party_day: some(jan(1)),
+    votes: [],
+    overruns: [],
+  }
 }
 
 test "a ballot that's set aside can clash too, since it counts in the result" {
   away = Member { ..member_of(1, 1), terms: [days(20, 31)] }
   register = register_of([member_of(0, 1), away], [vote_on(5, "YN")])
-  expect merger_of(register, 0, 1) fails Clashes { party_day: none, votes: [105] }
+  expect merger_of(register, 0, 1) fails Clashes { party_day: none, votes: [105], overruns: [] }
 }
 
 test "a merge is saved only to the register that it was previewed on, and over the name that was seen" {
