@@ -1,0 +1,53 @@
+// Typing in a large register. A page's clock is simulated, so a field that stalls at each letter
+// shows as a test that runs out of time. To time each letter, pass this file to `stet profile`.
+import random
+import test_tabs { BrowserTab, css }
+import ../fixture { in_2024, open_with }
+import ../rules/helpers { register_of }
+import ../rules/member { newcomer }
+import ../rules/register { Register }
+import ../rules/vote { Vote }
+
+with test_tabs
+
+// 650 members in two parties with no rebels, and a vote a day for 400 days. Turnout is 85%, but
+// member 0 never misses a vote, and so is one of most members' closest companions.
+fn large_register() -> Register {
+  var rng = random.new(1)
+  first = in_2024(1, 1)
+  members = List.filled_by(650, id => newcomer(id, "Member {id}", first, 1 + id % 2))
+  votes = List.filled_by(400, at => {
+    day = first.plus_days(at) else panic("there's such a day")
+    var vote = Vote { id: at, bill: 50, question: "Vote {at}", day }
+    for id in 0..650 {
+      if id == 0 or rng.below(100) < 85 {
+        vote.ballots[id] = if id % 2 == 0 { :aye } else { :no }
+      }
+    }
+
+    vote
+  })
+
+  register_of(members, votes)
+}
+
+fn preview_leave(tab: BrowserTab) {
+  tab.click("Add a leave")
+  tab.type("Last day, if known", "2024-03-31")
+  tab.type("First day", "2024-03-01")
+}
+
+test "a leave's reason is typed without holding up the page, or changing its preview" {
+  set_time_limit(2m)
+  reason = "Attending the NATO Parliamentary Assembly"
+  tab = open_with(large_register(), "/members/0")
+  preview_leave(tab)
+  report = tab.texts(css("dialog h3, dialog summary, dialog .alert"))
+  expect report.has(
+    "Member 0 Attendance 100% (400 of 400) → 100% (369 of 369) Loyalty 100% (400 of 400) → 100% (369 of 369) Closest companions' figures"
+  )
+  for _ in 0..5 { tab.type("Reason", reason) }
+  expect tab.texts(css("dialog h3, dialog summary, dialog .alert")) == report
+  tab.click("Save")
+  expect tab.texts(css(".dates li > div"))[2] == "{reason} Mar 1, 2024 to Mar 31, 2024"
+}
