@@ -4,7 +4,8 @@ import random
 import test_tabs { BrowserTab, css }
 import ../fixture { in_2024, open_with }
 import ../rules/helpers { register_of }
-import ../rules/member { newcomer }
+import ../rules/member { Leave, Member, newcomer }
+import ../rules/period { Period }
 import ../rules/register { Register }
 import ../rules/vote { Vote }
 
@@ -31,8 +32,7 @@ fn large_register() -> Register {
   register_of(members, votes)
 }
 
-fn preview_leave(tab: BrowserTab) {
-  tab.click("Add a leave")
+fn enter_march(tab: BrowserTab) {
   tab.type("Last day, if known", "2024-03-31")
   tab.type("First day", "2024-03-01")
 }
@@ -41,7 +41,8 @@ test "a leave's reason is typed without holding up the page, or changing its pre
   set_time_limit(2m)
   reason = "Attending the NATO Parliamentary Assembly"
   tab = open_with(large_register(), "/members/0")
-  preview_leave(tab)
+  tab.click("Add a leave")
+  enter_march(tab)
   report = tab.texts(css("dialog h3, dialog summary, dialog .alert"))
   expect report.has(
     "Member 0 Attendance 100% (400 of 400) → 100% (369 of 369) Loyalty 100% (400 of 400) → 100% (369 of 369) Closest companions' figures"
@@ -50,4 +51,31 @@ test "a leave's reason is typed without holding up the page, or changing its pre
   expect tab.texts(css("dialog h3, dialog summary, dialog .alert")) == report
   tab.click("Save")
   expect tab.texts(css(".dates li > div"))[2] == "{reason} Mar 1, 2024 to Mar 31, 2024"
+}
+
+const correct_leave = "Correct Leave: Jun 1, 2024 to Jun 30, 2024"
+
+table Field        | path: Str    | button: Str       | label: Str {
+  new_reason       | "/members/0" | "Add a leave"     | "Reason"
+  corrected_reason | "/members/0" | correct_leave     | "Reason"
+  reason_alone     | "/members/0" | correct_leave     | "Reason"
+  question         | "/votes/0"   | "Edit vote"       | "Question"
+  member_name      | "/members/0" | "Edit member"     | "Name"
+  bill_title       | "/votes"     | "Edit Roads Bill" | "Title"
+  party_name       | "/parties"   | "Edit Red"        | "Name"
+}
+
+// At 0.4 s a letter, this runs out of time.
+test "no field that takes words holds up the page at each letter" {
+  set_time_limit(2m)
+  field = each(Field.all)
+  var register = large_register()
+  leaves = [Leave { period: Period { first: in_2024(6, 1), last: in_2024(6, 30) } }]
+  register.put_member(Member { ..register.members[0], leaves })
+  tab = open_with(register, field.path)
+  tab.click(field.button)
+  if field is :new_reason | :corrected_reason { enter_march(tab) }
+  words = "Some words. ".repeat(25)
+  tab.type(field.label, words)
+  expect tab.value(field.label) == words
 }
