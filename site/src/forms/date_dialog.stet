@@ -31,7 +31,16 @@ pub view DateDialog(initial: DateDraft, on.close) {
     @draft.propose(state.register)
   }
 
-  live preview: Analysis? = if @proposal is :ready(_, register) { analyze(register) } else { none }
+  live is_ready = @proposal is :ready(_, _)
+
+  // A reason changes no figure, so the preview mustn't be worked out again at each of its letters.
+  live dates = DateDraft { ..@draft, reason: initial.reason }
+  live preview: Analysis? = if @dates.propose(state.register) is :ready(_, register) {
+    analyze(register)
+  } else {
+    none
+  }
+
   live verb = if @draft.is_removed {
     "Remove"
   } else if initial.original is none {
@@ -66,8 +75,8 @@ pub view DateDialog(initial: DateDraft, on.close) {
         <div>
           if @proposal is :refused(message) {
             <p class="alert danger" role="alert">{message}</p>
-          } else if @preview is some(after) {
-            <ImpactReport member={initial.member} after={after}/>
+          } else if @is_ready {
+            <ImpactReport member={initial.member} after={@preview else state.analysis}/>
           } else {
             <p class="empty">
               if initial.kind == :membership {
@@ -91,7 +100,7 @@ pub view DateDialog(initial: DateDraft, on.close) {
           </button>
         }
         <button type="button" on.click={on.close()}>"Cancel"</button>
-        <button class="primary" disabled={@proposal is not :ready(_, _)}>
+        <button class="primary" disabled={not @is_ready}>
           if @draft.is_removed { "Remove" } else { "Save" }
         </button>
       </footer>

@@ -42,6 +42,17 @@ test "a leave excuses an absence, once its dates make sense" {
   expect figures(tab) == ["100%", "80.0%", "66.7%", "1"]
 }
 
+test "a leave's reason can be corrected by itself, which changes nobody's figures" {
+  tab = open_small("/members/1")
+  tab.click("Correct Ill: Jan 15, 2025 to Jan 20, 2025")
+  tab.type("Reason", "Ill ")
+  expect tab.is_disabled("Save") and tab.count(css("dialog h3")) == 0
+  tab.type("Reason", "Surgery")
+  expect tab.texts(css("dialog h3")) == ["Nobody's figures change"]
+  tab.click("Save")
+  expect tab.texts(css(".dates li > div"))[2] == "Surgery Jan 15, 2025 to Jan 20, 2025"
+}
+
 test "removing a leave makes its votes count again" {
   tab = open_small("/members/1")
   tab.click("Correct Ill: Jan 15, 2025 to Jan 20, 2025")

@@ -53,19 +53,20 @@ test "a leave's reason is typed without holding up the page, or changing its pre
   expect tab.texts(css(".dates li > div"))[2] == "{reason} Mar 1, 2024 to Mar 31, 2024"
 }
 
+// At 0.4 s a letter, a test that types these runs out of time.
+const words: Text = "Some words. ".repeat(25)
+
 const correct_leave = "Correct Leave: Jun 1, 2024 to Jun 30, 2024"
 
 table Field        | path: Str    | button: Str       | label: Str {
   new_reason       | "/members/0" | "Add a leave"     | "Reason"
   corrected_reason | "/members/0" | correct_leave     | "Reason"
   reason_alone     | "/members/0" | correct_leave     | "Reason"
-  question         | "/votes/0"   | "Edit vote"       | "Question"
   member_name      | "/members/0" | "Edit member"     | "Name"
   bill_title       | "/votes"     | "Edit Roads Bill" | "Title"
   party_name       | "/parties"   | "Edit Red"        | "Name"
 }
 
-// At 0.4 s a letter, this runs out of time.
 test "no field that takes words holds up the page at each letter" {
   set_time_limit(2m)
   field = each(Field.all)
@@ -75,7 +76,18 @@ test "no field that takes words holds up the page at each letter" {
   tab = open_with(register, field.path)
   tab.click(field.button)
   if field is :new_reason | :corrected_reason { enter_march(tab) }
-  words = "Some words. ".repeat(25)
+
   tab.type(field.label, words)
   expect tab.value(field.label) == words
+}
+
+test "nor does a vote's question, beside 650 ballots" {
+  set_time_limit(2m)
+  tab = open_with(large_register(), "/votes/0")
+  tab.click("Edit vote")
+
+  // Measuring moves the test to Chromium. The simulated browser is itself slow at so large a form.
+  expect not tab.overflows_horizontally(css("dialog"))
+  tab.type("Question", words)
+  expect tab.value("Question") == words
 }
