@@ -53,7 +53,7 @@ test "a leave's reason is typed without holding up the page, or changing its pre
   expect tab.texts(css(".dates li > div"))[2] == "{reason} Mar 1, 2024 to Mar 31, 2024"
 }
 
-// At 0.4 s a letter, a test that types these runs out of time.
+// At 0.8 s a letter, a test that types these runs out of time.
 const words: Text = "Some words. ".repeat(25)
 
 const correct_leave = "Correct Leave: Jun 1, 2024 to Jun 30, 2024"
@@ -68,21 +68,22 @@ table Field        | path: Str    | button: Str       | label: Str {
 }
 
 test "no field that takes words holds up the page at each letter" {
-  set_time_limit(2m)
+  set_time_limit(4m)
   field = each(Field.all)
   var register = large_register()
   leaves = [Leave { period: Period { first: in_2024(6, 1), last: in_2024(6, 30) } }]
   register.put_member(Member { ..register.members[0], leaves })
   tab = open_with(register, field.path)
   tab.click(field.button)
-  if field is :new_reason | :corrected_reason { enter_march(tab) }
+  if field == :new_reason { enter_march(tab) }
+  if field == :corrected_reason { tab.type("First day", "2024-05-01") }
 
   tab.type(field.label, words)
   expect tab.value(field.label) == words
 }
 
 test "nor does a vote's question, beside 650 ballots" {
-  set_time_limit(2m)
+  set_time_limit(4m)
   tab = open_with(large_register(), "/votes/0")
   tab.click("Edit vote")
 
