@@ -1,6 +1,6 @@
 // However long a party's name is, it can be read, and keeps clear of what's beside it.
 import test_tabs { BoundingBox, BrowserTab, css }
-import ../fixture { open_with }
+import ../fixture { open_with, small_parliament }
 import ../rules/register { Party }
 import ../split_fixture { split_register }
 
@@ -45,4 +45,50 @@ test "a long name and its position can be read on a vote's page, and in its form
   expect_rows(tab, "main .benches > li", ".position", name, width)
   tab.click("Edit vote")
   expect_rows(tab, "dialog .heading", "small", name, width)
+}
+
+// Every screen and dialog that names a party, with the buttons that lead to it.
+table Place  | path: Str                     | clicks: List<Text> {
+  overview   | "/"                           | []
+  members    | "/members"                    | []
+  new_member | "/members"                    | ["Add a member"]
+  member     | "/members/3"                  | []
+  loyalty    | "/members/3?figure=loyalty.3" | []
+  correction | "/"                           | ["Correct Dan's move on Jan 12, 2025"]
+  merge_list | "/members/3"                  | ["Merge a duplicate"]
+  merge      | "/members/0"                  | ["Merge a duplicate"]
+  vote       | "/votes/110"                  | []
+  ballots    | "/votes/110"                  | ["Edit vote"]
+  parties    | "/parties"                    | []
+  unity      | "/parties?figure=unity.1"     | []
+}
+
+// A name that doesn't fit spills out of one of these, or is cut off by it.
+const holders =
+  "html, dialog, dialog p, .party, :has(> .party), .bench, .body, [role=option], [role=listbox]"
+
+test "wherever a party is named, its name stays in its own place and runs into nothing" {
+  set_time_limit(2m)
+  (name, width) = (each(Text(alliance), "Unbroken".repeat(12)), each(1280, 390))
+  var register = small_parliament()
+  for id in [1, 2] {
+    register.put_party(Party { ..register.parties[id], name: "{name} {id}" })
+  }
+
+  tab = open_with(register, "/")
+  tab.resize(width, 800)
+  tab.set_allowed(:dialogs, true)
+  for place in Place.all {
+    tab.visit(place.path)
+    for label in place.clicks { tab.click(label) }
+    if place == :correction {
+      tab.type("First day", "2025-01-10")
+      tab.click(css(".effect:first-of-type summary"))
+    }
+
+    if place == :merge { tab.click(css("[role=option] span", text: "Bob")) }
+    expect tab.screen().contains(name)
+
+    expect not tab.overflows_horizontally(css(holders))
+  }
 }
