@@ -5,6 +5,7 @@
 .bench { margin-bottom: 1rem; break-inside: avoid; }
 .line { display: flex; justify-content: space-between; align-items: center; gap: 0.5rem; min-height: 2rem; }
 .heading { margin-bottom: 0.2rem; border-bottom: 2px solid var(--party); }
+.heading small { flex: none; }
 .choices { display: flex; flex: none; gap: 2px; }
 
 .choices button {

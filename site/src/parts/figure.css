@@ -11,8 +11,8 @@
 
 .figure:hover { background: var(--selected); }
 
-.evidence { width: min(34rem, 100vw); max-width: 100vw; --party: var(--primary-text); }
-header { display: flex; justify-content: space-between; align-items: start; }
+.evidence { width: min(34rem, 100vw); max-width: 100vw; overflow-wrap: anywhere; --party: var(--primary-text); }
+header { display: flex; flex-wrap: nowrap; justify-content: space-between; align-items: start; }
 .share { font: 700 3rem / 1 var(--font-heading); }
 .summary, .note { color: var(--muted-foreground); }
 .note { margin: 0.15rem 0 0; }

@@ -1,8 +1,12 @@
-.party { white-space: nowrap; }
+/* A name stays on one line if there's room for it, and otherwise wraps beside its dot. */
+.party { display: inline-flex; align-items: baseline; max-width: 100%; white-space: normal; overflow-wrap: anywhere; }
+
+/* A table would squeeze its column to a letter's width, or stretch it to the whole name's. */
+:global(td) .party { width: max-content; max-width: 14rem; }
 
 .party::before {
   content: "";
-  display: inline-block;
+  flex: none;
   width: 0.65em;
   height: 0.65em;
   margin-inline-end: 0.45em;
