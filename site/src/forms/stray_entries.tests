@@ -117,6 +117,8 @@ test "a stray ballot can be discarded, and the rest of what was entered is then 
   edit_q2(first, "Eva Oak: No")
   first.click("Cy Ash: No")
   replace_eva(second, "Zed Fox", "Vale")
+  first.resize(390, 800)
+  expect not first.overflows_horizontally(css("dialog, dialog .alert"))
   first.click("Discard the ballot entered for Eva Oak")
   first.click("Zed Fox: Abstain")
   first.click("Save")

@@ -66,7 +66,7 @@ test "what's typed in the settings isn't dropped because another tab saves them"
   expect first.stored(:local, "register") == stored and warnings(first).size == 1
   expect first.value("Name of the parliament") == "Mine"
 
-  first.click("Start again from the saved settings")
+  first.click("Start again")
   expect first.value("Votes needed to be ranked") == "4"
   first.type("Name of the parliament", "Mine")
   first.click("Save settings")

@@ -92,8 +92,13 @@ pub view VoteDialog(initial: VoteDraft, on.close) {
     for stray in @strays {
       <p class="alert danger" role="alert">
         "{stray.reason} "
-        <button type="button" class="link" on.click={_ = @draft.entered.swap_remove(stray.member)}>
-          "Discard the ballot entered for {stray.name}"
+        <button
+          type="button"
+          class="link"
+          aria-label="Discard the ballot entered for {stray.name}"
+          on.click={_ = @draft.entered.swap_remove(stray.member)}
+        >
+          "Discard the ballot"
         </button>
       </p>
     }

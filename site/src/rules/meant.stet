@@ -247,14 +247,16 @@ pub fn changed_as_meant(
   }
 
   for subject in subjects_of(change, register) {
-    if meant.doubt(subject, register) is some(reason) { fail Refused { message: advised(reason) } }
+    reason = meant.doubt(subject, register) else continue
+    is_ballot = change is :enter_vote(_) and subject is :member(_)
+    fail Refused { message: if is_ballot { "{reason} {ballot_advice}" } else { advised(reason) } }
   }
 
   prove every it in subjects_of(change, register) { meant.is_true_of(it, register) }
   if change is :enter_vote(draft) {
     for id, _ in draft.entered {
       if meant.ballot_doubt(draft, id, register) is some(reason) {
-        fail Refused { message: advised(reason) }
+        fail Refused { message: "{reason} {ballot_advice}" }
       }
     }
 
@@ -263,5 +265,7 @@ pub fn changed_as_meant(
 
   changed(register, change, seen: seen)
 }
+
+const ballot_advice = "Discard their ballot to save the rest."
 
 pub fn advised(reason: Str) -> Text { "{reason} Close this and open it again." }

@@ -109,9 +109,7 @@ view Settings(register: Register) {
       if @seen != @saved {
         <p class="alert danger" role="alert">
           "These have been changed in another tab. "
-          <button type="button" class="link" on.click={start_again()}>
-            "Start again from the saved settings"
-          </button>
+          <button type="button" class="link" on.click={start_again()}>"Start again"</button>
         </p>
       }
       <div><button disabled={@name.is_blank()}>"Save settings"</button></div>
