@@ -10,9 +10,9 @@ import ./vote_draft { VoteDraft }
 // Each case holds the record's id.
 pub type Subject = member(Int) | bill(Int) | party(Int)
 
-type Record = member(Member) | bill(Bill) | party(Party)
+type Snapshot = member(Member) | bill(Bill) | party(Party)
 
-fn record_of(register: Register, subject: Subject) -> Record? {
+fn snapshot_of(register: Register, subject: Subject) -> Snapshot? {
   match subject {
     :member(id) => :member(try register.members.get(id))
     :bill(id) => :bill(try register.bills.get(id))
@@ -20,7 +20,7 @@ fn record_of(register: Register, subject: Subject) -> Record? {
   }
 }
 
-fn Record.name(self) -> Text {
+fn Snapshot.name(self) -> Text {
   match self {
     :member(it) => it.name
     :bill(it) => it.title
@@ -33,7 +33,7 @@ fn are_namesakes(a: Member, b: Member) -> Bool {
 }
 
 // Whether the two go by the same name, and if they're members, have the same constituency.
-fn Record.is_called_like(self, other: Record) -> Bool {
+fn Snapshot.is_called_like(self, other: Snapshot) -> Bool {
   match (self, other) {
     (:member(a), :member(b)) => are_namesakes(a, b)
     (:bill(a), :bill(b)) => a.title == b.title
@@ -42,7 +42,7 @@ fn Record.is_called_like(self, other: Record) -> Bool {
   }
 }
 
-fn Record.has_namesake(self, register: Register) -> Bool {
+fn Snapshot.has_namesake(self, register: Register) -> Bool {
   match self {
     :member(own) => register.members.any((id, it) => id != own.id and are_namesakes(it, own))
     :bill(own) => register.bills.any((id, it) => id != own.id and it.title == own.title)
@@ -55,10 +55,10 @@ fn Record.has_namesake(self, register: Register) -> Bool {
 type Fate = unchanged | corrected | lost
 
 // A record as it was when a form first named it, and what the form has since heard of it.
-data Sighting { record: Record, had_namesake: Bool, heard: Fate = :unchanged }
+data Sighting { record: Snapshot, had_namesake: Bool, heard: Fate = :unchanged }
 
 fn Sighting.fate(self, subject: Subject, register: Register) -> Fate {
-  now = record_of(register, subject) else return :lost
+  now = snapshot_of(register, subject) else return :lost
   if now == @record or @heard == :lost { return @heard }
   is_told_by_name = not @had_namesake and not now.has_namesake(register)
   if is_told_by_name and now.is_called_like(@record) { :corrected } else { :lost }
@@ -75,7 +75,7 @@ pub fn Meant.following(self, subjects: [Subject], register: Register) -> Meant {
     if @sightings.get(subject) is some(was) {
       now.record == was.record and (if was.heard == :lost { now.heard == :lost })
     } else {
-      record_of(register, subject) == now.record
+      snapshot_of(register, subject) == now.record
     }
   }
 
@@ -83,7 +83,7 @@ pub fn Meant.following(self, subjects: [Subject], register: Register) -> Meant {
   for subject in subjects {
     if @sightings.get(subject) is some(it) {
       sightings[subject] = Sighting { ..it, heard: it.fate(subject, register) }
-    } else if record_of(register, subject) is some(record) {
+    } else if snapshot_of(register, subject) is some(record) {
       sightings[subject] = Sighting { record, had_namesake: record.has_namesake(register) }
     }
   }
@@ -195,7 +195,7 @@ spec fn Meant.is_true_of(self, subject: Subject, register: Register) -> Bool {
 spec fn Meant.is_undisturbed(self, subject: Subject, register: Register) -> Bool {
   @sightings.get(subject) is some(seen)
     and seen.heard == :unchanged
-    and record_of(register, subject) == seen.record
+    and snapshot_of(register, subject) == seen.record
 }
 
 // Makes the change as `changed` does, unless another tab has put its subjects in doubt.
