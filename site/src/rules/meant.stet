@@ -32,10 +32,15 @@ fn are_namesakes(a: Member, b: Member) -> Bool {
   a.name == b.name and a.constituency == b.constituency
 }
 
-// Whether the two go by the same name, and if they're members, have the same constituency.
-fn Snapshot.is_called_like(self, other: Snapshot) -> Bool {
+fn sat_together(a: Member, b: Member) -> Bool {
+  a.terms == b.terms or a.terms.any(term => b.terms.any(other => term.overlaps(other)))
+}
+
+// Whether the two go by the same name. Members also need the same constituency and a day in office
+// in common, since a seat can pass to a namesake.
+fn Snapshot.resembles(self, other: Snapshot) -> Bool {
   match (self, other) {
-    (:member(a), :member(b)) => are_namesakes(a, b)
+    (:member(a), :member(b)) => are_namesakes(a, b) and sat_together(a, b)
     (:bill(a), :bill(b)) => a.title == b.title
     (:party(a), :party(b)) => a.name == b.name
     else => false
@@ -61,7 +66,7 @@ fn Sighting.fate(self, subject: Subject, register: Register) -> Fate {
   now = snapshot_of(register, subject) else return :lost
   if now == @record or @heard == :lost { return @heard }
   is_told_by_name = not @had_namesake and not now.has_namesake(register)
-  if is_told_by_name and now.is_called_like(@record) { :corrected } else { :lost }
+  if is_told_by_name and now.resembles(@record) { :corrected } else { :lost }
 }
 
 pub type Meant { sightings: Map<Subject, Sighting> }

@@ -20,6 +20,16 @@ test "a member whose dates differ is known by their name, unless another has or 
     == is_known
 }
 
+test "a namesake who held the seat at another time is someone else" {
+  (was, now) = (Member { ..ann, terms: [days(1, 9)] }, Member { ..ann, terms: [days(10, 31)] })
+  expect not removes(
+    :remove_member(0),
+    register_of([was], []),
+    register_of([now], []),
+    :member("Ann", ""),
+  )
+}
+
 test "a vote isn't taken for one with the same number, question and day under another bill" {
   vote = vote_on(5, "Y")
   shown = register_of([ann], [vote])
