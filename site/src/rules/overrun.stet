@@ -37,7 +37,6 @@ proof fn openings_suffice(member: Member, other: Member, days: [Date], from: Dat
   claim any it in days { from <= it <= day and sits_alone(member, other, it) }
 
   if days.filter(it => it <= day).max() is some(last) {
-    prove every it in days { it <= last or day < it }
     prove held_office(member, last) and not held_office(other, last)
   }
 }
