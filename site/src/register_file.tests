@@ -1,7 +1,7 @@
-import ./fixture { small_parliament }
 import ./rules/model { Person, parliament_of }
 import ./rules/name { Name }
 import ./sample/sample { vellmark }
+import ./testing/small_parliament { small_parliament }
 
 // Returns why the file is refused, or nothing if it opens.
 fn refusal(text: Str) -> Text {

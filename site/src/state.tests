@@ -1,7 +1,6 @@
-import json
 import test_tabs { BrowserTab, css, open_tab, wait }
-import ./fixture { open_small }
-import ./rules/register { Register }
+import ./testing/page { download, stored_register }
+import ./testing/small_parliament { open_small }
 
 with test_tabs
 
@@ -38,14 +37,11 @@ test "a change that couldn't be saved is still pointed out after the first notic
   wait(1m)
   tab.click("Method")
   expect says_unsaved(tab)
-  tab.click("Download the register")
-  expect tab.downloads()[0].text().contains("Docks Bill")
+  expect download(tab, "Download the register").contains("Docks Bill")
 }
 
 fn stored_bills(tab: BrowserTab) -> List<Text> {
-  stored = json.try_decode<Register>(tab.stored(:local, "register") else "")
-    else panic("only the page has written to storage")
-  stored.bills.values().map(bill => "{bill.title}").sorted()
+  stored_register(tab).bills.values().map(bill => "{bill.title}").sorted()
 }
 
 type Move = add | undo | redo

@@ -2,11 +2,12 @@
 // Registers are compared by name, as a person would, since a number can pass to another record.
 import json
 import test_tabs { BrowserTab, css }
-import ../fixture { in_2024, open_with }
 import ../rules/member { Leave, Member, newcomer }
 import ../rules/period { Period }
 import ../rules/register { Bill, Party, Register }
-import ../split_fixture { cy, di, eva, split_register, stored }
+import ../testing/builders { in_2024 }
+import ../testing/page { open_with, store, stored, stored_register }
+import ../testing/split_register { cy, di, eva, split_register }
 import ../words { party_name, vote_title }
 
 with test_tabs
@@ -161,12 +162,11 @@ test "a save makes just the change that was entered, or says why it makes none" 
   (form, upset, is_heard) = (each(Form.all), each(Upset.all), each(true, false))
   tab = fill_in(form)
   theirs = after(upset)
-  tab.store(:local, "register", json.encode(theirs), is_heard: is_heard)
+  store(tab, json.encode(theirs), is_heard: is_heard)
   if tab.is_visible("Save") and tab.is_enabled("Save") { tab.click("Save") }
 
   if tab.count(css(".toast[data-kind=success]")) > 0 {
-    saved = json.decode<Register>(stored(tab) else "")
-    expect differences(theirs, saved) == entered_in(form)
+    expect differences(theirs, stored_register(tab)) == entered_in(form)
   } else {
     expect stored(tab) == json.encode(theirs)
     expect tab.count(css("dialog [role=alert], .toast")) > 0

@@ -1,6 +1,7 @@
 import json
 import test_tabs { css, open_tab }
-import ../fixture { figures, open_small, small_parliament }
+import ../testing/page { figures, stored }
+import ../testing/small_parliament { open_small, small_parliament }
 
 with test_tabs
 
@@ -104,7 +105,7 @@ test "a save that the browser refuses isn't called saved" {
 }
 
 test "saving a correction changes that date in storage, and not one other byte" {
-  stored = json.encode(small_parliament())
+  before = json.encode(small_parliament())
   (term, leave) =
     ("Term of office: Jan 18, 2025 to Jan 31, 2025", "Ill: Jan 15, 2025 to Jan 20, 2025")
   for (member, button, field, name, was, now) in [
@@ -115,11 +116,10 @@ test "saving a correction changes that date in storage, and not one other byte" 
     tab = open_small("/members/{member}")
     tab.click(button)
     tab.type(field, now)
-    expect tab.stored(:local, "register") == stored
+    expect stored(tab) == before
     tab.click("Save")
-    expect tab.stored(:local, "register") != stored
-    expect tab.stored(:local, "register")
-      == stored.replace("\"{name}\":\"{was}\"", "\"{name}\":\"{now}\"")
+    expect stored(tab) != before
+    expect stored(tab) == before.replace("\"{name}\":\"{was}\"", "\"{name}\":\"{now}\"")
     tab.close()
   }
 }

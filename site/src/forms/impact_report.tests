@@ -1,7 +1,8 @@
 import test_tabs { BrowserTab, css, open_tab }
-import ../fixture { open_small, open_with, small_parliament }
-import ../rules/helpers { member_of, vote_on }
 import ../rules/vote { Vote }
+import ../testing/builders { member_of, vote_on }
+import ../testing/page { open_with }
+import ../testing/small_parliament { open_small, small_parliament }
 
 with test_tabs
 

@@ -1,8 +1,9 @@
 import json
 import test_tabs { BrowserTab, css, open_tab }
-import ../fixture { attendance_of, figures, give_leave, open_with }
-import ../importing/helpers { five_members, imported }
-import ../rules/register { Register }
+import ../testing/imports { five_members, imported }
+import ../testing/page {
+  add_leave, attendance_of, download, figures, open_with, shown, store, stored, stored_register,
+}
 
 with test_tabs
 
@@ -26,12 +27,6 @@ fn choose(tab: BrowserTab, contents: [u8]) {
   tab.add_file("chosen.csv", "text/csv", contents)
   tab.type("Choose a CSV file", "chosen.csv")
 }
-
-fn shown(tab: BrowserTab, selector: Str) -> List<Text> { tab.texts(css("dialog {selector}")) }
-
-fn stored(tab: BrowserTab) -> Text? { tab.stored(:local, "register") }
-
-fn saved(tab: BrowserTab) -> Register { json.decode<Register>(stored(tab) else "") }
 
 test "a list of members is previewed and saved" {
   tab = open_with(imported([]), "/members")
@@ -77,13 +72,12 @@ test "the same files would change nothing a second time" {
   }
 
   tab.click("Cancel")
-  tab.click("Download the register")
-  expect tab.downloads()[0].text() == before
+  expect download(tab, "Download the register") == before
 }
 
 test "a corrected roll call changes just the ballots that it lists" {
   tab = open_imported("/votes")
-  before = saved(tab)
+  before = stored_register(tab)
   text = """
     Member,Ballot,Date,Bill,Question
     Émile Fox,aye,2024-05-01,roads,q2
@@ -100,20 +94,20 @@ test "a corrected roll call changes just the ballots that it lists" {
     "Ann Lee of North: no → absent Émile Fox of East: absent → aye",
   ]
   tab.click("Cancel")
-  expect saved(tab) == before and tab.is_disabled("Undo")
+  expect stored_register(tab) == before and tab.is_disabled("Undo")
 
   choose(tab, text)
   tab.click("Save")
   expect tab.texts(css("article h2, article b")) == ["Roads", "Q1", "Q2"]
-  expect saved(tab).votes[1] == before.votes[1]
-  expect saved(tab).votes[2].ballots.map((id, it) => "{id} {it.name}").sorted()
+  expect stored_register(tab).votes[1] == before.votes[1]
+  expect stored_register(tab).votes[2].ballots.map((id, it) => "{id} {it.name}").sorted()
     == ["2 aye", "3 aye", "4 aye", "5 no"]
 }
 
 test "a ballot during a leave is set aside, and another party is only pointed out" {
   tab = open_imported("/")
-  give_leave(tab, 1, "2024-06-01")
-  before = saved(tab)
+  add_leave(tab, 1, "2024-06-01", "2024-06-01")
+  before = stored_register(tab)
   tab.click("Votes")
   text = """
     Date,Bill,Question,Member,Party,Ballot
@@ -134,13 +128,13 @@ test "a ballot during a leave is set aside, and another party is only pointed ou
     "The file has them in Blue on Jun 1, 2024, where the register has them in Red. A defection may have been missed.",
   ]
   tab.click("Save")
-  expect saved(tab).members == before.members
+  expect stored_register(tab).members == before.members
   expect [3, 1].map(id => attendance_of(tab, id)[0]) == ["2 of 3", "2 of 2"]
 }
 
 test "a later list adds only its new members, and the parties that they need" {
   tab = open_imported("/members")
-  before = saved(tab)
+  before = stored_register(tab)
   text = """
     Member,Constituency,Party,From,To
     Ann Lee,North,Gold,2024-02-01,
@@ -159,7 +153,7 @@ test "a later list adds only its new members, and the parties that they need" {
     "Kit Oak of West Is new, and would be absent from 1 vote on record.",
   ]
   tab.click("Save")
-  after = saved(tab)
+  after = stored_register(tab)
   expect after.members[1] == before.members[1]
   expect after.parties.map((_, it) => "{it.name}") == ["Red", "Blue", "Green"]
   expect after.members[6].terms.size == 2 and after.members[6].parties.memberships.size == 1
@@ -230,7 +224,7 @@ test "an import isn't saved over a change that its preview hasn't heard of" {
   tab = open_with(imported([five_members]), "/votes")
   choose(tab, two_votes)
   theirs = json.encode(imported([five_members, example_of(:members)]))
-  tab.store(:local, "register", theirs, is_heard: false)
+  store(tab, theirs, is_heard: false)
   tab.click("Save")
   expect tab.has_text(css(".toast"), "changed in another tab") and stored(tab) == theirs
 }
@@ -252,7 +246,7 @@ test "no button but Save saves a preview" {
   tab = open_with(imported([five_members]), "/votes")
   choose(tab, two_votes)
   for label in ["Choose a CSV file", "Absent"] { tab.click(label) }
-  expect saved(tab).votes.is_empty() and tab.is_enabled("Save")
+  expect stored_register(tab).votes.is_empty() and tab.is_enabled("Save")
 }
 
 test "the examples and a preview fit a phone" {

@@ -1,7 +1,8 @@
 // A year of roll calls. To time each step in Chromium, pass this file to `stet profile`.
 import test_tabs { css }
-import ../fixture { in_2024, open_with }
-import ../importing/helpers { imported }
+import ../testing/builders { in_2024 }
+import ../testing/imports { imported }
+import ../testing/page { open_with }
 
 fn person(at: Int) -> Text { "Émile Lindqvist {at},Saltmarket North {at},Party {at % 7}" }
 

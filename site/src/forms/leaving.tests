@@ -1,7 +1,7 @@
 // Back closes a form, so it has to ask first if anything has been entered. A test's tab says no,
 // unless it's told to allow dialogs.
 import test_tabs { BrowserTab, css }
-import ../fixture { open_small }
+import ../testing/small_parliament { open_small }
 
 with test_tabs
 

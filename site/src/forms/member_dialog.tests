@@ -1,5 +1,6 @@
 import test_tabs { css }
-import ../fixture { column_texts, figures, open_small }
+import ../testing/page { column_texts, figures }
+import ../testing/small_parliament { open_small }
 
 with test_tabs
 

@@ -1,21 +1,15 @@
 import json
 import test_tabs { BrowserTab, css, open_tab, role }
-import ../fixture { attendance_of, column_texts, figures, move_start }
-import ../importing/helpers { imported }
-import ../split_fixture {
-  add_leave, ann_of_north, ann_of_north_east, ben, benjamin, cy, download, members, open_split,
-  stored,
+import ../testing/imports { imported }
+import ../testing/page {
+  add_leave, attendance_of, column_texts, download, figures, move_start, preview_merge, shown,
+  store, stored,
+}
+import ../testing/split_register {
+  ann_of_north, ann_of_north_east, ben, benjamin, cy, open_split, split_members,
 }
 
 with test_tabs
-
-fn preview(tab: BrowserTab, kept: Int, duplicate: Str) {
-  tab.visit("/members/{kept}")
-  tab.click("Merge a duplicate")
-  tab.click(css("[role=option] span", text: duplicate))
-}
-
-fn shown(tab: BrowserTab, selector: Str) -> List<Text> { tab.texts(css("dialog {selector}")) }
 
 // Saves the merge, after which the page has to show the dates and figures that were previewed.
 fn save(tab: BrowserTab) {
@@ -40,7 +34,7 @@ test "two terms in two constituencies become one member's, from either page" {
   expect column_texts(tab, 1)[5..] == ["Ann Lee North", "Ann Lee North East"]
   expect column_texts(tab, 4)[5..] == ["Unranked", "Unranked"]
 
-  preview(tab, kept, "Ann Lee of {goes}")
+  preview_merge(tab, kept, "Ann Lee of {goes}")
   expect shown(tab, ".list li") == [
     "Term of office Jan 1, 2024 to Mar 31, 2024",
     "Term of office From Jun 1, 2024",
@@ -73,7 +67,7 @@ test "two spellings become one member on every screen, and in the figures' CSV" 
   expect absentees(tab) == ["Benjamin Roy"]
   expect download(tab, "Download the figures as CSV").contains("Benjamin Roy")
 
-  preview(tab, ben, "Benjamin Roy of South")
+  preview_merge(tab, ben, "Benjamin Roy of South")
   save(tab)
   expect tab.texts(css(".dates li > div"))
     == ["Term of office From Jan 1, 2024", "Red From Jan 1, 2024"]
@@ -96,7 +90,7 @@ test "terms with no day between them become one" {
   move_start(tab, ann_of_north, "Term of office", "2024-01-01")
   tab.type("Last day, if known", "2024-05-31")
   tab.click("Save")
-  preview(tab, ann_of_north_east, "Ann Lee of North")
+  preview_merge(tab, ann_of_north_east, "Ann Lee of North")
   save(tab)
   expect tab.texts(css(".dates li > div"))
     == ["Term of office From Jan 1, 2024", "Red From Jan 1, 2024", "Blue From Jun 1, 2024"]
@@ -107,7 +101,7 @@ test "leaves that overlap become one, with both reasons" {
   tab = open_split()
   add_leave(tab, ben, "2024-03-01", "2024-03-10", "Illness")
   add_leave(tab, benjamin, "2024-03-05", "2024-03-20", "Surgery")
-  preview(tab, ben, "Benjamin Roy of South")
+  preview_merge(tab, ben, "Benjamin Roy of South")
   save(tab)
   expect tab.texts(css(".dates li > div"))[2..] == ["Illness; Surgery Mar 1, 2024 to Mar 20, 2024"]
   expect attendance_of(tab, ben)[0] == "4 of 4"
@@ -116,11 +110,11 @@ test "leaves that overlap become one, with both reasons" {
 test "Cancel changes nothing, one Undo brings both members back, and Redo outlasts a reload" {
   tab = open_split()
   before = download(tab, "Download the register")
-  preview(tab, ben, "Benjamin Roy of South")
+  preview_merge(tab, ben, "Benjamin Roy of South")
   tab.click("Cancel")
   expect download(tab, "Download the register") == before and tab.is_disabled("Undo")
 
-  preview(tab, ben, "Benjamin Roy of South")
+  preview_merge(tab, ben, "Benjamin Roy of South")
   save(tab)
   tab.click("Undo")
   expect download(tab, "Download the register") == before and tab.is_disabled("Undo")
@@ -172,7 +166,7 @@ test "every other member is listed, and can be found by name or constituency" {
 test "a merge that can't be made says why, and changes nothing" {
   tab = open_split()
   before = stored(tab)
-  preview(tab, ben, "Di Elm of East")
+  preview_merge(tab, ben, "Di Elm of East")
   expect shown(tab, ".alert") == [
     "On Jan 1, 2024, this member is in Red, but the duplicate is in Blue. If they're one person, correct a term or a membership first.",
     "They have different ballots in 2 votes. If they're one person, correct the ballots first.",
@@ -200,7 +194,7 @@ test "a ballot that both have is pointed out, with the votes whose outcome would
     2024-08-01,Roads,Q4,Ben Roy,no
     """
   tab = open_split([doubled])
-  preview(tab, ben, "Benjamin Roy of South")
+  preview_merge(tab, ben, "Benjamin Roy of South")
   expect shown(tab, ".alert") == [
     "Both records have the same ballot in 3 votes, where it would count only once. Check that they're one person. The outcome of 1 vote would change.",
   ]
@@ -217,7 +211,7 @@ test "a ballot that both have is pointed out, with the votes whose outcome would
 test "the preview says if one record's leave would set aside the other's ballots" {
   tab = open_split()
   add_leave(tab, ann_of_north, "2024-03-01", "2024-12-31", "Illness")
-  preview(tab, ann_of_north_east, "Ann Lee of North")
+  preview_merge(tab, ann_of_north_east, "Ann Lee of North")
   expect shown(tab, ".alert") == [
     "With these dates, 1 ballot of this member's would be set aside, as cast on a day when they couldn't attend.",
   ]
@@ -231,7 +225,7 @@ test "a leave with no last day has to be given one before it can excuse the othe
   expect [ann_of_north, ann_of_north_east].map(id => attendance_of(tab, id)[0])
     == ["1 of 1", "0 of 2"]
   (kept, goes) = each((ann_of_north_east, "North"), (ann_of_north, "North East"))
-  preview(tab, kept, "Ann Lee of {goes}")
+  preview_merge(tab, kept, "Ann Lee of {goes}")
   expect tab.is_disabled("Save")
     and shown(tab, ".alert") == [
       "Ann Lee of North's leave from Mar 1, 2024 (Illness) has no last day, so it would cover Jun 1, 2024, when only the other record is in office. Give it a last day first.",
@@ -241,7 +235,7 @@ test "a leave with no last day has to be given one before it can excuse the othe
   move_start(tab, ann_of_north, "Illness", "2024-03-01")
   tab.type("Last day, if known", "2024-03-31")
   tab.click("Save")
-  preview(tab, kept, "Ann Lee of {goes}")
+  preview_merge(tab, kept, "Ann Lee of {goes}")
   save(tab)
   expect attendance_of(tab, kept)[0] == "1 of 3"
 }
@@ -249,7 +243,7 @@ test "a leave with no last day has to be given one before it can excuse the othe
 test "a leave keeps having no last day if its own record is in office whenever the other is" {
   tab = open_split()
   add_leave(tab, benjamin, "2024-09-01", "", "")
-  preview(tab, ben, "Benjamin Roy of South")
+  preview_merge(tab, ben, "Benjamin Roy of South")
   save(tab)
   expect tab.texts(css(".dates li > div"))[2..] == ["Leave From Sep 1, 2024"]
   expect attendance_of(tab, ben)[0] == "4 of 4"
@@ -259,13 +253,13 @@ test "the preview says if the merged member's first membership would be late" {
   tab = open_split()
   move_start(tab, ann_of_north, "Red", "2024-03-01")
   tab.click("Save")
-  preview(tab, ann_of_north_east, "Ann Lee of North")
+  preview_merge(tab, ann_of_north_east, "Ann Lee of North")
   expect tab.has_text(css("dialog .late-membership"), "Ann Lee would have no party for 1 vote")
 }
 
 test "the preview follows another tab's change, which the merge then keeps" {
   (first, second) = (open_split(), open_tab("/"))
-  preview(first, ben, "Benjamin Roy of South")
+  preview_merge(first, ben, "Benjamin Roy of South")
   add_leave(second, benjamin, "2024-08-01", "2024-08-01", "Surgery")
   expect shown(first, ".stats dd + dd")[0] == "3 of 3 votes · 1st"
   save(first)
@@ -274,7 +268,7 @@ test "the preview follows another tab's change, which the merge then keeps" {
 
 test "a refusal follows another tab's change too" {
   (first, second) = (open_split(), open_tab("/votes/1"))
-  preview(first, ben, "Di Elm of East")
+  preview_merge(first, ben, "Di Elm of East")
   second.click("Edit vote")
   second.click("Remove vote")
   expect shown(first, "tbody tr") == ["Roads: Q2, Apr 15, 2024 Aye No"]
@@ -282,16 +276,16 @@ test "a refusal follows another tab's change too" {
 
 test "a merge isn't saved over a change that its preview hasn't heard of" {
   tab = open_split()
-  preview(tab, ben, "Benjamin Roy of South")
-  theirs = json.encode(imported([members]))
-  tab.store(:local, "register", theirs, is_heard: false)
+  preview_merge(tab, ben, "Benjamin Roy of South")
+  theirs = json.encode(imported([split_members]))
+  store(tab, theirs, is_heard: false)
   tab.click("Save")
   expect tab.has_text(css(".toast"), "changed in another tab") and stored(tab) == theirs
 }
 
 test "a duplicate whom another tab renames or removes has to be chosen again" {
   (first, second) = (open_split(), open_tab("/members/{benjamin}"))
-  preview(first, ben, "Benjamin Roy of South")
+  preview_merge(first, ben, "Benjamin Roy of South")
   second.click("Edit member")
   second.type("Name", "Bea Roy")
   second.click(each("Save", "Remove member"))
@@ -302,8 +296,8 @@ test "a duplicate whom another tab renames or removes has to be chosen again" {
 
 test "two tabs that merge the same pair each way don't lose both members" {
   (first, second) = (open_split(), open_tab("/"))
-  preview(first, ben, "Benjamin Roy of South")
-  preview(second, benjamin, "Ben Roy of South")
+  preview_merge(first, ben, "Benjamin Roy of South")
+  preview_merge(second, benjamin, "Ben Roy of South")
   save(first)
   expect second.count(css("dialog")) == 0 and second.is_visible("There's no such member")
   expect attendance_of(second, ben)[0] == "4 of 4"
@@ -313,7 +307,7 @@ test "with storage full, the whole merge stays in the tab, and none of it is sto
   tab = open_split()
   before = stored(tab)
   tab.set_storage_full(true)
-  preview(tab, ben, "Benjamin Roy of South")
+  preview_merge(tab, ben, "Benjamin Roy of South")
   save(tab)
   expect stored(tab) == before and tab.has_text(css("main > .alert"), "aren't saved")
   tab.click("Undo")
@@ -323,7 +317,7 @@ test "with storage full, the whole merge stays in the tab, and none of it is sto
 test "the list, a preview and a refusal fit a phone" {
   tab = open_split()
   tab.resize(360, 740)
-  preview(tab, ben, each("Cy Ash of West", "Di Elm of East"))
+  preview_merge(tab, ben, each("Cy Ash of West", "Di Elm of East"))
   expect tab.count(css("dialog table")) == 1 and not tab.overflows_horizontally(css("dialog"))
   tab.click("Choose another")
   expect not tab.overflows_horizontally(css("dialog"))

@@ -1,8 +1,8 @@
 // A large register. To time each step in Chromium, pass this file to `stet profile`.
 import test_tabs { css, role }
-import ../fixture { open_with }
-import ../rules/helpers { jan, member_of, register_of, vote_on }
 import ../rules/vote { Vote }
+import ../testing/builders { member_of, register_of, vote_on }
+import ../testing/page { open_with }
 
 test "one of 650 members is merged, with a ballot in each of 400 votes" with test_tabs {
   set_time_limit(5m)

@@ -3,7 +3,8 @@
 import json
 import test_tabs { BrowserTab, css, open_tab }
 import ../sample/sample { vellmark }
-import ../split_fixture { add_leave, ben, download, eva, open_split, stored }
+import ../testing/page { add_leave, download, preview_merge, stored }
+import ../testing/split_register { ben, eva, open_split }
 
 with test_tabs
 
@@ -30,13 +31,6 @@ fn replace_eva(tab: BrowserTab, name: Str, constituency: Str) {
   tab.type("Constituency", constituency)
   tab.type("First day in office", "2024-01-01")
   tab.type("Party", "Red")
-  tab.click("Save")
-}
-
-fn merge_benjamin(tab: BrowserTab) {
-  tab.visit("/members/{ben}")
-  tab.click("Merge a duplicate")
-  tab.click(css("[role=option] span", text: "Benjamin Roy of South"))
   tab.click("Save")
 }
 
@@ -69,7 +63,8 @@ test "a removed member's ballot doesn't go to whoever is added next" {
 test "a ballot isn't dropped because another tab merges its member" {
   (first, second) = (open_split(), open_tab("/"))
   record_q5(first, ["Benjamin Roy: Aye", "Cy Ash: Aye", "Di Elm: No"])
-  merge_benjamin(second)
+  preview_merge(second, ben, "Benjamin Roy of South")
+  second.click("Save")
   expect refusal(first).contains("Benjamin Roy")
   first.click("Cancel")
   first.click("Discard")

@@ -1,6 +1,7 @@
 // A form that's left open mustn't save its old values over what another tab has saved since.
 import test_tabs { BrowserTab, css, open_tab }
-import ../fixture { open_small }
+import ../testing/page { stored }
+import ../testing/small_parliament { open_small }
 
 with test_tabs
 
@@ -42,18 +43,18 @@ test "no form saves over another tab's edit, or removes its record, until it's o
   for tab in [first, second] { tab.click(edit_button) }
   if theirs.is_empty() { second.click("teal") } else { second.type(theirs, "Theirs") }
   second.click("Save")
-  stored = second.stored(:local, "register")
+  before = stored(second)
 
   first.type(mine, "Mine")
   first.click(each("Save", remove_button))
-  expect first.stored(:local, "register") == stored
+  expect stored(first) == before
   expect first.has_text(css(".toast"), "changed in another tab") and first.value(mine) == "Mine"
 
   first.click("Cancel")
   first.click(edit_button)
   first.type(mine, "Mine")
   first.click("Save")
-  expect (second.stored(:local, "register") else "").contains("Mine")
+  expect (stored(second) else "").contains("Mine")
 }
 
 test "what's typed in the settings isn't dropped because another tab saves them" {
@@ -61,9 +62,9 @@ test "what's typed in the settings isn't dropped because another tab saves them"
   first.type("Name of the parliament", "Mine")
   second.type("Votes needed to be ranked", "4")
   second.click("Save settings")
-  stored = second.stored(:local, "register")
+  before = stored(second)
   first.click("Save settings")
-  expect first.stored(:local, "register") == stored and warnings(first).size == 1
+  expect stored(first) == before and warnings(first).size == 1
   expect first.value("Name of the parliament") == "Mine"
 
   first.click("Start again")

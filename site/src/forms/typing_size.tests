@@ -2,12 +2,12 @@
 // shows as a test that runs out of time. To time each letter, pass this file to `stet profile`.
 import random
 import test_tabs { BrowserTab, css }
-import ../fixture { in_2024, open_with }
-import ../rules/helpers { register_of }
 import ../rules/member { Leave, Member, newcomer }
 import ../rules/period { Period }
 import ../rules/register { Register }
 import ../rules/vote { Vote }
+import ../testing/builders { in_2024, register_of }
+import ../testing/page { open_with }
 
 with test_tabs
 

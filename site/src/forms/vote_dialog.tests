@@ -1,6 +1,7 @@
 import json
 import test_tabs { BrowserTab, css, open_tab }
-import ../fixture { column_texts, figures, open_small, small_parliament }
+import ../testing/page { column_texts, figures, store }
+import ../testing/small_parliament { open_small, small_parliament }
 
 with test_tabs
 
@@ -73,7 +74,7 @@ test "a ballot that this tab hasn't heard of isn't put back as it was" {
   tab.click("Ann: No")
   var theirs = small_parliament()
   theirs.set_ballot(105, 6, :no)
-  tab.store(:local, "register", json.encode(theirs), is_heard: false)
+  store(tab, json.encode(theirs), is_heard: false)
   tab.click("Save")
   expect tab.texts(css(".score")) == ["2–4 Lost"]
 }

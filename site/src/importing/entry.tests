@@ -1,7 +1,7 @@
-import ../fixture { in_2024 }
 import ../rules/member { Leave }
 import ../rules/period { Period }
-import ./helpers { described, five_members, imported }
+import ../testing/builders { in_2024 }
+import ../testing/imports { described, five_members, imported }
 import ./sheet { read_sheet }
 
 // Ann Lee is member 1, and Jo Day of Hill is 4, with a leave on Mar 1 and May 1. Jo Day of Vale (5)

@@ -1,8 +1,8 @@
-import ../fixture { four_reds }
-import ../rules/helpers as builders { jan, vote_on }
 import ../rules/register { Color }
+import ../testing/builders { jan, vote_on }
+import ../testing/four_reds { four_reds }
+import ../testing/imports { five_members, imported, preview_of, problems_of }
 import ../words { party_name }
-import ./helpers { five_members, imported, preview_of, problems_of }
 
 fn list_of(rows: [Text]) -> Text { "Member,Constituency,Party,From,To\n{rows.join("\n")}" }
 

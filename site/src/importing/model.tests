@@ -1,11 +1,11 @@
 // Compares the import of a roll call with a plain model, on small parliaments that are generated.
 import json
-import ../rules/helpers as builders { jan }
 import ../rules/member { Member }
 import ../rules/model { Day, PartyId, Person, parliament_of }
 import ../rules/register { Register }
 import ../rules/tally { Choice }
-import ./helpers { preview_of, problems_of }
+import ../testing/builders { jan }
+import ../testing/imports { preview_of, problems_of }
 import ./vote_change { vote_changes }
 
 type Id = Int where 0 <= it <= 3

@@ -1,7 +1,8 @@
 import json
-import ../fixture { four_reds, in_2024 }
+import ../testing/builders { in_2024 }
+import ../testing/four_reds { four_reds }
+import ../testing/imports { preview_of, problems_of }
 import ../words { vote_title }
-import ./helpers { preview_of, problems_of }
 import ./vote_change { vote_changes }
 import ./word { word_in }
 

@@ -1,4 +1,4 @@
-import ./helpers { described }
+import ../testing/imports { described }
 
 fn sheet_of(text: Str) -> Sheet {
   var problems = Problems()

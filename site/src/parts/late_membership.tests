@@ -1,8 +1,9 @@
 import test_tabs { BrowserTab, css }
-import ../fixture { attendance_of, four_reds, move_start, open_with }
-import ../rules/helpers { jan }
 import ../rules/model { Day, Person, counted_days, parliament_of }
 import ../rules/party_history { Membership }
+import ../testing/builders { jan }
+import ../testing/four_reds { four_reds }
+import ../testing/page { attendance_of, move_start, open_with }
 
 with test_tabs
 

@@ -1,5 +1,5 @@
 import test_tabs { css }
-import ../fixture { open_small }
+import ../testing/small_parliament { open_small }
 
 test "a leave that covers a ballot is pointed out before it's saved, and afterward" with test_tabs {
   tab = open_small("/members/0")

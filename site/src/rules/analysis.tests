@@ -1,4 +1,4 @@
-import ./helpers { member_of, register_of, vote_on }
+import ../testing/builders { member_of, register_of, vote_on }
 
 // Returns the id, the votes cast alike and the votes shared of each of member 0's companions.
 fn closest(ballots: [Str], minimum: Minimum) -> List<(Int, Size, Size)> {

@@ -1,5 +1,5 @@
+import ../testing/builders { days, jan, member_of, register_of, vote_on }
 import ./analysis { analyze }
-import ./helpers { days, jan, member_of, register_of, vote_on }
 import ./member { Leave, Member }
 import ./party_history { Membership }
 

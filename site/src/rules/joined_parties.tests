@@ -1,4 +1,4 @@
-import ./helpers { days, jan }
+import ../testing/builders { days, jan }
 
 const red: Int? = 1
 const blue: Int? = 2

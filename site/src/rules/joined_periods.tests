@@ -1,4 +1,4 @@
-import ./helpers { days, jan }
+import ../testing/builders { days, jan }
 
 fn leave(first: Int, last: Int, reason: Str) -> Leave {
   Leave { period: days(first, last), reason }

@@ -1,4 +1,4 @@
-import ./helpers { days, member_of, register_of, vote_on }
+import ../testing/builders { days, member_of, register_of, vote_on }
 
 const ann = Member { ..member_of(0, 1), name: "Ann" }
 

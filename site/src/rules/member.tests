@@ -1,4 +1,4 @@
-import ./helpers { days, jan }
+import ../testing/builders { days, jan }
 
 test "a member is expected during any of their terms, unless they're on leave" {
   member = Member {

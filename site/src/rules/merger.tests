@@ -1,6 +1,6 @@
+import ../testing/builders { days, jan, member_of, register_of, vote_on }
 import ./change { Refused, changed }
 import ./heading { heading_of }
-import ./helpers { days, jan, member_of, register_of, vote_on }
 import ./member { Leave }
 import ./model { Person, parliament_of }
 import ./tally { Choice }

@@ -1,6 +1,6 @@
 // Compares every figure with a slow, plain model, on small parliaments that are generated.
+import ../testing/builders { days, jan, member_of, register_of, vote_on }
 import ./analysis { Analysis, analyze }
-import ./helpers { days, jan, member_of, register_of, vote_on }
 import ./impact { effects }
 import ./member { Leave, Member }
 import ./party_history { Membership }

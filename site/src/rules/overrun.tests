@@ -1,4 +1,4 @@
-import ./helpers { days, jan, member_of }
+import ../testing/builders { days, jan, member_of }
 
 fn record(terms: [Period], leaves: [Period] = []) -> Member {
   Member { ..member_of(0, 1), terms, leaves: leaves.map(period => Leave { period }) }

@@ -1,4 +1,4 @@
-import ./helpers { jan }
+import ../testing/builders { jan }
 
 // The member joins party 1 on the 5th, defects to party 2 on the 10th, and leaves it on the 20th.
 fn defector() -> PartyHistory {

@@ -1,4 +1,4 @@
-import ./helpers { days, jan }
+import ../testing/builders { days, jan }
 
 test "a period includes both of its ends" {
   expect [9, 10, 12, 13].map(day => days(10, 12).covers(jan(day))) == [false, true, true, false]

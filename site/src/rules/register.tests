@@ -1,4 +1,4 @@
-import ./helpers { member_of, register_of, vote_on }
+import ../testing/builders { member_of, register_of, vote_on }
 
 fn small() -> Register {
   register_of([member_of(0, 1), member_of(1, none)], [vote_on(5, "YN")])

@@ -1,4 +1,4 @@
-import ./helpers { days, jan, member_of }
+import ../testing/builders { days, jan, member_of }
 
 fn leave(first: Int, last: Int) -> Entry { :leave(Leave { period: days(first, last) }) }
 

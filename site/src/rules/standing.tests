@@ -1,4 +1,4 @@
-import ./helpers { days, member_of, vote_on }
+import ../testing/builders { days, member_of, vote_on }
 import ./member { Leave }
 
 test "a late start and a leave cost a member nothing, and an absence does" {

@@ -1,4 +1,4 @@
-import ./helpers { days, jan, member_of, vote_on }
+import ../testing/builders { days, jan, member_of, vote_on }
 import ./member { Leave }
 import ./party_history { Membership }
 

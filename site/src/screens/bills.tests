@@ -1,5 +1,6 @@
 import test_tabs { css }
-import ../fixture { open_small, style_of }
+import ../testing/page { style_of }
+import ../testing/small_parliament { open_small }
 
 with test_tabs
 

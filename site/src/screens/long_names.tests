@@ -1,8 +1,9 @@
 // However long a party's name is, it can be read, and keeps clear of what's beside it.
 import test_tabs { BoundingBox, BrowserTab, css }
-import ../fixture { open_with, small_parliament }
 import ../rules/register { Party }
-import ../split_fixture { split_register }
+import ../testing/page { open_with }
+import ../testing/small_parliament { small_parliament }
+import ../testing/split_register { split_register }
 
 with test_tabs
 

@@ -1,7 +1,8 @@
 // However many votes there are, each has a square that can be read by the key.
 import test_tabs { BoundingBox, BrowserTab, css }
-import ../fixture { in_2024, open_with }
-import ../split_fixture { ann_of_north_east, eva, split_register }
+import ../testing/builders { in_2024 }
+import ../testing/page { open_with }
+import ../testing/split_register { ann_of_north_east, eva, split_register }
 
 with test_tabs
 

@@ -1,5 +1,6 @@
 import test_tabs { css, wait }
-import ../fixture { column_texts, open_small, style_of }
+import ../testing/page { column_texts, style_of }
+import ../testing/small_parliament { open_small }
 
 with test_tabs
 

@@ -1,10 +1,12 @@
 import json
-import test_tabs { BrowserTab, css, open_blank_tab, open_tab }
-import ../fixture {
-  column_texts, figures, four_reds, give_leave, open_small, open_with, small_parliament,
-}
-import ../rules/helpers { days }
+import test_tabs { BrowserTab, css, open_tab }
 import ../rules/member { Leave }
+import ../testing/builders { days }
+import ../testing/four_reds { four_reds }
+import ../testing/page {
+  add_leave, column_texts, download, figures, open_stored, open_with, stored,
+}
+import ../testing/small_parliament { open_small, small_parliament }
 
 with test_tabs
 
@@ -26,12 +28,11 @@ test "the number of votes that it takes to be ranked can be changed, but not to 
 
 test "a downloaded register opens in another browser" {
   tab = open_small("/method")
-  tab.click("Download the register")
   other = open_tab("/method", browser: "colleague")
-  open_file(other, tab.downloads()[0].text())
+  open_file(other, download(tab, "Download the register"))
   other.click("Replace")
   expect other.value("Name of the parliament") == "Test Assembly"
-  expect other.stored(:local, "register") == json.encode(small_parliament())
+  expect stored(other) == json.encode(small_parliament())
 }
 
 test "a file that isn't a sound register changes nothing" {
@@ -44,23 +45,22 @@ test "a file that isn't a sound register changes nothing" {
 
 test "a file with an unknown field is refused by that field's name, and changes nothing" {
   tab = open_with(four_reds(), "/")
-  give_leave(tab, 1, "2024-03-01")
-  stored = tab.stored(:local, "register")
+  add_leave(tab, 1, "2024-03-01", "2024-03-01")
+  before = stored(tab)
   tab.visit("/method")
-  tab.click("Download the register")
-  file = tab.downloads()[0].text()
+  file = download(tab, "Download the register")
   for (good, bad, name) in [
     (`"leaves":[{`, `"leave":[{`, "leave"),
     (`"first":"2024-03-15"`, `"first":"2024-03-15","end":"2024-03-20"`, "end"),
   ] {
     open_file(tab, file.replace(good, bad))
     expect tab.count(css("dialog")) == 0 and tab.has_text(css(".alert"), "“{name}”")
-    expect tab.stored(:local, "register") == stored and tab.is_disabled("Undo")
+    expect stored(tab) == before and tab.is_disabled("Undo")
   }
 
   open_file(tab, file)
   tab.click("Replace")
-  expect tab.stored(:local, "register") == stored and tab.count(css(".alert")) == 0
+  expect stored(tab) == before and tab.count(css(".alert")) == 0
 }
 
 // Opens a file in which Bob has his term twice, and a second leave inside his first.
@@ -111,13 +111,12 @@ test "starting over asks first, and can be undone" {
   tab.click("Replace")
   expect tab.value("Name of the parliament") == "Our parliament"
   tab.click("Undo")
-  expect tab.stored(:local, "register") == json.encode(small_parliament())
+  expect stored(tab) == json.encode(small_parliament())
 }
 
 test "the spreadsheet has everyone's counts" {
   tab = open_small("/method")
-  tab.click("Download the figures as CSV")
-  expect tab.downloads()[0].text().lines()[1..] == [
+  expect download(tab, "Download the figures as CSV").lines()[1..] == [
     "Ann,,Red,5,5,1,4,0,1",
     "Bob,,Red,3,3,1,2,0,",
     "Cat,,Red,5,4,5,2,1,4",
@@ -129,9 +128,7 @@ test "the spreadsheet has everyone's counts" {
 }
 
 test "a saved register that can't be read isn't passed over in silence" {
-  tab = open_blank_tab()
-  tab.store(:local, "register", "damaged")
-  tab.visit("/")
+  tab = open_stored("damaged", "/")
   expect tab.has_text(css(".alert"), "can't be read")
 }
 

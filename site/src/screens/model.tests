@@ -1,9 +1,9 @@
 // Reads the screens back on generated parliaments, and compares them with the plain model.
 import test_tabs { css }
-import ../fixture { open_with }
 import ../rules/model { Day, Person, cast_in, counted_days, line_of, parliament_of, recorded }
 import ../rules/share { Share }
 import ../rules/tally { Choice }
+import ../testing/page { open_with }
 import ../words { percent }
 
 with test_tabs

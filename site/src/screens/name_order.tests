@@ -1,17 +1,16 @@
 // Wherever members go by name, capitals and accents are ignored.
 import json
 import test_tabs { BrowserTab, css, open_blank_tab }
-import ../fixture { column_texts, four_reds, open_with }
-import ../rules/helpers { days, jan, member_of, register_of, vote_on }
 import ../rules/member { Leave, Member }
 import ../rules/party_history { Membership }
+import ../testing/builders { days, jan, member_of, register_of, vote_on }
+import ../testing/four_reds { four_reds }
+import ../testing/page { column_texts, download, open_with, store }
 
 with test_tabs
 
 fn csv_names(tab: BrowserTab) -> List<Text> {
-  tab.click("Method")
-  tab.click("Download the figures as CSV")
-  tab.downloads()[0].text().lines()[1..].map(line => Text(line.cut(',').0))
+  download(tab, "Download the figures as CSV").lines()[1..].map(line => Text(line.cut(',').0))
 }
 
 test "de Vries and Émile come before Zoe in the ballots, their form, the CSV and a tie" {
@@ -77,7 +76,7 @@ test "sorting a table by its members ignores capitals and accents, in any browse
 
   tab = open_blank_tab()
   tab.set_language("sv")
-  tab.store(:local, "register", json.encode(register_of(members, [vote_on(5, "Y-Y-")])))
+  store(tab, json.encode(register_of(members, [vote_on(5, "Y-Y-")])))
   tab.visit(each("/members", "/votes/105"))
   tab.click(css("th button", text: "Member"))
   expect column_texts(tab, 1) == ["Åberg", "de Vries", "Émile", "Zoe"]

@@ -1,6 +1,7 @@
 // A vote may be entered ahead of time. It doesn't count until it has a ballot.
 import test_tabs { BrowserTab, css, role }
-import ../fixture { attendance_of, column_texts, four_reds, open_with }
+import ../testing/four_reds { four_reds }
+import ../testing/page { attendance_of, column_texts, download, open_with }
 
 with test_tabs
 
@@ -13,15 +14,9 @@ fn record_q3(tab: BrowserTab) {
   tab.click("Save")
 }
 
-fn csv_of(tab: BrowserTab) -> Text {
-  tab.click("Method")
-  tab.click("Download the figures as CSV")
-  (tab.downloads().last() else panic("one was just made")).text()
-}
-
 test "a vote with no ballots is in no figure, and is listed behind none" {
   tab = open_with(four_reds(), "/")
-  csv = csv_of(tab)
+  csv = download(tab, "Download the figures as CSV")
   record_q3(tab)
   expect attendance_of(tab, 0) == ["2 of 2", "2 of 2"]
   expect attendance_of(tab, 3) == ["1 of 1", "1 of 2"]
@@ -30,7 +25,7 @@ test "a vote with no ballots is in no figure, and is listed behind none" {
   tab.visit("/")
   expect tab.texts(css(".absent > p, .absent li")) == ["No ranked member stands out."]
   expect tab.texts(css(".score")) == ["4–0 Carried"]
-  expect csv_of(tab) == csv
+  expect download(tab, "Download the figures as CSV") == csv
 }
 
 test "it stays under its bill, and its page says that it doesn't count and has nobody absent" {

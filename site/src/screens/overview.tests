@@ -1,9 +1,10 @@
 import test_tabs { BrowserTab, css, open_tab, wait }
-import ../fixture { open_small, open_with, small_parliament, style_of }
-import ../rules/helpers { days, jan, member_of, register_of, vote_on }
 import ../rules/member { Leave, Member }
 import ../rules/party_history { Membership }
 import ../rules/register { Register }
+import ../testing/builders { days, jan, member_of, register_of, vote_on }
+import ../testing/page { open_with, style_of }
+import ../testing/small_parliament { open_small, small_parliament }
 
 with test_tabs
 

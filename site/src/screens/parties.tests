@@ -1,5 +1,5 @@
 import test_tabs { css, in_row, role }
-import ../fixture { open_small }
+import ../testing/small_parliament { open_small }
 
 with test_tabs
 

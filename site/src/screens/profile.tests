@@ -1,5 +1,6 @@
 import test_tabs { css, in_row, role }
-import ../fixture { figures, open_small, style_of }
+import ../testing/page { figures, style_of }
+import ../testing/small_parliament { open_small }
 
 with test_tabs
 

@@ -1,17 +1,11 @@
 // A saved register that can't be read is kept, and Method offers it for as long as it is.
-import test_tabs { BrowserTab, css, open_blank_tab, open_tab, wait }
-import ../fixture { open_small }
+import test_tabs { BrowserTab, css, open_tab, wait }
+import ../testing/page { open_stored, store, stored }
+import ../testing/small_parliament { open_small }
 
 with test_tabs
 
 const offers = ".unreadable button:not(.discard)"
-
-fn open_stored(text: Str) -> BrowserTab {
-  tab = open_blank_tab()
-  tab.store(:local, "register", text)
-  tab.visit("/method")
-  tab
-}
 
 // Downloads each one that's offered, and returns their bytes.
 fn offered(tab: BrowserTab) -> List<List<u8>> {
@@ -35,7 +29,7 @@ fn discard_oldest(tab: BrowserTab, answer: Str = "Discard") {
 
 test "an unreadable register can be downloaded as it was, even after a save and a reload" {
   text = each("\{broken", "", "\u{feff} É\r\n\u{0}🗳 \n")
-  tab = open_stored(text)
+  tab = open_stored(text, "/method")
   expect tab.value("Name of the parliament") == "Assembly of Vellmark (fictional)"
   expect tab.has_text(css("main > .alert"), "The unreadable one can be downloaded under Method")
   expect tab.texts(css(offers)) == ["Download the unreadable register"]
@@ -66,8 +60,8 @@ test "every register that was ever unreadable is offered once, oldest first, unt
   for at, step in steps {
     tab.set_storage_full(step == :fail_to_save)
     match step {
-      :damage => if not (tab.stored(:local, "register") else "").starts_with("broken") {
-        tab.store(:local, "register", "broken {at}")
+      :damage => if not (stored(tab) else "").starts_with("broken") {
+        store(tab, "broken {at}")
         kept.push("broken {at}".bytes)
       }
       :save | :fail_to_save => save_a_change(tab, 20 + at)
@@ -88,7 +82,7 @@ test "the tenth is offered after the ninth" {
   tab = open_small("/method")
   texts = List.filled_by(11, at => "broken {at}")
   for at, text in texts {
-    tab.store(:local, "register", text)
+    store(tab, text)
     save_a_change(tab, 20 + at)
   }
 
@@ -100,12 +94,12 @@ test "a tab whose own changes aren't saved still offers one that turns up" {
   tab.set_storage_full(true)
   save_a_change(tab, 20)
   expect offered(tab).is_empty()
-  tab.store(:local, "register", "broken")
+  store(tab, "broken")
   expect offered(tab) == ["broken".bytes.list()]
 }
 
 test "discarding asks first, and leaves the register that was saved since" {
-  tab = open_stored("\{broken")
+  tab = open_stored("\{broken", "/method")
   save_a_change(tab, 3)
   discard_oldest(tab, answer: "Cancel")
   expect offered(tab) == ["\{broken".bytes.list()]
@@ -117,7 +111,7 @@ test "discarding asks first, and leaves the register that was saved since" {
 }
 
 test "discarding one before any save takes its notice away, in every tab" {
-  (tab, other) = (open_stored(each("\{broken", "")), open_tab("/method"))
+  (tab, other) = (open_stored(each("\{broken", ""), "/method"), open_tab("/method"))
   discard_oldest(tab)
   for it in [tab, other] {
     expect offered(it).is_empty() and it.count(css("main > .alert")) == 0
@@ -129,7 +123,7 @@ test "discarding one before any save takes its notice away, in every tab" {
 test "the others stay in order when one is discarded" {
   tab = open_small("/method")
   for at, text in ["a", "b", "c", "d"] {
-    tab.store(:local, "register", text)
+    store(tab, text)
     save_a_change(tab, 20 + at)
     if text == "c" { discard_oldest(tab) }
   }
@@ -138,7 +132,7 @@ test "the others stay in order when one is discarded" {
 }
 
 test "discarding leaves what another tab saves while the question is open" {
-  (tab, other) = (open_stored("\{broken"), open_tab("/method"))
+  (tab, other) = (open_stored("\{broken", "/method"), open_tab("/method"))
   tab.click("Discard the unreadable register")
   save_a_change(other, 3)
   tab.click("Discard")
@@ -148,14 +142,14 @@ test "discarding leaves what another tab saves while the question is open" {
 
 test "discarding keeps the last good register, if the tab still shows it" {
   tab = open_small("/method")
-  tab.store(:local, "register", "broken")
+  store(tab, "broken")
   discard_oldest(tab)
   tab.reload()
   expect tab.value("Name of the parliament") == "Test Assembly" and offered(tab).is_empty()
 }
 
 test "a change that there was no room for is saved once discarding has made some" {
-  tab = open_stored("\{broken")
+  tab = open_stored("\{broken", "/method")
   if each(true, false) { save_a_change(tab, 2) }
   tab.set_storage_full(true)
   save_a_change(tab, 3)
@@ -167,7 +161,7 @@ test "a change that there was no room for is saved once discarding has made some
 }
 
 test "discarding in a tab that couldn't save leaves another tab's work alone" {
-  (tab, other) = (open_stored("\{broken"), open_tab("/method"))
+  (tab, other) = (open_stored("\{broken", "/method"), open_tab("/method"))
   tab.set_storage_full(true)
   save_a_change(tab, 3)
   tab.set_storage_full(false)

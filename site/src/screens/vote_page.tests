@@ -1,9 +1,8 @@
 import test_tabs { css }
-import ../fixture {
-  attendance_of, column_texts, figures, four_reds, give_leave, move_start, open_small, open_with,
-  small_parliament,
-}
-import ../rules/helpers { vote_on }
+import ../testing/builders { vote_on }
+import ../testing/four_reds { four_reds }
+import ../testing/page { add_leave, attendance_of, column_texts, figures, move_start, open_with }
+import ../testing/small_parliament { open_small, small_parliament }
 
 with test_tabs
 
@@ -65,7 +64,7 @@ test "a party that mostly abstained has that position, and one with no majority 
 
 test "a leave takes a ballot out of the party's count and the figures, but not out of the result" {
   tab = open_with(four_reds(), "/")
-  give_leave(tab, 1, "2024-03-01")
+  add_leave(tab, 1, "2024-03-01", "2024-03-01")
   tab.visit("/votes/1")
   expect tab.texts(css(".score")) == ["2–1 Carried"]
   expect tab.texts(css("main > .alert")) == [
@@ -85,7 +84,7 @@ test "a leave takes a ballot out of the party's count and the figures, but not o
 
 test "a vote whose ballots are all set aside keeps its result, and still counts" {
   tab = open_with(four_reds(), "/")
-  for member in [0, 1] { give_leave(tab, member, "2024-03-01") }
+  for member in [0, 1] { add_leave(tab, member, "2024-03-01", "2024-03-01") }
   for (member, entry, day) in [
     (2, "Term", "2024-03-02"), (3, "Term", "2024-01-01"), (3, "Red", "2024-01-01"),
   ] {

@@ -1,11 +1,16 @@
+// Builds days, members, votes and registers in a few words.
 import time { Date }
-import ./member { Member, newcomer }
-import ./period { Period }
-import ./register { Bill, Minimum, Party, Register }
-import ./vote { Vote }
+import ../rules/member { Member, newcomer }
+import ../rules/period { Period }
+import ../rules/register { Bill, Minimum, Party, Register }
+import ../rules/vote { Vote }
 
 // A day in January 2025, which keeps the tests' dates short.
 pub fn jan(day: Int) -> Date { Date.of(2025, 1, day) else panic("January has 31 days") }
+
+pub fn in_2024(month: Int, day: Int) -> Date {
+  Date.of(2024, month, day) else panic("there's no such day")
+}
 
 pub fn days(first: Int, last: Int) -> Period { Period { first: jan(first), last: jan(last) } }
 

@@ -1,11 +1,11 @@
 // An imported register in which two people have each been entered twice: Ann Lee, who changed
 // seats, and Ben Roy, whose name has two spellings. It takes three votes to be ranked.
 import test_tabs { BrowserTab }
-import ./fixture { open_with }
-import ./importing/helpers { imported }
-import ./rules/register { Register }
+import ../rules/register { Register }
+import ./imports { imported }
+import ./page { open_with }
 
-pub const members = """
+pub const split_members = """
   Member,Constituency,Party,From,To
   Ann Lee,North,Red,2024-01-01,2024-03-31
   Ann Lee,North East,Blue,2024-06-01,
@@ -16,7 +16,7 @@ pub const members = """
   Eva Oak,Hill,Blue,2024-01-01,
   """
 
-const roll_call = """
+const split_roll_call = """
   Date,Bill,Question,Member,Ballot
   2024-02-01,Roads,Q1,Ann Lee,aye
   2024-02-01,Roads,Q1,Ben Roy,no
@@ -46,7 +46,7 @@ pub const di = 6
 pub const eva = 7
 
 pub fn split_register(more_files: [Text] = []) -> Register {
-  var register = imported([Text(members), Text(roll_call)] + more_files.list())
+  var register = imported([Text(split_members), Text(split_roll_call)] + more_files.list())
   register.minimum = 3
   register
 }
@@ -54,20 +54,3 @@ pub fn split_register(more_files: [Text] = []) -> Register {
 pub fn open_split(more_files: [Text] = []) -> BrowserTab {
   open_with(split_register(more_files), "/members")
 }
-
-pub fn add_leave(tab: BrowserTab, member: Int, first: Str, last: Str, reason: Str) {
-  tab.visit("/members/{member}")
-  tab.click("Add a leave")
-  tab.type("First day", first)
-  tab.type("Last day, if known", last)
-  tab.type("Reason", reason)
-  tab.click("Save")
-}
-
-pub fn download(tab: BrowserTab, button: Str) -> Text {
-  tab.click("Method")
-  tab.click(button)
-  (tab.downloads().last() else panic("a file was downloaded")).text()
-}
-
-pub fn stored(tab: BrowserTab) -> Text? { tab.stored(:local, "register") }

@@ -1,6 +1,7 @@
+// Imports a spreadsheet with no page, to build a register or to see what would be previewed.
+import ../importing/problem { Problem }
+import ../importing/proposal { Preview, propose }
 import ../rules/register { Register }
-import ./problem { Problem }
-import ./proposal { Preview, propose }
 
 pub const five_members = """
   Member,Constituency,Party,From,To,Born
