@@ -1,11 +1,9 @@
 import json
-import test_tabs { css, open_tab }
+import test_tabs { css }
 import ../testing/page { figures, stored }
-import ../testing/small_parliament { open_small, small_parliament }
+import ../testing/small_parliament { defection, open_small, small_parliament }
 
 with test_tabs
-
-const defection = "Correct Blue: From Jan 12, 2025"
 
 test "a corrected date changes the figures, lasts after a reload and can be undone" {
   tab = open_small("/members/3")
@@ -73,27 +71,6 @@ test "a member who leaves their party can't rebel against it" {
   expect figures(tab) == ["100%", "100%", "100%", "0"]
 }
 
-test "two tabs keep each other's corrections, and neither corrects a date that has gone" {
-  first = open_small("/members/3")
-  second = open_tab("/members/3")
-  first.click("Add a leave")
-  first.type("First day", "2025-01-30")
-  second.click(defection)
-  second.type("First day", "2025-01-16")
-  second.click("Save")
-  first.click("Save")
-  expect second.count(css(".dates li")) == 4 and second.is_disabled("Undo")
-
-  for tab in [first, second] {
-    tab.click("Correct Blue: From Jan 16, 2025")
-    tab.type("First day", "2025-01-2{tab.number}")
-  }
-
-  first.click("Save")
-  expect second.has_text(css("dialog .alert"), "changed in another tab")
-    and second.is_disabled("Save")
-}
-
 test "a save that the browser refuses isn't called saved" {
   tab = open_small("/members/3")
   tab.set_storage_full(true)
@@ -122,22 +99,4 @@ test "saving a correction changes that date in storage, and not one other byte" 
     expect stored(tab) == before.replace("\"{name}\":\"{was}\"", "\"{name}\":\"{now}\"")
     tab.close()
   }
-}
-
-test "the preview follows another tab's change, and what's saved is what it then showed" {
-  first = open_small("/members/3")
-  first.click(defection)
-  first.type("First day", "2025-01-16")
-  expect first.texts(css(".effect summary"))[0]
-    == "Dan Rebellions 1 → 2 Loyalty 75.0% (3 of 4) → 50.0% (2 of 4) Loyalty rank 3rd → 4th"
-
-  second = open_tab("/votes/105")
-  second.click("Edit vote")
-  second.click("Dan: Absent")
-  second.click("Save")
-  expect first.texts(css(".effect summary"))[0]
-    == "Dan Rebellions 1 → 2 Loyalty 66.7% (2 of 3) → 33.3% (1 of 3) Loyalty rank 3rd → 4th"
-  first.click("Save")
-  expect figures(first) == ["80.0%", "80.0%", "33.3%", "2"]
-  expect first.texts(css(".stats dd + dd"))[2] == "1 of 3 votes · 4th"
 }

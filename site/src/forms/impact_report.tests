@@ -1,18 +1,16 @@
-import test_tabs { BrowserTab, css, open_tab }
+import test_tabs { css }
 import ../rules/vote { Vote }
 import ../testing/builders { member_of, vote_on }
 import ../testing/page { open_with }
-import ../testing/small_parliament { open_small, small_parliament }
+import ../testing/small_parliament { defection, open_small, small_parliament }
 
 with test_tabs
 
 const slider = "Move the date through the votes"
 
-fn correct_defection(tab: BrowserTab) { tab.click("Correct Blue: From Jan 12, 2025") }
-
 test "moving a defection past a split vote shows everyone whose figures change, and why" {
   tab = open_small("/members/3")
-  correct_defection(tab)
+  tab.click(defection)
   tab.type("First day", "2025-01-10")
   expect tab.texts(css("dialog h3"))
     == ["Figures change for 4 members", "1 party position changes", "Unity changes for 1 party"]
@@ -33,7 +31,7 @@ test "moving a defection past a split vote shows everyone whose figures change, 
 
 test "a move that passes no vote changes nobody" {
   tab = open_small("/members/3")
-  correct_defection(tab)
+  tab.click(defection)
   tab.type("First day", "2025-01-15")
   expect tab.texts(css("dialog h3")) == ["Nobody's figures change"] and tab.is_enabled("Save")
   expect tab.count(css(".same-totals")) == 0
@@ -45,7 +43,7 @@ test "a move that swaps one rebellion for another says why the totals stay the s
   register.put_vote(vote_on(13, "YYYYN--N"))
   register.put_vote(vote_on(14, "YYYNN--N"))
   tab = open_with(register, "/members/3")
-  correct_defection(tab)
+  tab.click(defection)
   tab.type("First day", "2025-01-15")
   expect tab.texts(css("dialog h3"))
       == ["No member's figures change", "Unity changes for 2 parties"]
@@ -65,7 +63,7 @@ test "a leave changes attendance, and other members' companions if it covers a b
 
 test "those who only move in the ranking are listed apart" {
   tab = open_small("/members/3")
-  correct_defection(tab)
+  tab.click(defection)
   tab.type("First day", "2025-01-16")
   tab.click("1 member changes only in rank or companions")
   expect tab.texts(css(".knock-on li")) == ["Cat Loyalty rank 4th → 3rd"]
@@ -73,7 +71,7 @@ test "those who only move in the ranking are listed apart" {
 
 test "the slider and the date follow each other, and sliding back undoes the change" {
   tab = open_small("/members/3")
-  correct_defection(tab)
+  tab.click(defection)
   expect tab.value(slider) == "2"
   tab.type(slider, "1")
   expect tab.value("First day") == "2025-01-10"
@@ -89,40 +87,9 @@ test "the slider doesn't stick on a day that has two votes" {
   var register = small_parliament()
   register.put_vote(Vote { ..vote_on(15, "Y"), id: 200 })
   tab = open_with(register, "/members/3")
-  correct_defection(tab)
+  tab.click(defection)
   tab.type(slider, "3")
   expect tab.value(slider) == "3" and tab.value("First day") == "2025-01-15"
-}
-
-test "the preview keeps each member's own figures when another tab reorders or removes them" {
-  tab = open_small("/members/3")
-  correct_defection(tab)
-  tab.type("First day", "2025-01-10")
-
-  other = open_tab("/members/0")
-  other.click("Edit member")
-  other.type("Name", "Zoe")
-  other.click("Save")
-  expect tab.texts(css(".effect summary"))[2..] == [
-    "Cat Rebellions 1 → 2 Loyalty 66.7% (2 of 3) → 50.0% (2 of 4) Loyalty rank 4th → 5th",
-    "Zoe Loyalty 100% (4 of 4) → 100% (5 of 5)",
-  ]
-
-  other.visit("/members/3")
-  other.click("Edit member")
-  other.click("Remove member")
-  expect tab.is_visible("There's no such member")
-}
-
-test "a correction on the front page is refused once another tab removes its member" {
-  tab = open_small("/")
-  tab.click("Correct Dan's move on Jan 12, 2025")
-  tab.type("First day", "2025-01-10")
-  other = open_tab("/members/3")
-  other.click("Edit member")
-  other.click("Remove member")
-  expect tab.texts(css("dialog .alert")) == ["That member is no longer in the register."]
-  expect tab.is_disabled("Save")
 }
 
 test "the preview gives an attendance rank before and after" {
@@ -136,7 +103,7 @@ test "the preview gives an attendance rank before and after" {
 
 test "the preview lists the changes in every party's position, in order of date" {
   tab = open_small("/members/3")
-  correct_defection(tab)
+  tab.click(defection)
   tab.type("First day", "2025-01-05")
   expect tab.texts(css(".shift")) == [
     "Blue on Roads Bill: Vote 5, Jan 5, 2025 No (0 aye, 1 no) → Split evenly (1 aye, 1 no)",
@@ -149,7 +116,7 @@ test "a rebellion that moves to another party changes both parties' unity" {
   register.put_member(member_of(7, 2))
   register.put_vote(vote_on(13, "YYYAN--N"))
   tab = open_with(register, "/members/3")
-  correct_defection(tab)
+  tab.click(defection)
   tab.type("First day", "2025-01-15")
   expect tab.texts(css("dialog h3"))
     == ["No member's figures change", "Unity changes for 2 parties"]

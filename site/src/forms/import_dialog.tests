@@ -1,36 +1,19 @@
 import json
-import test_tabs { BrowserTab, css, open_tab }
-import ../testing/imports { five_members, imported }
+import test_tabs { BrowserTab, css }
+import ../testing/imports { five_members, imported, two_votes }
 import ../testing/page {
-  add_leave, attendance_of, download, figures, open_with, shown, store, stored, stored_register,
+  add_leave, attendance_of, download, figures, open_with, preview_import, shown, stored,
+  stored_register,
 }
 
 with test_tabs
 
-const two_votes = """
-  \u{feff}Date;Bill;Question;Member;Constituency;Ballot
-  2024-03-01;Roads;Q1;ANN LEE;;Yes
-  2024-03-01;Roads;Q1;Ben Roy;;No
-  2024-03-01;Roads;Q1;Emile  Fox;;Aye
-  2024-03-01;Roads;Q1;Jo Day;;For
-  2024-05-01;Roads;Q2;Ann Lee;;No
-  2024-05-01;Roads;Q2;Ben Roy;;Aye
-  2024-05-01;Roads;Q2;Jo Day;Vale;Against
-  2024-05-01;Roads;Q2;Jo Day;Hill;Aye
-  """.replace("\n", "\r\n")
-
 // The members are Ann (1), Ben (2), Émile (3), and Jo Day of Hill (4) and of Vale (5).
 fn open_imported(path: Str) -> BrowserTab { open_with(imported([five_members, two_votes]), path) }
 
-fn choose(tab: BrowserTab, contents: [u8]) {
-  if tab.count(css("dialog")) == 0 { tab.click("Import a spreadsheet") }
-  tab.add_file("chosen.csv", "text/csv", contents)
-  tab.type("Choose a CSV file", "chosen.csv")
-}
-
 test "a list of members is previewed and saved" {
   tab = open_with(imported([]), "/members")
-  choose(tab, five_members)
+  preview_import(tab, five_members)
   expect shown(tab, "h3") == ["This would add 5 members and 2 parties"]
   expect shown(tab, ".ignored") == ["1 column is ignored: Born."]
   expect shown(tab, ".notes tbody tr")
@@ -44,7 +27,7 @@ test "a list of members is previewed and saved" {
 test "a roll call is previewed and saved, as one step for Undo" {
   tab = open_with(imported([five_members]), "/votes")
   before = stored(tab)
-  choose(tab, two_votes)
+  preview_import(tab, two_votes)
   expect shown(tab, "h3") == ["This would add 1 bill and 2 votes"]
   expect shown(tab, ".votes tbody tr") == [
     "Roads: Q1, Mar 1, 2024 Not on record Carried 3–1 0",
@@ -66,7 +49,7 @@ test "the same files would change nothing a second time" {
   tab = open_imported("/method")
   before = stored(tab)
   for text in [five_members, two_votes] {
-    choose(tab, text)
+    preview_import(tab, text)
     expect shown(tab, "h3") == ["Nothing would change"] and tab.is_disabled("Save")
     expect shown(tab, "table").is_empty()
   }
@@ -84,7 +67,7 @@ test "a corrected roll call changes just the ballots that it lists" {
     Ann Lee,absent,2024-05-01,roads,q2
     Ann Lee,absent,2024-05-01,roads,q2
     """
-  choose(tab, text)
+  preview_import(tab, text)
   expect shown(tab, "h3") == ["This would change 1 vote on record"]
   expect shown(tab, ".votes tbody tr > *") == [
     "Roads: Q2, May 1, 2024",
@@ -96,7 +79,7 @@ test "a corrected roll call changes just the ballots that it lists" {
   tab.click("Cancel")
   expect stored_register(tab) == before and tab.is_disabled("Undo")
 
-  choose(tab, text)
+  preview_import(tab, text)
   tab.click("Save")
   expect tab.texts(css("article h2, article b")) == ["Roads", "Q1", "Q2"]
   expect stored_register(tab).votes[1] == before.votes[1]
@@ -115,7 +98,7 @@ test "a ballot during a leave is set aside, and another party is only pointed ou
     2024-06-01,"Rail, Sea and Air",Q3,Ben Roy,Blue,no
     2024-06-01,"Rail, Sea and Air",Q3,Émile Fox,Blue,aye
     """
-  choose(tab, text)
+  preview_import(tab, text)
   expect shown(tab, ".votes tbody tr > *") == [
     "Rail, Sea and Air: Q3, Jun 1, 2024",
     "Not on record",
@@ -141,11 +124,11 @@ test "a later list adds only its new members, and the parties that they need" {
     Kit Oak,West,Green,2024-01-01,2024-02-29
     Kit Oak,West,Green,2024-04-01,
     """
-  choose(tab, text.replace("2024-04-01", "2024-02-29"))
+  preview_import(tab, text.replace("2024-04-01", "2024-02-29"))
   expect shown(tab, ".problems tbody tr")
     == ["The spells of Kit Oak of West overlap on 2024-02-29. Rows 3 and 4"]
 
-  choose(tab, text)
+  preview_import(tab, text)
   expect shown(tab, "h3") == ["This would add 1 member and 1 party"]
   expect shown(tab, ".notes tbody tr") == [
     "Ann Lee of North The file disagrees about their terms, which stay as they are.",
@@ -173,7 +156,7 @@ test "a file with problems lists them all, and can't be saved" {
     2024-06-01,Roads,Q3,Ann Lee,no
     2024-06-02,Roads,Q4,Ben Ray,aye
     """
-  choose(tab, text)
+  preview_import(tab, text)
   expect shown(tab, ".alert") == ["This file has 5 problems, so none of it can be imported."]
   expect shown(tab, ".problems tbody tr") == [
     "Ann Lee of North has different ballots in “Roads: Q3” on 2024-06-01. Rows 2 and 7",
@@ -188,7 +171,7 @@ test "a file with problems lists them all, and can't be saved" {
 test "long lists of problems and of rows can be read to the end" {
   tab = open_imported("/votes")
   rows = List.filled_by(42, at => "2024-06-01,B,Q,Stranger {min(at, 29)},aye")
-  choose(tab, "Date,Bill,Question,Member,Ballot\n{rows.join("\n")}")
+  preview_import(tab, "Date,Bill,Question,Member,Ballot\n{rows.join("\n")}")
   tab.click("Next page")
   tab.click(css("summary", text: "13 rows, from row 31"))
   expect shown(tab, ".unfolded") == ["Rows 31, 32, 33, 34, 35, 36, 37, 38, 39, 40, 41, 42 and 43"]
@@ -196,8 +179,8 @@ test "long lists of problems and of rows can be read to the end" {
 
 test "a file that isn't UTF-8 takes away the last one's preview" {
   tab = open_with(imported([]), "/members")
-  choose(tab, five_members)
-  choose(tab, concat(["Member,Party,From\n", [0xc9], "mile,,2024-01-01"]))
+  preview_import(tab, five_members)
+  preview_import(tab, concat(["Member,Party,From\n", [0xc9], "mile,,2024-01-01"]))
   expect tab.has_text(css("dialog .alert"), "UTF-8") and tab.is_disabled("Save")
 }
 
@@ -206,27 +189,11 @@ test "the examples can be downloaded and imported on each screen" {
   for at, kind in Kind.all {
     tab.click("Import a spreadsheet")
     tab.click("Download this {kind.label}")
-    choose(tab, tab.downloads()[at].body)
+    preview_import(tab, tab.downloads()[at].body)
     expect shown(tab, "h3")
       == ["This would add {["2 members and 1 party", "1 bill and 2 votes"][at]}"]
     tab.click("Save")
   }
-}
-
-test "the preview follows another tab's change" {
-  (first, second) = (open_with(imported([five_members]), "/votes"), open_tab("/votes"))
-  for tab in [first, second] { choose(tab, two_votes) }
-  second.click("Save")
-  expect shown(first, "h3") == ["Nothing would change"] and first.is_disabled("Save")
-}
-
-test "an import isn't saved over a change that its preview hasn't heard of" {
-  tab = open_with(imported([five_members]), "/votes")
-  choose(tab, two_votes)
-  theirs = json.encode(imported([five_members, example_of(:members)]))
-  store(tab, theirs, is_heard: false)
-  tab.click("Save")
-  expect tab.has_text(css(".toast"), "changed in another tab") and stored(tab) == theirs
 }
 
 test "with storage full, the whole import stays in the tab, and none of it is stored" {
@@ -234,7 +201,7 @@ test "with storage full, the whole import stays in the tab, and none of it is st
   before = stored(tab)
   tab.set_storage_full(true)
   for text in [five_members, two_votes] {
-    choose(tab, text)
+    preview_import(tab, text)
     tab.click("Save")
   }
 
@@ -244,7 +211,7 @@ test "with storage full, the whole import stays in the tab, and none of it is st
 
 test "no button but Save saves a preview" {
   tab = open_with(imported([five_members]), "/votes")
-  choose(tab, two_votes)
+  preview_import(tab, two_votes)
   for label in ["Choose a CSV file", "Absent"] { tab.click(label) }
   expect stored_register(tab).votes.is_empty() and tab.is_enabled("Save")
 }
@@ -254,6 +221,6 @@ test "the examples and a preview fit a phone" {
   tab.resize(360, 740)
   tab.click("Import a spreadsheet")
   expect not tab.overflows_horizontally(css("dialog"))
-  choose(tab, two_votes)
+  preview_import(tab, two_votes)
   expect not tab.overflows_horizontally(css("dialog"))
 }

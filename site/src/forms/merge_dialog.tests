@@ -1,24 +1,11 @@
-import json
-import test_tabs { BrowserTab, css, open_tab, role }
-import ../testing/imports { imported }
+import test_tabs { BrowserTab, css, role }
 import ../testing/page {
-  add_leave, attendance_of, column_texts, download, figures, move_start, preview_merge, shown,
-  store, stored,
+  add_leave, attendance_of, column_texts, download, figures, move_start, preview_merge, save_merge,
+  shown, stored,
 }
-import ../testing/split_register {
-  ann_of_north, ann_of_north_east, ben, benjamin, cy, open_split, split_members,
-}
+import ../testing/split_register { ann_of_north, ann_of_north_east, ben, benjamin, cy, open_split }
 
 with test_tabs
-
-// Saves the merge, after which the page has to show the dates and figures that were previewed.
-fn save(tab: BrowserTab) {
-  (dates, totals) = (shown(tab, ".list li"), shown(tab, ".stats dd + dd"))
-  tab.click("Save")
-  expect tab.count(css("dialog")) == 0 and tab.texts(css(".dates li > div")) == dates
-  saved = tab.texts(css(".stats dd + dd"))
-  expect [saved[0], saved[2]] == totals
-}
 
 // On a vote's page, returns those whom its table calls absent.
 fn absentees(tab: BrowserTab) -> List<Text> {
@@ -45,7 +32,7 @@ test "two terms in two constituencies become one member's, from either page" {
     == ["66.7%", "2 of 3 votes · 4th", "50.0%", "1 of 2 votes · Unranked"]
   expect shown(tab, ".alert").is_empty()
 
-  save(tab)
+  save_merge(tab)
   expect tab.texts(css("main hgroup")) == ["Ann Lee Blue · {stays}"] and figures(tab)[3] == "1"
   tab.click("1")
   expect shown(tab, "li a") == ["Roads: Q1"]
@@ -68,7 +55,7 @@ test "two spellings become one member on every screen, and in the figures' CSV" 
   expect download(tab, "Download the figures as CSV").contains("Benjamin Roy")
 
   preview_merge(tab, ben, "Benjamin Roy of South")
-  save(tab)
+  save_merge(tab)
   expect tab.texts(css(".dates li > div"))
     == ["Term of office From Jan 1, 2024", "Red From Jan 1, 2024"]
   expect tab.texts(css(".companions a"))[0] == "Cy Ash"
@@ -91,7 +78,7 @@ test "terms with no day between them become one" {
   tab.type("Last day, if known", "2024-05-31")
   tab.click("Save")
   preview_merge(tab, ann_of_north_east, "Ann Lee of North")
-  save(tab)
+  save_merge(tab)
   expect tab.texts(css(".dates li > div"))
     == ["Term of office From Jan 1, 2024", "Red From Jan 1, 2024", "Blue From Jun 1, 2024"]
   expect attendance_of(tab, ann_of_north_east)[0] == "2 of 4"
@@ -102,7 +89,7 @@ test "leaves that overlap become one, with both reasons" {
   add_leave(tab, ben, "2024-03-01", "2024-03-10", "Illness")
   add_leave(tab, benjamin, "2024-03-05", "2024-03-20", "Surgery")
   preview_merge(tab, ben, "Benjamin Roy of South")
-  save(tab)
+  save_merge(tab)
   expect tab.texts(css(".dates li > div"))[2..] == ["Illness; Surgery Mar 1, 2024 to Mar 20, 2024"]
   expect attendance_of(tab, ben)[0] == "4 of 4"
 }
@@ -115,7 +102,7 @@ test "Cancel changes nothing, one Undo brings both members back, and Redo outlas
   expect download(tab, "Download the register") == before and tab.is_disabled("Undo")
 
   preview_merge(tab, ben, "Benjamin Roy of South")
-  save(tab)
+  save_merge(tab)
   tab.click("Undo")
   expect download(tab, "Download the register") == before and tab.is_disabled("Undo")
   tab.click("Redo")
@@ -203,7 +190,7 @@ test "a ballot that both have is pointed out, with the votes whose outcome would
     "Roads: Q1, Feb 1, 2024 Lost 2–4 Lost 2–3",
     "Roads: Q4, Aug 1, 2024 Lost 2–3 Lost 2–2",
   ]
-  save(tab)
+  save_merge(tab)
   tab.click("Votes")
   expect tab.texts(css(".result")) == ["Lost 2–3", "Lost 2–2", "Lost 2–3", "Lost 2–2"]
 }
@@ -215,7 +202,7 @@ test "the preview says if one record's leave would set aside the other's ballots
   expect shown(tab, ".alert") == [
     "With these dates, 1 ballot of this member's would be set aside, as cast on a day when they couldn't attend.",
   ]
-  save(tab)
+  save_merge(tab)
   expect attendance_of(tab, ann_of_north_east)[0] == "1 of 1"
 }
 
@@ -236,7 +223,7 @@ test "a leave with no last day has to be given one before it can excuse the othe
   tab.type("Last day, if known", "2024-03-31")
   tab.click("Save")
   preview_merge(tab, kept, "Ann Lee of {goes}")
-  save(tab)
+  save_merge(tab)
   expect attendance_of(tab, kept)[0] == "1 of 3"
 }
 
@@ -244,7 +231,7 @@ test "a leave keeps having no last day if its own record is in office whenever t
   tab = open_split()
   add_leave(tab, benjamin, "2024-09-01", "", "")
   preview_merge(tab, ben, "Benjamin Roy of South")
-  save(tab)
+  save_merge(tab)
   expect tab.texts(css(".dates li > div"))[2..] == ["Leave From Sep 1, 2024"]
   expect attendance_of(tab, ben)[0] == "4 of 4"
 }
@@ -257,58 +244,12 @@ test "the preview says if the merged member's first membership would be late" {
   expect tab.has_text(css("dialog .late-membership"), "Ann Lee would have no party for 1 vote")
 }
 
-test "the preview follows another tab's change, which the merge then keeps" {
-  (first, second) = (open_split(), open_tab("/"))
-  preview_merge(first, ben, "Benjamin Roy of South")
-  add_leave(second, benjamin, "2024-08-01", "2024-08-01", "Surgery")
-  expect shown(first, ".stats dd + dd")[0] == "3 of 3 votes · 1st"
-  save(first)
-  expect attendance_of(second, ben)[0] == "3 of 3"
-}
-
-test "a refusal follows another tab's change too" {
-  (first, second) = (open_split(), open_tab("/votes/1"))
-  preview_merge(first, ben, "Di Elm of East")
-  second.click("Edit vote")
-  second.click("Remove vote")
-  expect shown(first, "tbody tr") == ["Roads: Q2, Apr 15, 2024 Aye No"]
-}
-
-test "a merge isn't saved over a change that its preview hasn't heard of" {
-  tab = open_split()
-  preview_merge(tab, ben, "Benjamin Roy of South")
-  theirs = json.encode(imported([split_members]))
-  store(tab, theirs, is_heard: false)
-  tab.click("Save")
-  expect tab.has_text(css(".toast"), "changed in another tab") and stored(tab) == theirs
-}
-
-test "a duplicate whom another tab renames or removes has to be chosen again" {
-  (first, second) = (open_split(), open_tab("/members/{benjamin}"))
-  preview_merge(first, ben, "Benjamin Roy of South")
-  second.click("Edit member")
-  second.type("Name", "Bea Roy")
-  second.click(each("Save", "Remove member"))
-  expect shown(first, ".alert")
-    == ["That member has been changed or removed in another tab. Choose again."]
-  expect first.is_disabled("Save")
-}
-
-test "two tabs that merge the same pair each way don't lose both members" {
-  (first, second) = (open_split(), open_tab("/"))
-  preview_merge(first, ben, "Benjamin Roy of South")
-  preview_merge(second, benjamin, "Ben Roy of South")
-  save(first)
-  expect second.count(css("dialog")) == 0 and second.is_visible("There's no such member")
-  expect attendance_of(second, ben)[0] == "4 of 4"
-}
-
 test "with storage full, the whole merge stays in the tab, and none of it is stored" {
   tab = open_split()
   before = stored(tab)
   tab.set_storage_full(true)
   preview_merge(tab, ben, "Benjamin Roy of South")
-  save(tab)
+  save_merge(tab)
   expect stored(tab) == before and tab.has_text(css("main > .alert"), "aren't saved")
   tab.click("Undo")
   expect download(tab, "Download the register") == before

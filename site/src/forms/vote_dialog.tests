@@ -1,7 +1,6 @@
-import json
-import test_tabs { BrowserTab, css, open_tab }
-import ../testing/page { column_texts, figures, store }
-import ../testing/small_parliament { open_small, small_parliament }
+import test_tabs { BrowserTab, css }
+import ../testing/page { column_texts, figures }
+import ../testing/small_parliament { open_small }
 
 with test_tabs
 
@@ -56,27 +55,6 @@ test "Escape asks before it discards ballots" {
   tab.click("Cancel")
   tab.click("Discard")
   expect tab.count(css("dialog")) == 0 and tab.count(css("article li")) == 5
-}
-
-test "two tabs can correct different ballots in one vote" {
-  first = open_small("/votes/105")
-  second = open_tab("/votes/105")
-  for tab in [first, second] { tab.click("Edit vote") }
-  first.click("Ann: No")
-  second.click("Gus: No")
-  for tab in [first, second] { tab.click("Save") }
-  expect first.texts(css(".score")) == ["2–4 Lost"]
-}
-
-test "a ballot that this tab hasn't heard of isn't put back as it was" {
-  tab = open_small("/votes/105")
-  tab.click("Edit vote")
-  tab.click("Ann: No")
-  var theirs = small_parliament()
-  theirs.set_ballot(105, 6, :no)
-  store(tab, json.encode(theirs), is_heard: false)
-  tab.click("Save")
-  expect tab.texts(css(".score")) == ["2–4 Lost"]
 }
 
 test "a removed vote comes back with Undo" {

@@ -147,3 +147,12 @@ test "Undo brings a replaced register back for just as long as the dialog says" 
   expect (tab.value("Name of the parliament") == "Test Assembly") == (changes < 50)
   expect promise.contains("50 more changes") and promise.contains("another tab")
 }
+
+test "the settings follow this tab's own Undo, even if something has been typed in them" {
+  tab = open_small("/method")
+  tab.type("Votes needed to be ranked", "4")
+  tab.click("Save settings")
+  tab.type("Name of the parliament", "Mine")
+  tab.click("Undo")
+  expect tab.value("Votes needed to be ranked") == "3" and tab.count(css("form .alert")) == 0
+}

@@ -13,6 +13,18 @@ pub const five_members = """
   Jo Day,Vale,,2024-04-01,,1990
   """
 
+pub const two_votes = """
+  \u{feff}Date;Bill;Question;Member;Constituency;Ballot
+  2024-03-01;Roads;Q1;ANN LEE;;Yes
+  2024-03-01;Roads;Q1;Ben Roy;;No
+  2024-03-01;Roads;Q1;Emile  Fox;;Aye
+  2024-03-01;Roads;Q1;Jo Day;;For
+  2024-05-01;Roads;Q2;Ann Lee;;No
+  2024-05-01;Roads;Q2;Ben Roy;;Aye
+  2024-05-01;Roads;Q2;Jo Day;Vale;Against
+  2024-05-01;Roads;Q2;Jo Day;Hill;Aye
+  """.replace("\n", "\r\n")
+
 // Puts each problem as in "3 4: Its message."
 pub fn described(problems: [Problem]) -> List<Text> {
   problems.map(it => "{it.rows.map(row => "{row}").join(" ")}: {it.message}")

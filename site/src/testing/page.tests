@@ -52,6 +52,34 @@ pub fn preview_merge(tab: BrowserTab, kept: Int, duplicate: Str) {
   tab.click(css("[role=option] span", text: duplicate))
 }
 
+// Saves the merge, after which the page has to show the dates and figures that were previewed.
+pub fn save_merge(tab: BrowserTab) {
+  (dates, totals) = (shown(tab, ".list li"), shown(tab, ".stats dd + dd"))
+  tab.click("Save")
+  expect tab.count(css("dialog")) == 0 and tab.texts(css(".dates li > div")) == dates
+  saved = tab.texts(css(".stats dd + dd"))
+  expect [saved[0], saved[2]] == totals
+}
+
+// Opens the import's dialog if need be, and leaves the preview of this file open.
+pub fn preview_import(tab: BrowserTab, contents: [u8]) {
+  if tab.count(css("dialog")) == 0 { tab.click("Import a spreadsheet") }
+  tab.add_file("chosen.csv", "text/csv", contents)
+  tab.type("Choose a CSV file", "chosen.csv")
+}
+
+pub fn restore_fiction(tab: BrowserTab) {
+  tab.visit("/method")
+  tab.click("Restore the fictional parliament")
+  tab.click("Replace")
+}
+
+pub fn add_bill(tab: BrowserTab, title: Str) {
+  tab.click("Add a bill")
+  tab.type("Title", title)
+  tab.click("Save")
+}
+
 // Goes to Method, presses this button, and returns the file's text.
 pub fn download(tab: BrowserTab, button: Str) -> Text {
   tab.click("Method")
@@ -61,6 +89,10 @@ pub fn download(tab: BrowserTab, button: Str) -> Text {
 
 // Returns the texts of these parts of the open dialog.
 pub fn shown(tab: BrowserTab, selector: Str) -> List<Text> { tab.texts(css("dialog {selector}")) }
+
+pub fn says_unsaved(tab: BrowserTab) -> Bool {
+  tab.texts(css("main > .alert")).any(it => it.contains("aren't saved"))
+}
 
 // Goes to a member's page, and returns their attendance and their simple table's, as in "1 of 2".
 pub fn attendance_of(tab: BrowserTab, member: Int) -> List<Text> {

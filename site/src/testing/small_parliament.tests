@@ -16,6 +16,9 @@ import ../rules/register { Register }
 import ./builders { days, jan, member_of, register_of, vote_on }
 import ./page { open_with }
 
+// The button on Dan's page that corrects his move.
+pub const defection = "Correct Blue: From Jan 12, 2025"
+
 pub fn small_parliament() -> Register {
   var members = [
     Member { ..member_of(0, 1), name: "Ann" },

@@ -54,3 +54,10 @@ pub fn split_register(more_files: [Text] = []) -> Register {
 pub fn open_split(more_files: [Text] = []) -> BrowserTab {
   open_with(split_register(more_files), "/members")
 }
+
+// Presses one ballot's button, as in "Eva Oak: No", and leaves the form open.
+pub fn edit_q2(tab: BrowserTab, ballot: Str) {
+  tab.visit("/votes/2")
+  tab.click("Edit vote")
+  tab.click(ballot)
+}

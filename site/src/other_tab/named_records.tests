@@ -1,18 +1,13 @@
-// What's entered in a form is saved for the member, bill or party that it was entered for, or the
-// save is refused, whatever another tab does meanwhile.
+// Another tab changes a member, a bill or a party that a form names. What's entered is saved for
+// the one that it was entered for, or the save is refused.
 import json
 import test_tabs { BrowserTab, css, open_tab }
 import ../sample/sample { vellmark }
-import ../testing/page { add_leave, download, preview_merge, stored }
-import ../testing/split_register { ben, eva, open_split }
+import ../testing/page { add_leave, download, preview_merge, restore_fiction, shown, stored }
+import ../testing/small_parliament { open_small }
+import ../testing/split_register { ben, benjamin, edit_q2, eva, open_split }
 
 with test_tabs
-
-fn edit_q2(tab: BrowserTab, ballot: Str) {
-  tab.visit("/votes/2")
-  tab.click("Edit vote")
-  tab.click(ballot)
-}
 
 fn record_q5(tab: BrowserTab, ballots: [Text]) {
   tab.visit("/votes")
@@ -32,12 +27,6 @@ fn replace_eva(tab: BrowserTab, name: Str, constituency: Str) {
   tab.type("First day in office", "2024-01-01")
   tab.type("Party", "Red")
   tab.click("Save")
-}
-
-fn restore_fiction(tab: BrowserTab) {
-  tab.visit("/method")
-  tab.click("Restore the fictional parliament")
-  tab.click("Replace")
 }
 
 // Tries to save, which has to change nothing and leave the form open. Returns the reason.
@@ -92,14 +81,6 @@ test "a new vote isn't saved in a register that's opened meanwhile" {
   expect download(second, "Download the register") == json.encode(vellmark)
 }
 
-test "a ballot is still saved if another tab corrects someone else's" {
-  (first, second) = (open_split(), open_tab("/"))
-  edit_q2(first, "Eva Oak: No")
-  edit_q2(second, "Cy Ash: No")
-  for tab in [second, first] { tab.click("Save") }
-  expect first.texts(css(".score")) == ["1–3 Lost"]
-}
-
 test "a ballot doesn't go to a namesake who takes a removed member's place" {
   (first, second) = (open_split(), open_tab("/"))
   edit_q2(first, "Eva Oak: No")
@@ -143,4 +124,26 @@ test "a party that another tab adds while a form is open can be chosen in it" {
   first.type("Party", "Green")
   first.click("Save")
   expect first.texts(css("main hgroup")) == ["Hal Green"]
+}
+
+test "a correction on the front page is refused once another tab removes its member" {
+  tab = open_small("/")
+  tab.click("Correct Dan's move on Jan 12, 2025")
+  tab.type("First day", "2025-01-10")
+  other = open_tab("/members/3")
+  other.click("Edit member")
+  other.click("Remove member")
+  expect tab.texts(css("dialog .alert")) == ["That member is no longer in the register."]
+  expect tab.is_disabled("Save")
+}
+
+test "a duplicate whom another tab renames or removes has to be chosen again" {
+  (first, second) = (open_split(), open_tab("/members/{benjamin}"))
+  preview_merge(first, ben, "Benjamin Roy of South")
+  second.click("Edit member")
+  second.type("Name", "Bea Roy")
+  second.click(each("Save", "Remove member"))
+  expect shown(first, ".alert")
+    == ["That member has been changed or removed in another tab. Choose again."]
+  expect first.is_disabled("Save")
 }

@@ -1,4 +1,4 @@
-// Tries every form that refers to a member, a bill or a party beside every kind of change to them.
+// Tries every form that names a member, a bill or a party beside every kind of change to them.
 // Registers are compared by name, as a person would, since a number can pass to another record.
 import json
 import test_tabs { BrowserTab, css }

@@ -1,7 +1,9 @@
-// A form that's left open mustn't save its old values over what another tab has saved since.
+// Another tab changes the record that a form edits. The form mustn't save its old values over that.
+import json
 import test_tabs { BrowserTab, css, open_tab }
-import ../testing/page { stored }
-import ../testing/small_parliament { open_small }
+import ../testing/page { attendance_of, preview_merge, restore_fiction, save_merge, store, stored }
+import ../testing/small_parliament { defection, open_small, small_parliament }
+import ../testing/split_register { ben, benjamin, edit_q2, open_split }
 
 with test_tabs
 
@@ -23,9 +25,8 @@ test "a member's form doesn't rename whoever has their id in a register that's o
   first = open_small("/members/3")
   first.click("Edit member")
   first.type("Constituency", "Docks")
-  second = open_tab("/method")
-  second.click("Restore the fictional parliament")
-  second.click("Replace")
+  second = open_tab("/")
+  restore_fiction(second)
   first.click("Save")
   second.visit("/members/3")
   expect second.texts(css("main hgroup")) == ["Hanne Brandt Harbor Labor · Saltmarket"]
@@ -74,11 +75,61 @@ test "what's typed in the settings isn't dropped because another tab saves them"
   expect second.value("Name of the parliament") == "Mine"
 }
 
-test "the settings follow this tab's own Undo, even if something has been typed in them" {
-  tab = open_small("/method")
-  tab.type("Votes needed to be ranked", "4")
-  tab.click("Save settings")
-  tab.type("Name of the parliament", "Mine")
-  tab.click("Undo")
-  expect tab.value("Votes needed to be ranked") == "3" and tab.count(css("form .alert")) == 0
+test "two tabs keep each other's corrections, and neither corrects a date that has gone" {
+  first = open_small("/members/3")
+  second = open_tab("/members/3")
+  first.click("Add a leave")
+  first.type("First day", "2025-01-30")
+  second.click(defection)
+  second.type("First day", "2025-01-16")
+  second.click("Save")
+  first.click("Save")
+  expect second.count(css(".dates li")) == 4 and second.is_disabled("Undo")
+
+  for tab in [first, second] {
+    tab.click("Correct Blue: From Jan 16, 2025")
+    tab.type("First day", "2025-01-2{tab.number}")
+  }
+
+  first.click("Save")
+  expect second.has_text(css("dialog .alert"), "changed in another tab")
+    and second.is_disabled("Save")
+}
+
+test "two tabs can correct different ballots in one vote" {
+  first = open_small("/votes/105")
+  second = open_tab("/votes/105")
+  for tab in [first, second] { tab.click("Edit vote") }
+  first.click("Ann: No")
+  second.click("Gus: No")
+  for tab in [first, second] { tab.click("Save") }
+  expect first.texts(css(".score")) == ["2–4 Lost"]
+}
+
+test "a ballot is still saved if another tab corrects someone else's" {
+  (first, second) = (open_split(), open_tab("/"))
+  edit_q2(first, "Eva Oak: No")
+  edit_q2(second, "Cy Ash: No")
+  for tab in [second, first] { tab.click("Save") }
+  expect first.texts(css(".score")) == ["1–3 Lost"]
+}
+
+test "a ballot that this tab hasn't heard of isn't put back as it was" {
+  tab = open_small("/votes/105")
+  tab.click("Edit vote")
+  tab.click("Ann: No")
+  var theirs = small_parliament()
+  theirs.set_ballot(105, 6, :no)
+  store(tab, json.encode(theirs), is_heard: false)
+  tab.click("Save")
+  expect tab.texts(css(".score")) == ["2–4 Lost"]
+}
+
+test "two tabs that merge the same pair each way don't lose both members" {
+  (first, second) = (open_split(), open_tab("/"))
+  preview_merge(first, ben, "Benjamin Roy of South")
+  preview_merge(second, benjamin, "Ben Roy of South")
+  save_merge(first)
+  expect second.count(css("dialog")) == 0 and second.is_visible("There's no such member")
+  expect attendance_of(second, ben)[0] == "4 of 4"
 }
