@@ -1,6 +1,8 @@
 // Back closes a form, so it has to ask first if anything has been entered. A test's tab says no,
 // unless it's told to allow dialogs.
 import test_tabs { BrowserTab, css }
+import ../testing/imports { five_members }
+import ../testing/page { preview_import }
 import ../testing/small_parliament { open_small }
 
 with test_tabs
@@ -51,6 +53,32 @@ test "a form that has been filled in is left only if the person agrees" {
 
 test "a form that hasn't been touched is left without a question" {
   tab = open_form(each(Form.all))
+  tab.back()
+  expect tab.count(css("dialog")) == 0
+}
+
+test "a date or a duplicate that's been taken back isn't asked about, but other typing is" {
+  form = each(Form.leave, Form.merge, Form.member)
+  tab = open_form(form)
+  fill_in(tab, form)
+  match form {
+    :leave => tab.type("Reason", "")
+    :merge => {
+      tab.click("Choose another")
+      tab.type("Duplicate", "Ann")
+    }
+    else => tab.type("Constituency", "")
+  }
+
+  tab.back()
+  expect tab.count(css("dialog")) == Int(form == :member)
+}
+
+test "an import is left without a question, since its file can be chosen again" {
+  tab = open_small("/method")
+  tab.click("Members")
+  preview_import(tab, five_members)
+  expect tab.is_enabled("Save")
   tab.back()
   expect tab.count(css("dialog")) == 0
 }

@@ -3,19 +3,13 @@
 import json
 import test_tabs { BrowserTab, css, open_tab }
 import ../sample/sample { vellmark }
-import ../testing/page { add_leave, download, preview_merge, restore_fiction, shown, stored }
+import ../testing/page {
+  add_leave, download, preview_merge, restore_fiction, shown, stored, stored_register,
+}
 import ../testing/small_parliament { open_small }
-import ../testing/split_register { ben, benjamin, edit_q2, eva, open_split }
+import ../testing/split_register { ben, benjamin, cy, edit_q2, eva, open_split, record_q5 }
 
 with test_tabs
-
-fn record_q5(tab: BrowserTab, ballots: [Text]) {
-  tab.visit("/votes")
-  tab.click("Record a vote on Roads")
-  tab.type("Question", "Q5")
-  tab.type("Date", "2024-09-02")
-  for label in ballots { tab.click(label) }
-}
 
 fn replace_eva(tab: BrowserTab, name: Str, constituency: Str) {
   tab.visit("/members/{eva}")
@@ -146,4 +140,44 @@ test "a duplicate whom another tab renames or removes has to be chosen again" {
   expect shown(first, ".alert")
     == ["That member has been changed or removed in another tab. Choose again."]
   expect first.is_disabled("Save")
+}
+
+fn rename(tab: BrowserTab, member: Int, name: Str) {
+  tab.visit("/members/{member}")
+  tab.click("Edit member")
+  tab.type("Name", name)
+  tab.click("Save")
+}
+
+test "a leave has to be entered afresh once another tab renames its member" {
+  (first, second) = (open_split(), open_tab("/"))
+  first.click("Cy Ash")
+  first.click("Add a leave")
+  first.type("First day", "2025-01-01")
+  expect first.count(css("dialog .timeline")) == 1
+  rename(second, cy, "Cyrus Ash")
+  expect first.is_disabled("Save") and first.count(css("dialog .timeline")) == 0
+  expect refusal(first)
+    == "Cy Ash has been removed or changed in another tab. Close this and open it again."
+  first.click("Cancel")
+  add_leave(first, cy, "2025-01-01", "")
+  expect second.texts(css("h1")) == ["Cyrus Ash"]
+  expect second.texts(css(".dates li > div"))[2..] == ["Leave From Jan 1, 2025"]
+}
+
+test "a merge is refused once another tab renames the member who stays" {
+  (first, second) = (open_split(), open_tab("/"))
+  preview_merge(first, ben, "Benjamin Roy of South")
+  rename(second, ben, "Benedict Roy")
+  expect first.is_disabled("Save")
+  expect refusal(first)
+    == "Ben Roy has been removed or changed in another tab. Close this and open it again."
+}
+
+test "a stray ballot doesn't stop its vote from being removed" {
+  (first, second) = (open_split(), open_tab("/"))
+  edit_q2(first, "Eva Oak: No")
+  rename(second, eva, "Eve Oak")
+  first.click("Remove vote")
+  expect second.texts(css("h1")) == ["Eve Oak"] and not stored_register(second).votes.has(2)
 }

@@ -1,9 +1,12 @@
 // Another tab changes the record that a form edits. The form mustn't save its old values over that.
 import json
 import test_tabs { BrowserTab, css, open_tab }
-import ../testing/page { attendance_of, preview_merge, restore_fiction, save_merge, store, stored }
+import ../rules/register { Bill }
+import ../testing/page {
+  add_bill, attendance_of, preview_merge, restore_fiction, save_merge, store, stored,
+}
 import ../testing/small_parliament { defection, open_small, small_parliament }
-import ../testing/split_register { ben, benjamin, edit_q2, open_split }
+import ../testing/split_register { ben, benjamin, edit_q2, open_split, record_q5, split_register }
 
 with test_tabs
 
@@ -132,4 +135,35 @@ test "two tabs that merge the same pair each way don't lose both members" {
   save_merge(first)
   expect second.count(css("dialog")) == 0 and second.is_visible("There's no such member")
   expect attendance_of(second, ben)[0] == "4 of 4"
+}
+
+test "a new vote opens on its own page, though another tab has added one meanwhile" {
+  tab = open_split()
+  record_q5(tab, ["Cy Ash: Aye"])
+  if each(true, false) {
+    other = open_tab("/votes")
+    other.click("Record a vote on Roads")
+    other.type("Question", "Q6")
+    other.type("Date", "2024-09-03")
+    other.click("Di Elm: No")
+    other.click("Save")
+  } else {
+    q6 = "Date,Bill,Question,Member,Ballot\n2024-09-03,Roads,Q6,Di Elm,no"
+    store(tab, json.encode(split_register([q6])), is_heard: false)
+  }
+
+  tab.click("Save")
+  expect tab.texts(css("h1, .score")) == ["Q5", "1–0 Carried"]
+  tab.click("Later")
+  expect tab.texts(css("h1, .score")) == ["Q6", "0–1 Lost"]
+}
+
+test "a new bill doesn't take the place of one that this tab hasn't heard of" {
+  tab = open_small("/votes")
+  var theirs = small_parliament()
+  theirs.put_bill(Bill { id: 51, title: "Docks Bill" })
+  store(tab, json.encode(theirs), is_heard: false)
+  add_bill(tab, "Canals Bill")
+  expect stored(tab) == json.encode(theirs)
+  expect tab.is_visible("This has been changed in another tab. Close it and open it again.")
 }

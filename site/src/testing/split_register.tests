@@ -16,7 +16,7 @@ pub const split_members = """
   Eva Oak,Hill,Blue,2024-01-01,
   """
 
-const split_roll_call = """
+pub const split_roll_call = """
   Date,Bill,Question,Member,Ballot
   2024-02-01,Roads,Q1,Ann Lee,aye
   2024-02-01,Roads,Q1,Ben Roy,no
@@ -60,4 +60,13 @@ pub fn edit_q2(tab: BrowserTab, ballot: Str) {
   tab.visit("/votes/2")
   tab.click("Edit vote")
   tab.click(ballot)
+}
+
+// Fills in a new vote on Sep 2, 2024, and leaves the form open.
+pub fn record_q5(tab: BrowserTab, ballots: [Text]) {
+  tab.visit("/votes")
+  tab.click("Record a vote on Roads")
+  tab.type("Question", "Q5")
+  tab.type("Date", "2024-09-02")
+  for label in ballots { tab.click(label) }
 }
