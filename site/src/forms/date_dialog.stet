@@ -70,7 +70,11 @@ pub view DateDialog(initial: DateDraft, on.close) {
       <div class="body">
         <DateFields draft={edit @draft}/>
         if @doubt is none {
-          <Record analysis={@preview else state.analysis} initial={initial} draft={edit @draft}/>
+          <TimelinePreview
+            analysis={@preview else state.analysis}
+            initial={initial}
+            draft={edit @draft}
+          />
         }
         <div>
           if @proposal is :refused(message) {
@@ -122,8 +126,7 @@ view DateFields(edit draft: DateDraft) {
   </fieldset>
 }
 
-// The member's timeline as it would be.
-view Record(analysis: Analysis, initial: DateDraft, edit draft: DateDraft) {
+view TimelinePreview(analysis: Analysis, initial: DateDraft, edit draft: DateDraft) {
   standing = analysis.standing(initial.member) else return
 
   if analysis.votes.is_empty() { return }

@@ -1,7 +1,7 @@
 // A term, a leave or a membership while it's being filled in.
 import time { Date }
 import ../rules/change { Change, Refused, changed }
-import ../rules/meant { Subject, party_in }
+import ../rules/meant { Subject, party_subject }
 import ../rules/member { Leave }
 import ../rules/party_history { Membership }
 import ../rules/period { Period }
@@ -61,7 +61,7 @@ pub fn draft_of(member: Int, entry: Entry) -> DateDraft {
 // The member comes first, and then the parties of the old membership and the new.
 pub fn DateDraft.subjects(self) -> List<Subject> {
   chosen = if @kind == :membership { @party.map(id => Subject.party(id)) } else { none }
-  [Subject.member(@member)] + [party_in(@original), chosen].filter_map(it => it)
+  [Subject.member(@member)] + [party_subject(@original), chosen].filter_map(it => it)
 }
 
 fn DateDraft.entry(self, first: Date) -> Entry {

@@ -94,8 +94,8 @@ fn change_text(register: Register, it: BallotChange) -> Text {
   "{name_of(register, it.member)}: {it.before?.name else "absent"} → {it.after?.name else "absent"}"
 }
 
-pub data VoteRow { place: Int, vote: Text, before: Text, after: Text, absent: Int }
-pub VoteRow is fields.Fields
+pub data VoteChangeRow { place: Int, vote: Text, before: Text, after: Text, absent: Int }
+pub VoteChangeRow is fields.Fields
 
 view Votes(register: Register, changes: [VoteChange]) {
   live columns = [
@@ -108,7 +108,7 @@ view Votes(register: Register, changes: [VoteChange]) {
   live rows = List.filled_by(changes.size, place => {
     change = changes[place]
     vote = register.votes[change.id]
-    VoteRow {
+    VoteChangeRow {
       place,
       vote: "{vote_title(register, vote)}, {locale.date(vote.day)}",
       before: change.before.map(result_text) else "Not on record",

@@ -68,7 +68,7 @@ view DoubledVotes(merger: Merger, votes: [Int]) {
   label = "Votes that would lose a ballot"
 
   <h3>{label}</h3>
-  <VoteTable label={label} left="Before" right="After" rows={@rows}/>
+  <ComparisonTable label={label} left="Before" right="After" rows={@rows}/>
 }
 
 pub view ClashReport(clashes: Clashes, kept: Int, duplicate: Int) {
@@ -85,7 +85,7 @@ pub view ClashReport(clashes: Clashes, kept: Int, duplicate: Int) {
       "They have different ballots in {clashes.votes.size.with_noun("vote", "votes")}. If they're "
       "one person, correct the ballots first."
     </p>
-    <VoteTable
+    <ComparisonTable
       label="Votes with different ballots"
       left="This member"
       right="The duplicate"
@@ -113,11 +113,11 @@ fn allegiance(member: Int, day: Date) -> Text {
   "in {party_name(state.register, party)}"
 }
 
-pub data VoteRow { id: Int, vote: Text, left: Text, right: Text }
-pub VoteRow is fields.Fields
+pub data ComparisonRow { id: Int, vote: Text, left: Text, right: Text }
+pub ComparisonRow is fields.Fields
 
-fn row_of(vote: Vote, left: Str, right: Str) -> VoteRow {
-  VoteRow {
+fn row_of(vote: Vote, left: Str, right: Str) -> ComparisonRow {
+  ComparisonRow {
     id: vote.id,
     vote: "{vote_title(state.register, vote)}, {locale.date(vote.day)}",
     left,
@@ -125,7 +125,7 @@ fn row_of(vote: Vote, left: Str, right: Str) -> VoteRow {
   }
 }
 
-view VoteTable(label: Str, left: Str, right: Str, rows: [VoteRow]) {
+view ComparisonTable(label: Str, left: Str, right: Str, rows: [ComparisonRow]) {
   live columns = [column("vote", "Vote"), column("left", left), column("right", right)]
   live table = data_table.table(rows, row => "{row.id}", @columns)
 

@@ -3,23 +3,23 @@ import ../rules/import_result { keeps_records }
 import ../rules/register { Bill, Register, unused_id }
 import ../rules/vote { Vote }
 import ../words { full_name }
-import ./entry { Entry, Motion, VoteKey, directory_of, entry_in, gives, key_of_vote }
+import ./answer { Answer, Motion, VoteKey, directory_of, answer_in, gives, key_of_vote }
 import ./note { Note, party_in, was_in }
 import ./problem { Problems }
 import ./sheet { Row, Sheet }
 import ./word { Word, key_of }
 
-// Whether no two entries give one member different ballots in one vote.
-spec fn agree(entries: [Entry]) -> Bool {
-  every a in entries {
-    every b in entries {
+// Whether no two answers give one member different ballots in one vote.
+spec fn agree(answers: [Answer]) -> Bool {
+  every a in answers {
+    every b in answers {
       a.member != b.member or a.motion.key() != b.motion.key() or a.ballot == b.ballot
     }
   }
 }
 
 // `own` has the rows that name one member.
-fn find_conflicts(register: Register, id: Int, own: [Entry], edit problems: Problems) {
+fn find_conflicts(register: Register, id: Int, own: [Answer], edit problems: Problems) {
   claim if problems.is_empty() { old problems.is_empty() and agree(own) }
 
   member = register.members[id]
@@ -49,7 +49,7 @@ fn find_conflicts(register: Register, id: Int, own: [Entry], edit problems: Prob
   }
 }
 
-fn note_party(register: Register, id: Int, own: [Entry], edit notes: List<Note>) {
+fn note_party(register: Register, id: Int, own: [Answer], edit notes: List<Note>) {
   others = own.filter(
     it => it.party is not none
       and not was_in(register, register.members[id], party_in(it.party), it.motion.day)
@@ -60,13 +60,13 @@ fn note_party(register: Register, id: Int, own: [Entry], edit notes: List<Note>)
 
 fn check_each_member(
   register: Register,
-  entries: [Entry],
+  answers: [Answer],
   edit problems: Problems,
   edit notes: List<Note>,
 ) {
-  claim if problems.is_empty() { old problems.is_empty() and agree(entries) }
+  claim if problems.is_empty() { old problems.is_empty() and agree(answers) }
 
-  by_member = entries.group_by(it => it.member)
+  by_member = answers.group_by(it => it.member)
   for id, own in by_member {
     invariant if problems.is_empty() {
       old problems.is_empty()
@@ -77,7 +77,7 @@ fn check_each_member(
     note_party(register, id, own, edit notes)
   }
 
-  prove every it in entries { by_member[it.member].has(it) }
+  prove every it in answers { by_member[it.member].has(it) }
 }
 
 // Whether `now` is `was` with, at most, more bills and more votes that have no ballots.
@@ -125,18 +125,18 @@ fn vote_on(edit register: Register, motion: Motion) -> Int {
   vote.id
 }
 
-// Returns the id of each entry's vote, after adding those that are new.
-fn add_votes(edit register: Register, entries: [Entry]) -> Map<VoteKey, Int> {
+// Returns the id of each answer's vote, after adding those that are new.
+fn add_votes(edit register: Register, answers: [Answer]) -> Map<VoteKey, Int> {
   claim only_adds_motions(old register, register)
-  claim every it in entries { result.has(it.motion.key()) }
+  claim every it in answers { result.has(it.motion.key()) }
   claim every key, id in result {
     register.votes.get(id) is some(vote) and key.fits(register.bills, vote)
   }
 
   var ids = Map<VoteKey, Int>()
-  for at, it in entries {
+  for at, it in answers {
     invariant only_adds_motions(old register, register)
-    invariant every done in entries[..at] { ids.has(done.motion.key()) }
+    invariant every done in answers[..at] { ids.has(done.motion.key()) }
     invariant every key, id in ids {
       register.votes.get(id) is some(vote) and key.fits(register.bills, vote)
     }
@@ -147,53 +147,53 @@ fn add_votes(edit register: Register, entries: [Entry]) -> Map<VoteKey, Int> {
   ids
 }
 
-fn set_ballots(edit register: Register, entries: [Entry], ids: Map<VoteKey, Int>) {
-  proved require every it in entries { ids.has(it.motion.key()) }
-  proved require every a in entries {
-    every b in entries {
+fn set_ballots(edit register: Register, answers: [Answer], ids: Map<VoteKey, Int>) {
+  proved require every it in answers { ids.has(it.motion.key()) }
+  proved require every a in answers {
+    every b in answers {
       a.member != b.member or ids[a.motion.key()] != ids[b.motion.key()] or a.ballot == b.ballot
     }
   }
 
   claim register.differs_only_in_ballots(old register)
-  claim every it in entries {
+  claim every it in answers {
     register.ballot(ids[it.motion.key()], it.member) == it.ballot
   }
 
   claim every vote: Int {
     every member: Int {
       register.ballot(vote, member) == (old register).ballot(vote, member)
-        or any it in entries { ids[it.motion.key()] == vote and it.member == member }
+        or any it in answers { ids[it.motion.key()] == vote and it.member == member }
     }
   }
 
-  for it in entries {
+  for it in answers {
     register.set_ballot(ids[it.motion.key()], it.member, it.ballot)
   }
 }
 
-fn with_entries(register: Register, entries: [Entry]) -> Register {
-  proved require agree(entries)
+fn with_answers(register: Register, answers: [Answer]) -> Register {
+  proved require agree(answers)
   claim keeps_records(register, result)
   claim identical(result.members, register.members) and identical(result.parties, register.parties)
-  claim every it in entries {
+  claim every it in answers {
     any _, vote in result.votes { it.is_in(result, vote) }
   }
 
   claim every id, vote in result.votes {
     every member: Int {
       vote.ballots.get(member) == register.ballot(id, member)
-        or any it in entries { it.member == member and it.is_in(result, vote) }
+        or any it in answers { it.member == member and it.is_in(result, vote) }
     }
   }
 
   var after = register
-  ids = add_votes(edit after, entries)
-  set_ballots(edit after, entries, ids)
+  ids = add_votes(edit after, answers)
+  set_ballots(edit after, answers, ids)
   after
 }
 
-fn entries_in(sheet: Sheet, register: Register, edit problems: Problems) -> List<Entry> {
+fn answers_in(sheet: Sheet, register: Register, edit problems: Problems) -> List<Answer> {
   proved require sheet.has_columns_of(:roll_call) or not problems.is_empty()
   claim every it in result {
     any row in sheet.rows { it.is_from(sheet, row, register.members) }
@@ -206,12 +206,12 @@ fn entries_in(sheet: Sheet, register: Register, edit problems: Problems) -> List
   }
 
   directory = directory_of(register)
-  var entries = List<Entry>()
+  var answers = List<Answer>()
   for row in sheet.rows {
-    entries.push(entry_in(sheet, row, directory, edit problems) else continue)
+    answers.push(answer_in(sheet, row, directory, edit problems) else continue)
   }
 
-  entries
+  answers
 }
 
 // Returns the register with the roll call's ballots, or as it was if there are problems.
@@ -227,9 +227,9 @@ pub fn import_roll_call(
   claim changes_only_given(sheet, register, result)
   claim if problems.is_empty() { old problems.is_empty() and has_every_row(sheet, result) }
 
-  entries = entries_in(sheet, register, edit problems)
-  check_each_member(register, entries, edit problems, edit notes)
-  if problems.is_empty() { with_entries(register, entries) } else { register }
+  answers = answers_in(sheet, register, edit problems)
+  check_each_member(register, answers, edit problems, edit notes)
+  if problems.is_empty() { with_answers(register, answers) } else { register }
 }
 
 // Whether what the register has for this member in this vote, a ballot or none, is the row's.

@@ -31,7 +31,7 @@ spec fn Voter.is_true_of(self, members: [Member], vote: Vote) -> Bool {
 }
 
 // Whether there's a voter for each member, in their order.
-spec fn is_roll(voters: [Voter], members: [Member], vote: Vote) -> Bool {
+spec fn are_voters_of(voters: [Voter], members: [Member], vote: Vote) -> Bool {
   voters.size == members.size and every at, member in members {
     voters[at].id == member.id
       and voters[at].name == member.name
@@ -39,8 +39,8 @@ spec fn is_roll(voters: [Voter], members: [Member], vote: Vote) -> Bool {
   }
 }
 
-fn roll_of(vote: Vote, members: [Member]) -> List<Voter> {
-  claim is_roll(result, members, vote)
+fn voters_of(vote: Vote, members: [Member]) -> List<Voter> {
+  claim are_voters_of(result, members, vote)
 
   marks = vote.marks(members)
   List.filled_by(members.size, at => Voter {
@@ -52,7 +52,7 @@ fn roll_of(vote: Vote, members: [Member]) -> List<Voter> {
 
 // Counting those who are seated gives the counts that the register does.
 proof fn seated_counts(everyone: [Voter], members: [Member], vote: Vote) {
-  require is_roll(everyone, members, vote)
+  require are_voters_of(everyone, members, vote)
 
   spec seated = everyone.filter(it => it.mark.seat.duty != :out_of_office)
   claim every party: Int? {
@@ -146,7 +146,7 @@ pub fn division_of(vote: Vote, register: Register) -> Division {
   }
 
   members = register.members_by_name()
-  everyone = roll_of(vote, members)
+  everyone = voters_of(vote, members)
   seated = everyone.filter(it => it.mark.seat.duty != :out_of_office)
   parties = sides_in(register)
   proof order_is_ignored(members, all, vote)

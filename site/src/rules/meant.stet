@@ -96,7 +96,7 @@ pub fn Meant.following(self, subjects: [Subject], register: Register) -> Meant {
   Meant { sightings }
 }
 
-pub fn party_in(entry: Entry?) -> Subject? {
+pub fn party_subject(entry: Entry?) -> Subject? {
   if entry is some(:membership(it)) and it.party is some(id) { :party(id) } else { none }
 }
 
@@ -104,8 +104,8 @@ pub fn party_in(entry: Entry?) -> Subject? {
 // a bill's own form has its whole record for a heading.
 pub fn subjects_of(change: Change, register: Register) -> List<Subject> {
   claim match change {
-    :revise(id, revision) =>
-      result.has(:member(id)) and (if party_in(revision.after) is some(party) { result.has(party) })
+    :revise(id, revision) => result.has(:member(id))
+      and (if party_subject(revision.after) is some(party) { result.has(party) })
     :put_member(member) => every it in member.parties.memberships {
       if it.party is some(id) { result.has(:party(id)) }
     }
@@ -118,8 +118,9 @@ pub fn subjects_of(change: Change, register: Register) -> List<Subject> {
 
   match change {
     :revise(id, revision) =>
-      [Subject.member(id)] + [revision.before, revision.after].filter_map(party_in)
-    :put_member(member) => member.parties.memberships.filter_map(it => party_in(:membership(it)))
+      [Subject.member(id)] + [revision.before, revision.after].filter_map(party_subject)
+    :put_member(member) =>
+      member.parties.memberships.filter_map(it => party_subject(:membership(it)))
     :rename_member(id, _, _) | :remove_member(id) => [:member(id)]
     :merge(merger) => [:member(merger.kept), :member(merger.duplicate)]
     :enter_vote(draft) => bill_of(draft.id, register)

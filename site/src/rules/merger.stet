@@ -115,7 +115,7 @@ spec fn ballots_differ(register: Register, vote: Int, kept: Int, duplicate: Int)
 }
 
 // Returns the votes in which both members have a ballot, in order of date.
-fn shared_votes(register: Register, kept: Int, duplicate: Int) -> List<Int> {
+fn votes_of_both(register: Register, kept: Int, duplicate: Int) -> List<Int> {
   claim every id: Int {
     result.has(id)
       == (register.ballot(id, kept) is not none and register.ballot(id, duplicate) is not none)
@@ -131,7 +131,7 @@ fn clashing_votes(register: Register, kept: Int, duplicate: Int) -> List<Int> {
     result.has(id) == ballots_differ(register, id, kept, duplicate)
   }
 
-  shared_votes(register, kept, duplicate)
+  votes_of_both(register, kept, duplicate)
     .filter(id => register.votes[id].ballots[kept] != register.votes[id].ballots[duplicate])
 }
 
@@ -236,4 +236,4 @@ pub fn merger_of(register: Register, kept: Int, duplicate: Int) -> Merger {
 }
 
 // Returns the votes in which both records have a ballot, which is kept only once.
-pub fn Merger.doubled_votes(self) -> List<Int> { shared_votes(@before, @kept, @duplicate) }
+pub fn Merger.doubled_votes(self) -> List<Int> { votes_of_both(@before, @kept, @duplicate) }

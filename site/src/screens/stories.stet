@@ -21,14 +21,14 @@ pub view Stories() {
         <h2>"Lowest attendance"</h2>
         <p>"These members were in office and not on leave, but didn't vote."</p>
       </hgroup>
-      <Roll is_loyalty={false}/>
+      <LowestList is_loyalty={false}/>
     </section>
     <section class="rebels">
       <hgroup>
         <h2>"Most rebellious"</h2>
         <p>"These members sided least often with the party of the day."</p>
       </hgroup>
-      <Roll is_loyalty={true}/>
+      <LowestList is_loyalty={true}/>
     </section>
   </div>
 }
@@ -37,7 +37,7 @@ fn measured(standing: Standing, is_loyalty: Bool) -> Share {
   if is_loyalty { standing.loyalty } else { standing.attendance }
 }
 
-view Roll(is_loyalty: Bool) {
+view LowestList(is_loyalty: Bool) {
   (all, minimum) = (state.analysis.standings, state.analysis.minimum)
   members = lowest(all, minimum, it => measured(it, is_loyalty))
 

@@ -1,4 +1,4 @@
-// Reads one row of a roll call.
+// Reads one row of a roll call, which is one member's answer in one vote.
 import time { Date }
 import ../rules/member { Member }
 import ../rules/register { Bill, Register }
@@ -49,7 +49,7 @@ pub fn Motion.key(self) -> VoteKey {
 
 pub fn Motion.title(self) -> Text { "“{@bill.text}: {@question.text}” on {@day}" }
 
-pub data Entry {
+pub data Answer {
   row: Int,
   motion: Motion,
   naming: Naming,
@@ -81,17 +81,21 @@ pub spec fn gives(
     and given.choice == ballot
 }
 
-pub spec fn Entry.is_from(self, sheet: Sheet, row: Row, members: Map<Int, Member>) -> Bool {
+pub spec fn Answer.is_from(self, sheet: Sheet, row: Row, members: Map<Int, Member>) -> Bool {
   gives(sheet, row, members, @motion.key(), @member, @ballot)
 }
 
-pub spec fn Entry.is_in(self, register: Register, vote: Vote) -> Bool {
+pub spec fn Answer.is_in(self, register: Register, vote: Vote) -> Bool {
   @motion.key().fits(register.bills, vote) and vote.ballots.get(@member) == @ballot
 }
 
 // The register's records, by what a row would call them. Of bills and votes, it has how many there
 // are wherever that's more than one.
-pub data Directory { roll: Roll, shared_titles: Map<Text, Int>, shared_votes: Map<VoteKey, Int> }
+pub data Directory {
+  roll: Roll,
+  repeated_titles: Map<Text, Int>,
+  repeated_votes: Map<VoteKey, Int>,
+}
 
 fn repeats<K: Key + Copy>(keys: [K]) -> Map<K, Int> {
   var counts = Map<K, Int>()
@@ -104,8 +108,8 @@ pub fn directory_of(register: Register) -> Directory {
 
   Directory {
     roll: Roll(register.members),
-    shared_titles: repeats(register.bills.map((_, bill) => key_of(bill.title))),
-    shared_votes: repeats(register.votes.map((_, vote) => key_of_vote(register.bills, vote))),
+    repeated_titles: repeats(register.bills.map((_, bill) => key_of(bill.title))),
+    repeated_votes: repeats(register.votes.map((_, vote) => key_of_vote(register.bills, vote))),
   }
 }
 
@@ -129,12 +133,12 @@ fn motion_in(
 
   bill = needed_word(sheet, row, :bill, edit problems)
   question = needed_word(sheet, row, :question, edit problems)
-  if bill is some(title) and directory.shared_titles.get(title.key) is some(count) {
+  if bill is some(title) and directory.repeated_titles.get(title.key) is some(count) {
     problems.add([row.number], "{title.text} fits {count} bills in the register.")
   }
 
   motion = Motion { day: try day, bill: try bill, question: try question }
-  if directory.shared_votes.get(motion.key()) is some(count) {
+  if directory.repeated_votes.get(motion.key()) is some(count) {
     problems.add([row.number], "{motion.title()} fits {count} votes in the register.")
   }
 
@@ -182,7 +186,7 @@ fn ballot_in(sheet: Sheet, row: Row, edit problems: Problems) -> Ballot? {
 }
 
 // It reads every cell before it gives up, so that all of the row's problems are found.
-pub fn entry_in(sheet: Sheet, row: Row, directory: Directory, edit problems: Problems) -> Entry? {
+pub fn answer_in(sheet: Sheet, row: Row, directory: Directory, edit problems: Problems) -> Answer? {
   claim if result is some(it) { it.is_from(sheet, row, directory.roll.members) }
 
   // No row is passed over in silence.
@@ -197,5 +201,5 @@ pub fn entry_in(sheet: Sheet, row: Row, directory: Directory, edit problems: Pro
   naming = Naming { name, constituency: optional_word(sheet, row, :constituency) }
   member = try voter_in(naming, row, day, directory.roll, edit problems)
   party = optional_word(sheet, row, :party)
-  Entry { row: row.number, motion: try motion, naming, member, ballot: (try ballot).choice, party }
+  Answer { row: row.number, motion: try motion, naming, member, ballot: (try ballot).choice, party }
 }
