@@ -1,5 +1,6 @@
 // How figures and records are put into words.
 import locale
+import ./rules/member { Member }
 import ./rules/period { Period }
 import ./rules/register { Register }
 import ./rules/share { Share }
@@ -31,6 +32,8 @@ pub fn full_name(name: Str, constituency: Str) -> Text {
   if constituency.is_blank() { name } else { "{name} of {constituency}" }
 }
 
+pub fn member_name(member: Member) -> Text { full_name(member.name, member.constituency) }
+
 pub fn party_name(register: Register, party: Int?) -> Text {
   if party is some(id) and register.parties.get(id) is some(found) {
     found.name
@@ -45,6 +48,10 @@ pub fn bill_title(register: Register, vote: Vote) -> Text {
 
 pub fn vote_title(register: Register, vote: Vote) -> Text {
   "{bill_title(register, vote)}: {vote.question}"
+}
+
+pub fn dated_vote_title(register: Register, vote: Vote) -> Text {
+  "{vote_title(register, vote)}, {locale.date(vote.day)}"
 }
 
 pub fn period_text(period: Period) -> Text {

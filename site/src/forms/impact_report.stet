@@ -1,5 +1,4 @@
 // Shows whose figures a correction would change, and the votes that are the reason.
-import locale
 import ../parts/labels { PartyLabel }
 import ../parts/late_membership { LateMembershipNotice }
 import ../parts/set_aside { SetAsideWarning }
@@ -8,7 +7,7 @@ import ../rules/impact { Effect, Figures, Shift, effects, shifts, unity_changes 
 import ../rules/share { Share }
 import ../rules/vote { Verdict }
 import ../state
-import ../words { explain, fraction, percent, position_with_count, rank_text, vote_title }
+import ../words { dated_vote_title, explain, fraction, percent, position_with_count, rank_text }
 
 data Difference { key label: Text, before: Text, after: Text }
 
@@ -99,7 +98,7 @@ view CountedEffect(effect: Effect) {
     <ul>
       for remark in effect.remarks key remark.vote.id {
         <li class="remark">
-          <div>"{vote_title(state.register, remark.vote)}, {locale.date(remark.vote.day)} "</div>
+          <div>"{dated_vote_title(state.register, remark.vote)} "</div>
           <Arrow
             before={explain(state.register, remark.before)}
             after={explain(state.register, remark.after)}
@@ -128,7 +127,7 @@ view ShiftRow(shift: Shift) {
   <li class="shift">
     <div>
       <PartyLabel party={shift.party}/>
-      " on {vote_title(state.register, shift.vote)}, {locale.date(shift.vote.day)} "
+      " on {dated_vote_title(state.register, shift.vote)} "
     </div>
     <Arrow before={position_with_count(shift.before)} after={position_with_count(shift.after)}/>
   </li>

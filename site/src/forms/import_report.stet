@@ -8,7 +8,7 @@ import ../importing/proposal { Preview }
 import ../importing/vote_change { BallotChange, VoteChange, vote_changes }
 import ../rules/import_result { ImportResult }
 import ../rules/register { Register }
-import ../words { full_name, party_name, result_text, vote_title }
+import ../words { dated_vote_title, member_name, party_name, result_text }
 
 fn summary(outcome: ImportResult) -> Text {
   if outcome.changes_nothing() { return "Nothing would change" }
@@ -50,10 +50,6 @@ pub view ImportReport(preview: Preview) {
   }
 }
 
-fn name_of(register: Register, member: Int) -> Text {
-  full_name(register.members[member].name, register.members[member].constituency)
-}
-
 fn note_text(register: Register, note: Note) -> Text {
   match note.finding {
     :namesake => "Is new, and has the same name as another member."
@@ -78,7 +74,7 @@ view Notes(register: Register, notes: [Note]) {
   live columns = [column("member", "Member"), column("note", "To check")]
   live rows = List.filled_by(notes.size, place => NoteRow {
     place,
-    member: name_of(register, notes[place].member),
+    member: member_name(register.members[notes[place].member]),
     note: note_text(register, notes[place]),
   })
 
@@ -91,7 +87,8 @@ view Notes(register: Register, notes: [Note]) {
 }
 
 fn change_text(register: Register, it: BallotChange) -> Text {
-  "{name_of(register, it.member)}: {it.before?.name else "absent"} → {it.after?.name else "absent"}"
+  name = member_name(register.members[it.member])
+  "{name}: {it.before?.name else "absent"} → {it.after?.name else "absent"}"
 }
 
 pub data VoteChangeRow { place: Int, vote: Text, before: Text, after: Text, absent: Int }
@@ -110,7 +107,7 @@ view Votes(register: Register, changes: [VoteChange]) {
     vote = register.votes[change.id]
     VoteChangeRow {
       place,
-      vote: "{vote_title(register, vote)}, {locale.date(vote.day)}",
+      vote: dated_vote_title(register, vote),
       before: change.before.map(result_text) else "Not on record",
       after: result_text(change.after),
       absent: change.absent,
@@ -128,7 +125,7 @@ view Votes(register: Register, changes: [VoteChange]) {
           <Lines summary="changed" lines={change.ballots.map(it => change_text(register, it))}/>
           <Lines
             summary="set aside"
-            lines={change.set_aside.map(id => "{name_of(register, id)}: set aside")}
+            lines={change.set_aside.map(id => "{member_name(register.members[id])}: set aside")}
           />
         </div>
       }

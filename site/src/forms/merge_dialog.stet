@@ -10,7 +10,7 @@ import ../rules/member { Member }
 import ../rules/merger { Clashes, Merger, merger_of }
 import ../rules/register { Register }
 import ../state
-import ../words { full_name, party_name, period_text }
+import ../words { member_name, party_name, period_text }
 import ./form_dialog { leaving_question }
 import ./meaning { meaning }
 import ./merge_report { ClashReport, MergeReport }
@@ -36,8 +36,6 @@ fn propose(register: Register, kept: Int, duplicate: Int, meant: Meant) -> Propo
   Proposal.ready(merger_of(register, kept, duplicate)) catch clashes { :refused(clashes) }
 }
 
-fn name_of(member: Member) -> Text { full_name(member.name, member.constituency) }
-
 view MergeDialog(member: Member, on.close) {
   var chosen: Chosen? = none
   live watch = meaning([some(member.id), @chosen?.id].filter_map(id => Subject.member(try id)))
@@ -52,12 +50,12 @@ view MergeDialog(member: Member, on.close) {
 
   fn choose(duplicate: Member) {
     seen = Heading.member(duplicate.name, duplicate.constituency)
-    @chosen = Chosen { id: duplicate.id, name: name_of(duplicate), seen }
+    @chosen = Chosen { id: duplicate.id, name: member_name(duplicate), seen }
   }
 
   fn save() {
     (some(duplicate), some(:ready(merger))) = (@chosen, @proposal) else return
-    done = "Merged {duplicate.name} into {name_of(member)}."
+    done = "Merged {duplicate.name} into {member_name(member)}."
     if state.save(:merge(merger), done, seen: duplicate.seen, meant: @watch.meant) { on.close() }
   }
 
@@ -65,8 +63,8 @@ view MergeDialog(member: Member, on.close) {
     <form on.submit={save()}>
       <h2>"Merge a duplicate"</h2>
       <p class="muted">
-        "{name_of(member)} stays, and takes over the duplicate's terms, leaves, party memberships "
-        "and ballots. The duplicate is removed. Nothing is saved until you say so."
+        "{member_name(member)} stays, and takes over the duplicate's terms, leaves, party "
+        "memberships and ballots. The duplicate is removed. Nothing is saved until you say so."
       </p>
       if @watch.meant.doubt(:member(member.id), state.register) is some(reason) {
         <p class="alert danger" role="alert">{advised(reason)}</p>
@@ -109,7 +107,7 @@ fn summary_of(member: Member) -> Text {
 view MemberPicker(except: Int, on.pick: Member) {
   var query = ""
   live others = state.register.members_by_name().filter(it => it.id != except)
-  live matches = @others.filter(it => text_search.contains(name_of(it), @query.trim()))
+  live matches = @others.filter(it => text_search.contains(member_name(it), @query.trim()))
 
   <combobox.Combobox
     aria-label="Duplicate"
@@ -123,7 +121,7 @@ view MemberPicker(except: Int, on.pick: Member) {
     on.pick={on.pick(value)}
   >
     view row(other) {
-      <div><span>{name_of(other)}</span>" "<small>{summary_of(other)}</small></div>
+      <div><span>{member_name(other)}</span>" "<small>{summary_of(other)}</small></div>
     }
   </combobox.Combobox>
 }

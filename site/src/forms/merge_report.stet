@@ -12,7 +12,7 @@ import ../rules/overrun { Overrun }
 import ../rules/share { Share }
 import ../rules/vote { Vote }
 import ../state
-import ../words { fraction, full_name, party_name, percent, rank_text, result_text, vote_title }
+import ../words { dated_vote_title, fraction, member_name, party_name, percent, rank_text, result_text }
 
 pub view MergeReport(merger: Merger) {
   live after = analyze(merger.after)
@@ -102,7 +102,7 @@ view OverrunAlert(overrun: Overrun) {
   reason = if leave.reason.is_blank() { "" } else { " ({leave.reason})" }
 
   <p class="alert danger" role="alert">
-    "{full_name(member.name, member.constituency)}'s leave from {locale.date(leave.period.first)}"
+    "{member_name(member)}'s leave from {locale.date(leave.period.first)}"
     "{reason} has no last day, so it would cover {locale.date(overrun.day)}, when only the other "
     "record is in office. Give it a last day first."
   </p>
@@ -117,12 +117,7 @@ pub data ComparisonRow { id: Int, vote: Text, left: Text, right: Text }
 pub ComparisonRow is fields.Fields
 
 fn row_of(vote: Vote, left: Str, right: Str) -> ComparisonRow {
-  ComparisonRow {
-    id: vote.id,
-    vote: "{vote_title(state.register, vote)}, {locale.date(vote.day)}",
-    left,
-    right,
-  }
+  ComparisonRow { id: vote.id, vote: dated_vote_title(state.register, vote), left, right }
 }
 
 view ComparisonTable(label: Str, left: Str, right: Str, rows: [ComparisonRow]) {

@@ -5,7 +5,7 @@ import ../rules/member { Member }
 import ../rules/party_history { Membership }
 import ../rules/period { Period }
 import ../rules/register { Party, Register, unused_id }
-import ../words { full_name }
+import ../words { full_name, member_name }
 import ./cells { date_in, needed_word, optional_word }
 import ./note { Note, party_in, was_in }
 import ./problem { Problems }
@@ -103,7 +103,7 @@ fn party_named(edit register: Register, name: Word) -> Int {
 }
 
 fn add_spell(edit member: Member, period: Period, party: Int?) {
-  if edit member.terms.last() is some(term) and term.last?.plus_days(1) == period.first {
+  if edit member.terms.last() is some(term) and term.day_after() == period.first {
     term = Period { first: term.first, last: period.last }
   } else {
     member.terms.push(period)
@@ -143,11 +143,9 @@ fn add_member(edit register: Register, person: Person, spellings: Map<Text, Word
 fn note_disagreements(register: Register, member: Member, spells: [Spell], edit notes: List<Note>) {
   periods = member.terms + spells.map(it => it.period)
   days: List<Date> = periods.map(it => it.first)
-    + periods.filter_map(it => it.last?.plus_days(1))
+    + periods.filter_map(Period.day_after)
     + member.parties.memberships.map(it => it.since)
-  if days.any(
-    day => spells.any(it => it.period.covers(day)) != member.terms.any(it => it.covers(day))
-  ) {
+  if days.any(day => spells.any(it => it.period.covers(day)) != member.is_in_office(day)) {
     notes.push(Note { member: member.id, finding: :other_terms })
   }
 
@@ -183,10 +181,7 @@ pub fn import_members(
   for who, person in list.people {
     fits = known.get(who) else continue
     if fits.size > 1 {
-      problems.add(
-        person.rows,
-        "{full_name(fits[0].name, fits[0].constituency)} fits {fits.size} members in the register.",
-      )
+      problems.add(person.rows, "{member_name(fits[0])} fits {fits.size} members in the register.")
     } else {
       note_disagreements(register, fits[0], person.spells, edit notes)
     }

@@ -99,7 +99,7 @@ pub fn Roll.voter(self, naming: Naming, day: Date) -> Int? {
 
   fitting = @fitting(naming)
   if only_one(fitting) is some(id) { return id }
-  in_office = fitting.filter(id => @members[id].duty_on(day) != :out_of_office)
+  in_office = fitting.filter(id => @members[id].is_in_office(day))
   prove every id, it in @members {
     in_office.has(id) == (naming.fits(@members, id) and held_office(it, day))
   }

@@ -2,7 +2,7 @@
 import ../rules/import_result { keeps_records }
 import ../rules/register { Bill, Register, unused_id }
 import ../rules/vote { Vote }
-import ../words { full_name }
+import ../words { member_name }
 import ./answer { Answer, Motion, VoteKey, directory_of, answer_in, gives, key_of_vote }
 import ./note { Note, party_in, was_in }
 import ./problem { Problems }
@@ -22,8 +22,7 @@ spec fn agree(answers: [Answer]) -> Bool {
 fn find_conflicts(register: Register, id: Int, own: [Answer], edit problems: Problems) {
   claim if problems.is_empty() { old problems.is_empty() and agree(own) }
 
-  member = register.members[id]
-  name = full_name(member.name, member.constituency)
+  name = member_name(register.members[id])
   by_vote = own.group_by(it => it.motion.key())
   for _, same in by_vote {
     invariant if problems.is_empty() {

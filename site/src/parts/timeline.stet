@@ -5,7 +5,7 @@ import ../rules/analysis { Analysis }
 import ../rules/standing { Standing }
 import ../rules/vote { Mark, Verdict, Vote }
 import ../state
-import ../words { explain, party_name, vote_title }
+import ../words { dated_vote_title, explain, party_name }
 import ./labels { party_class }
 
 fn band_label(mark: Mark) -> Text {
@@ -77,8 +77,7 @@ view Bands(analysis: Analysis, standing: Standing, has_links: Bool) {
 }
 
 view Square(vote: Vote, mark: Mark, is_link: Bool) {
-  tip =
-    "{vote_title(state.register, vote)}, {locale.date(vote.day)}. {explain(state.register, mark)}"
+  tip = "{dated_vote_title(state.register, vote)}. {explain(state.register, mark)}"
 
   if is_link {
     <a

@@ -8,8 +8,6 @@ import ./period { Period }
 // The first day on which the two records have the member in different parties.
 pub data PartyClash { day: Date }
 
-fn is_in_office(member: Member, day: Date) -> Bool { member.duty_on(day) != :out_of_office }
-
 fn has_joined(member: Member, day: Date) -> Bool {
   member.parties.memberships.any(it => it.since <= day)
 }
@@ -25,8 +23,8 @@ fn has_say(member: Member, other: Member, day: Date) -> Bool {
     held_office(member, day) or any it in member.parties.memberships { it.since == day }
   }
 
-  gives_way = not has_joined(member, day) and is_in_office(other, day) and has_joined(other, day)
-  joins_on(member, day) or (is_in_office(member, day) and not gives_way)
+  gives_way = not has_joined(member, day) and other.is_in_office(day) and has_joined(other, day)
+  joins_on(member, day) or (member.is_in_office(day) and not gives_way)
 }
 
 spec fn has_turning_days(days: [Date], member: Member) -> Bool {
@@ -58,7 +56,7 @@ proof fn record_lasts(member: Member, days: [Date], last: Date, day: Date) {
   require has_turning_days(days, member)
   require last <= day and every it in days { it <= last or day < it }
   claim member.parties.party_on(day) == member.parties.party_on(last)
-  claim is_in_office(member, day) == is_in_office(member, last)
+  claim member.is_in_office(day) == member.is_in_office(last)
   claim has_joined(member, day) == has_joined(member, last)
   claim day == last or not joins_on(member, day)
 

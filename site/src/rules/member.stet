@@ -48,10 +48,16 @@ pub spec fn could_attend(member: Member, day: Date) -> Bool {
   held_office(member, day) and (every leave in member.leaves { not leave.period.covers(day) })
 }
 
+pub fn Member.is_in_office(self, day: Date) -> Bool {
+  claim result == held_office(self, day)
+
+  @terms.any(term => term.covers(day))
+}
+
 pub fn Member.duty_on(self, day: Date) -> Duty {
   claim (result == :expected) == could_attend(self, day)
   claim (result == :out_of_office) == (every term in @terms { not term.covers(day) })
 
-  if not @terms.any(term => term.covers(day)) { return :out_of_office }
+  if not @is_in_office(day) { return :out_of_office }
   if @leaves.any(leave => leave.period.covers(day)) { :on_leave } else { :expected }
 }

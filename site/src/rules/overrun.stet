@@ -21,7 +21,7 @@ pub spec fn has_overrun(own: Member, other: Member) -> Bool {
 }
 
 fn sits_alone(member: Member, other: Member, day: Date) -> Bool {
-  member.duty_on(day) != :out_of_office and other.duty_on(day) == :out_of_office
+  member.is_in_office(day) and not other.is_in_office(day)
 }
 
 spec fn has_openings(days: [Date], member: Member, other: Member) -> Bool {

@@ -1,6 +1,5 @@
 // Each party's position on every vote, and how often it held together.
 import icons { Icon }
-import locale
 import ../forms/party_dialog { PartyDialog }
 import ../layout { Layout }
 import ../parts/figure { Opens }
@@ -10,7 +9,7 @@ import ../rules/tally { Tally }
 import ../rules/unity { has_position, is_united, party_tallies, unity }
 import ../rules/vote { Vote }
 import ../state
-import ../words { position_with_count, vote_title }
+import ../words { dated_vote_title, position_with_count }
 
 table Stance | label: Str {
   aye        | "Aye"
@@ -92,7 +91,7 @@ view PartyRow(party: Party) {
 }
 
 view Square(vote: Vote, tally: Tally) {
-  tip = "{vote_title(state.register, vote)}, {locale.date(vote.day)}. {position_with_count(tally)}"
+  tip = "{dated_vote_title(state.register, vote)}. {position_with_count(tally)}"
 
   <a
     class="square"
