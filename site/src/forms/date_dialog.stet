@@ -4,9 +4,9 @@ import router
 import widgets/dialog
 import ../parts/timeline { Timeline, TimelineKey }
 import ../rules/analysis { Analysis, analyze }
+import ../rules/date_draft { DateDraft, Proposal }
 import ../rules/meant { advised }
 import ../state
-import ./date_draft { DateDraft, Proposal }
 import ./day_slider { DaySlider }
 import ./fields { PartyField }
 import ./form_dialog { leaving_question }

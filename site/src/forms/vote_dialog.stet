@@ -6,11 +6,11 @@ import ../rules/division { Bench, Division, division_of }
 import ../rules/heading { heading_of }
 import ../rules/meant { Stray, subjects_of }
 import ../rules/tally { Choice }
+import ../rules/vote_draft { VoteDraft }
 import ../state
 import ../words { outcome, party_name, position_text, tally_text }
 import ./form_dialog { FormDialog }
 import ./meaning { meaning }
-import ../rules/vote_draft { VoteDraft }
 
 const ballots: List<Choice?> = [Choice.aye, Choice.no, Choice.abstain, none]
 

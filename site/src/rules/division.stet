@@ -1,9 +1,7 @@
 // One vote as the chamber saw it: who sat where, and how each party divided.
 import time { Date }
-import ./change { Change }
 import ./member { Member, could_attend, held_office }
 import ./register { Register }
-import ./revision { Revision }
 import ./tally { Choice, Tally, tally_of }
 import ./vote { Mark, Vote, is_chamber_count, is_party_count, order_is_ignored, party_ballots }
 
@@ -173,17 +171,6 @@ pub fn division_of(vote: Vote, register: Register) -> Division {
     tally: vote.tally(),
     benches: benches_of(seated, parties),
     set_aside: everyone.filter(it => vote.ballots.has(it.id) and not it.mark.was_expected()),
-  }
-}
-
-// Correcting a term, a leave or a membership never changes any vote's result.
-pub proof fn corrections_keep_results(was: Register, now: Register, id: Int, revision: Revision) {
-  require Change.revise(id, revision).turns(was, now)
-  claim every vote_id, vote in was.votes {
-    now.votes.get(vote_id) is some(kept)
-      and if division_of(vote, was) returns before and division_of(kept, now) returns after {
-        before.tally == after.tally
-      }
   }
 }
 

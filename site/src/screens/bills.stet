@@ -5,11 +5,11 @@ import text_search
 import ../forms/bill_dialog { BillDialog }
 import ../forms/import_dialog { ImportButton }
 import ../forms/vote_dialog { VoteDialog }
-import ../rules/vote_draft { VoteDraft }
 import ../layout { Layout }
 import ../rules/register { Bill }
 import ../rules/tally { Tally }
 import ../rules/vote { Vote }
+import ../rules/vote_draft { VoteDraft }
 import ../state
 import ../words { outcome }
 

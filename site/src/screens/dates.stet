@@ -1,8 +1,8 @@
 // The dates that decide what a member is measured on.
 import icons { Icon }
 import ../forms/date_dialog { DateDialog }
-import ../forms/date_draft { DateDraft, Kind, draft_of }
 import ../parts/entry_label { EntryLabel, days_of, entries_of, title_of }
+import ../rules/date_draft { DateDraft, Kind, draft_of }
 import ../rules/member { Member }
 
 pub view Dates(member: Member) {

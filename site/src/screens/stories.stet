@@ -3,9 +3,9 @@ import icons { Icon }
 import locale
 import ../evidence { Figure }
 import ../forms/date_dialog { DateDialog }
-import ../forms/date_draft { DateDraft, draft_of }
 import ../parts/figure { Opens }
 import ../parts/labels { Gauge, MemberLink, PartyLabel, party_class }
+import ../rules/date_draft { DateDraft, draft_of }
 import ../rules/highlights { has_lapses, latest_crossings, list_size, lowest, most_wronged }
 import ../rules/share { Share }
 import ../rules/standing { Standing }

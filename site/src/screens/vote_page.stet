@@ -4,12 +4,12 @@ import icons { Icon }
 import locale
 import extra/data_table { DataTable, column }
 import ../forms/vote_dialog { VoteDialog }
-import ../rules/vote_draft { draft_of }
 import ../layout { Layout }
 import ../parts/chamber { Chamber }
 import ../parts/labels { MemberLink, PartyLabel }
 import ../parts/missing { Missing }
 import ../rules/division { Bench, Division, Voter, division_of }
+import ../rules/vote_draft { draft_of }
 import ../state
 import ../words { ballot_text, bill_title, party_name, position_text, tally_text, vote_title }
 
