@@ -10,9 +10,10 @@ import ./screens/parties
 import ./screens/profile
 import ./screens/vote_page
 import ./state
+import ./unreadable
 
 // No screen goes around the proved changes: only saving one, Undo, Redo and discarding an
 // unreadable register write to storage.
-claim never uses Storage.set except [state.save, state.undo, state.redo, state.discard_unreadable]
+claim never uses Storage.set except [state.save, state.undo, state.redo, unreadable.discard]
 
 view NotFound(_error: CallError) at else in Layout { <Missing what="page"/> }

@@ -13,6 +13,7 @@ import ../rules/register { Minimum, Register }
 import ../sample/sample { vellmark }
 import ../spreadsheet { figures_csv }
 import ../state
+import ../unreadable
 
 pub view Method() at "/method" in Layout {
   <title>"Method and data · Voting Record"</title>
@@ -169,12 +170,12 @@ view DataFiles() {
 view UnreadableFiles() {
   var texts = List<Text>()
   live other_tabs =
-    storage.watch(state.storage_key, on.outside_change: @texts = state.unreadable_texts())
+    storage.watch(state.storage_key, on.outside_change: @texts = unreadable.texts())
 
   task look {
     restart on state.is_unreadable
 
-    @texts = state.unreadable_texts()
+    @texts = unreadable.texts()
   }
 
   action discard(text: Text, label: Text) {
@@ -186,8 +187,8 @@ view UnreadableFiles() {
       accept: "Discard",
       is_destructive: true,
     )
-    if is_sure { state.discard_unreadable(text) }
-    @texts = state.unreadable_texts()
+    if is_sure { unreadable.discard(text) }
+    @texts = unreadable.texts()
   }
 
   if @texts.is_empty() { return }

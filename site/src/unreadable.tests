@@ -1,7 +1,7 @@
 // A saved register that can't be read is kept, and Method offers it for as long as it is.
 import test_tabs { BrowserTab, css, open_tab, wait }
-import ../testing/page { open_stored, store, stored }
-import ../testing/small_parliament { open_small }
+import ./testing/page { open_stored, store, stored }
+import ./testing/small_parliament { open_small }
 
 with test_tabs
 
