@@ -1,0 +1,1 @@
+.discard { color: var(--destructive); }
