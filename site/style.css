@@ -32,9 +32,6 @@ hgroup p { max-width: 46rem; }
 .party-brown { --party: light-dark(#87593a, #c0906c); }
 .party-none { --party: light-dark(#7d7a73, #a09c94); }
 
-/* In a form's footer, the button that removes something stands apart from the others. */
-footer > .remove { margin-inline-end: auto; color: var(--destructive); }
-
 /* The look cuts these lines short, but here they hold names and counts that have to be read. */
 .list small { white-space: normal; }
 

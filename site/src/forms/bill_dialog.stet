@@ -1,7 +1,7 @@
 import ../rules/heading { heading_of }
 import ../rules/register { Bill, unused_id }
 import ../state
-import ./form_dialog { FormDialog }
+import ./record_dialog { RecordDialog }
 
 // With no `bill`, it adds one.
 pub view BillDialog(bill: Bill?, on.close) {
@@ -20,7 +20,7 @@ pub view BillDialog(bill: Bill?, on.close) {
     if state.save(:remove_bill(removed.id), "Removed {removed.title}.", seen: @seen) { on.close() }
   }
 
-  <FormDialog
+  <RecordDialog
     noun="bill"
     is_new={bill is none}
     can_save={not @title.is_blank()}
@@ -30,5 +30,5 @@ pub view BillDialog(bill: Bill?, on.close) {
   >
     <label>"Title" <input required value={edit @title}/></label>
     <label>"What it would do" <textarea value={edit @summary}></textarea></label>
-  </FormDialog>
+  </RecordDialog>
 }

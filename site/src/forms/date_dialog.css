@@ -3,5 +3,5 @@
 
 /* The height is fixed, so that the slider stays under the pointer while the report changes. */
 .dates { width: min(56rem, 100vw - 1.5rem); max-width: none; height: min(52rem, 100dvh - 1.5rem); max-height: none; }
-form { display: flex; flex-direction: column; height: 100%; }
+.dates > :global(form) { display: flex; flex-direction: column; height: 100%; }
 .body { display: flex; flex: 1; flex-direction: column; gap: 1rem; min-height: 0; margin-inline: -0.75rem; padding-inline: 0.75rem; overflow-y: auto; }

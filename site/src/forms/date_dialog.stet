@@ -1,7 +1,5 @@
 // Adds, corrects or removes one of a member's dates, and shows what that would change before it's
 // saved.
-import router
-import widgets/dialog
 import ../parts/timeline { Timeline, TimelineKey }
 import ../rules/analysis { Analysis, analyze }
 import ../rules/date_draft { DateDraft, Proposal }
@@ -9,7 +7,7 @@ import ../rules/meant { advised }
 import ../state
 import ./day_slider { DaySlider }
 import ./fields { PartyField }
-import ./form_dialog { leaving_question }
+import ./form_dialog { FormDialog }
 import ./impact_report { ImpactReport }
 import ./meaning { meaning }
 
@@ -49,67 +47,53 @@ pub view DateDialog(initial: DateDraft, on.close) {
     "Correct"
   }
 
-  task keep_entries {
-    run while @draft != initial
-
-    await router.ask_before_leaving(leaving_question)
-  }
-
   fn save() {
     :ready(change, _) = @proposal else return
     if state.save(change, "Saved.", meant: @watch.meant) { on.close() }
   }
 
-  <dialog.AlertDialog
+  title = "{@verb} a {initial.kind.name}"
+  remove_label = if @draft.is_removed { "Keep it" } else { "Remove…" }
+
+  <FormDialog
     class="dates"
-    aria-label="{@verb} a {initial.kind.name}"
+    label={title}
+    can_save={@is_ready}
+    asks_before_leaving={@draft != initial}
+    save_label={if @draft.is_removed { "Remove" } else { "Save" }}
+    remove_label={if initial.original is none { none } else { remove_label }}
+    on.save={save()}
+    on.remove={@draft.is_removed = not @draft.is_removed}
     on.close={on.close()}
   >
-    <form on.submit={save()}>
-      <hgroup><p>{@name}</p><h2>"{@verb} a {initial.kind.name}"</h2></hgroup>
-      <div class="body">
-        <DateFields draft={edit @draft}/>
-        if @doubt is none {
-          <TimelinePreview
-            analysis={@preview else state.analysis}
-            initial={initial}
-            draft={edit @draft}
-          />
+    <hgroup><p>{@name}</p><h2>{title}</h2></hgroup>
+    <div class="body">
+      <DateFields draft={edit @draft}/>
+      if @doubt is none {
+        <TimelinePreview
+          analysis={@preview else state.analysis}
+          initial={initial}
+          draft={edit @draft}
+        />
+      }
+      <div>
+        if @proposal is :refused(message) {
+          <p class="alert danger" role="alert">{message}</p>
+        } else if @is_ready {
+          <ImpactReport member={initial.member} after={@preview else state.analysis}/>
+        } else {
+          <p class="empty">
+            if initial.kind == :membership {
+              "Drag the slider, or choose a date, "
+            } else {
+              "Choose a date "
+            }
+            "to see whose figures would change. Nothing is saved until you say so."
+          </p>
         }
-        <div>
-          if @proposal is :refused(message) {
-            <p class="alert danger" role="alert">{message}</p>
-          } else if @is_ready {
-            <ImpactReport member={initial.member} after={@preview else state.analysis}/>
-          } else {
-            <p class="empty">
-              if initial.kind == :membership {
-                "Drag the slider, or choose a date, "
-              } else {
-                "Choose a date "
-              }
-              "to see whose figures would change. Nothing is saved until you say so."
-            </p>
-          }
-        </div>
       </div>
-      <footer>
-        if initial.original is not none {
-          <button
-            type="button"
-            class="ghost remove"
-            on.click={@draft.is_removed = not @draft.is_removed}
-          >
-            if @draft.is_removed { "Keep it" } else { "Remove…" }
-          </button>
-        }
-        <button type="button" on.click={on.close()}>"Cancel"</button>
-        <button class="primary" disabled={not @is_ready}>
-          if @draft.is_removed { "Remove" } else { "Save" }
-        </button>
-      </footer>
-    </form>
-  </dialog.AlertDialog>
+    </div>
+  </FormDialog>
 }
 
 view DateFields(edit draft: DateDraft) {

@@ -1,5 +1,6 @@
-.roomy { width: min(56rem, 100vw - 1.5rem); max-width: none; }
-
 /* A long form scrolls under its buttons. */
-.roomy { padding-bottom: 0; scroll-padding-bottom: 5rem; }
-.roomy footer { position: sticky; bottom: 0; padding-bottom: 1rem; background: var(--popover); }
+.long { padding-bottom: 0; scroll-padding-bottom: 5rem; }
+.long footer { position: sticky; bottom: 0; z-index: 5; padding-bottom: 1rem; background: var(--popover); }
+
+/* The button that removes something stands apart from the others. */
+footer > .remove { margin-inline-end: auto; color: var(--destructive); }

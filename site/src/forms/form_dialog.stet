@@ -1,42 +1,37 @@
-// The frame of a form that adds or edits one record.
+// The frame that every form's dialog has.
 import router
 import widgets/dialog
 
-pub const leaving_question = "Leave without saving what you entered?"
-
 // A click outside doesn't close it, since that would lose what's been entered. For the same reason,
-// Back and a reload ask first. `has_entries` tells it of any that were made with buttons.
+// Back and a reload ask first while `asks_before_leaving` is true.
 pub view FormDialog(
-  noun: Str,
-  is_new: Bool,
+  label: Str,
   can_save: Bool,
-  is_wide: Bool = false,
-  has_entries: Bool = false,
+  asks_before_leaving: Bool,
+  is_long: Bool = false,
+  save_label: Str = "Save",
+  remove_label: Text? = none,
   on.save,
   on.remove,
   on.close,
   children: view(),
+  ...dialog,
 ) {
-  var is_touched = false
-
   task keep_entries {
-    run while @is_touched or has_entries
+    run while asks_before_leaving
 
-    await router.ask_before_leaving(leaving_question)
+    await router.ask_before_leaving("Leave without saving what you entered?")
   }
 
-  title = if is_new { "Add a {noun}" } else { "Edit this {noun}" }
-
-  <dialog.AlertDialog class.roomy={is_wide} aria-label={title} on.close={on.close()}>
-    <form on.input={@is_touched = true} on.submit={if can_save { on.save() }}>
-      <h2>{title}</h2>
+  <dialog.AlertDialog class.long={is_long} aria-label={label} on.close={on.close()} ...>
+    <form on.submit={if can_save { on.save() }}>
       children()
       <footer>
-        if not is_new {
-          <button type="button" class="ghost remove" on.click={on.remove()}>"Remove {noun}"</button>
+        if remove_label is some(text) {
+          <button type="button" class="ghost remove" on.click={on.remove()}>{text}</button>
         }
         <button type="button" on.click={on.close()}>"Cancel"</button>
-        <button class="primary" disabled={not can_save}>"Save"</button>
+        <button class="primary" disabled={not can_save}>{save_label}</button>
       </footer>
     </form>
   </dialog.AlertDialog>

@@ -3,11 +3,11 @@ import browser
 import icons { Icon }
 import uploads
 import extra/code_view
-import widgets/dialog
 import ../importing/examples { example_of }
 import ../importing/proposal { Proposal, propose }
 import ../importing/sheet { Kind }
 import ../state
+import ./form_dialog { FormDialog }
 import ./import_report { ImportReport, ProblemList }
 
 // `text` is none if the file couldn't be read.
@@ -45,43 +45,42 @@ view ImportDialog(on.close) {
     }
   }
 
-  <dialog.AlertDialog
+  // Nothing is typed here, so leaving loses nothing.
+  <FormDialog
     class="import"
-    aria-label="Import members or roll calls"
+    label="Import members or roll calls"
+    can_save={@can_save}
+    asks_before_leaving={false}
+    is_long={true}
+    on.save={save()}
     on.close={on.close()}
   >
-    <form on.submit={save()}>
-      <h2>"Import members or roll calls"</h2>
-      <div class="row">
-        <uploads.FileButton
-          accept=".csv,text/csv"
-          multiple={false}
-          on.files={for file in value { open(file) }}
-        >
-          <Icon name={icons.folder_open}/>"Choose a CSV file"
-        </uploads.FileButton>
-        <span class="muted">
-          if open.running { "Reading…" } else { {@chosen?.name else ""} }
-        </span>
-      </div>
-      match @proposal {
-        some(:ready(preview)) => <ImportReport preview={preview}/>
-        some(:refused(problems)) => <ProblemList problems={problems}/>
-        none => {
-          if @chosen is not none {
-            <p class="alert danger" role="alert">
-              "That file can't be read as UTF-8 text, so it can't be imported. Save it as “CSV UTF-8”, and choose it again."
-            </p>
-          }
-          <Instructions/>
+    <h2>"Import members or roll calls"</h2>
+    <div class="row">
+      <uploads.FileButton
+        accept=".csv,text/csv"
+        multiple={false}
+        on.files={for file in value { open(file) }}
+      >
+        <Icon name={icons.folder_open}/>"Choose a CSV file"
+      </uploads.FileButton>
+      <span class="muted">
+        if open.running { "Reading…" } else { {@chosen?.name else ""} }
+      </span>
+    </div>
+    match @proposal {
+      some(:ready(preview)) => <ImportReport preview={preview}/>
+      some(:refused(problems)) => <ProblemList problems={problems}/>
+      none => {
+        if @chosen is not none {
+          <p class="alert danger" role="alert">
+            "That file can't be read as UTF-8 text, so it can't be imported. Save it as “CSV UTF-8”, and choose it again."
+          </p>
         }
+        <Instructions/>
       }
-      <footer>
-        <button type="button" on.click={on.close()}>"Cancel"</button>
-        <button class="primary" disabled={not @can_save}>"Save"</button>
-      </footer>
-    </form>
-  </dialog.AlertDialog>
+    }
+  </FormDialog>
 }
 
 view Instructions() {

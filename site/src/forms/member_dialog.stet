@@ -6,8 +6,8 @@ import ../rules/member { Member, newcomer }
 import ../rules/register { unused_id }
 import ../state
 import ./fields { PartyField }
-import ./form_dialog { FormDialog }
 import ./meaning { meaning }
+import ./record_dialog { RecordDialog }
 
 // With no `member`, it adds one. An existing member's dates have a dialog of their own.
 pub view MemberDialog(member: Member?, on.close) {
@@ -57,7 +57,7 @@ pub view MemberDialog(member: Member?, on.close) {
     }
   }
 
-  <FormDialog
+  <RecordDialog
     noun="member"
     is_new={member is none}
     can_save={not @name.is_blank() and (member is not none or @seated is not none)}
@@ -75,5 +75,5 @@ pub view MemberDialog(member: Member?, on.close) {
         "Removing a member deletes their ballots too. If they've left office, give their term a last day instead."
       </p>
     }
-  </FormDialog>
+  </RecordDialog>
 }

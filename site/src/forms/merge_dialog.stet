@@ -1,9 +1,7 @@
 // Merges a duplicate into a member, and shows what that would give before it's saved.
 import icons { Icon }
-import router
 import text_search
 import widgets/combobox
-import widgets/dialog
 import ../rules/heading { Heading }
 import ../rules/meant { Meant, Subject, advised }
 import ../rules/member { Member }
@@ -11,7 +9,7 @@ import ../rules/merger { Clashes, Merger, merger_of }
 import ../rules/register { Register }
 import ../state
 import ../words { member_name, party_name, period_text }
-import ./form_dialog { leaving_question }
+import ./form_dialog { FormDialog }
 import ./meaning { meaning }
 import ./merge_report { ClashReport, MergeReport }
 
@@ -42,12 +40,6 @@ view MergeDialog(member: Member, on.close) {
   live proposal: Proposal? =
     @chosen.map(it => propose(state.register, member.id, it.id, @watch.meant))
 
-  task keep_entries {
-    run while @chosen is not none
-
-    await router.ask_before_leaving(leaving_question)
-  }
-
   fn choose(duplicate: Member) {
     seen = Heading.member(duplicate.name, duplicate.constituency)
     @chosen = Chosen { id: duplicate.id, name: member_name(duplicate), seen }
@@ -59,42 +51,44 @@ view MergeDialog(member: Member, on.close) {
     if state.save(:merge(merger), done, seen: duplicate.seen, meant: @watch.meant) { on.close() }
   }
 
-  <dialog.AlertDialog class="merge" aria-label="Choose a duplicate to merge" on.close={on.close()}>
-    <form on.submit={save()}>
-      <h2>"Merge a duplicate"</h2>
-      <p class="muted">
-        "{member_name(member)} stays, and takes over the duplicate's terms, leaves, party "
-        "memberships and ballots. The duplicate is removed. Nothing is saved until you say so."
-      </p>
-      if @watch.meant.doubt(:member(member.id), state.register) is some(reason) {
-        <p class="alert danger" role="alert">{advised(reason)}</p>
-      } else if @chosen is some(duplicate) {
-        <div class="row">
-          <span class="chosen">"Duplicate: "<b>{duplicate.name}</b></span>
-          <button type="button" class="small" autofocus on.click={@chosen = none}>
-            "Choose another"
-          </button>
-        </div>
-        match @proposal {
-          some(:ready(merger)) => <MergeReport merger={merger}/>
-          some(:refused(clashes)) => <ClashReport
-            clashes={clashes}
-            kept={member.id}
-            duplicate={duplicate.id}
-          />
-          else => <p class="alert danger" role="alert">
-            "That member has been changed or removed in another tab. Choose again."
-          </p>
-        }
-      } else {
-        <MemberPicker except={member.id} on.pick={choose(value)}/>
+  <FormDialog
+    class="merge"
+    label="Choose a duplicate to merge"
+    can_save={@proposal is some(:ready(_))}
+    asks_before_leaving={@chosen is not none}
+    is_long={true}
+    on.save={save()}
+    on.close={on.close()}
+  >
+    <h2>"Merge a duplicate"</h2>
+    <p class="muted">
+      "{member_name(member)} stays, and takes over the duplicate's terms, leaves, party "
+      "memberships and ballots. The duplicate is removed. Nothing is saved until you say so."
+    </p>
+    if @watch.meant.doubt(:member(member.id), state.register) is some(reason) {
+      <p class="alert danger" role="alert">{advised(reason)}</p>
+    } else if @chosen is some(duplicate) {
+      <div class="row">
+        <span class="chosen">"Duplicate: "<b>{duplicate.name}</b></span>
+        <button type="button" class="small" autofocus on.click={@chosen = none}>
+          "Choose another"
+        </button>
+      </div>
+      match @proposal {
+        some(:ready(merger)) => <MergeReport merger={merger}/>
+        some(:refused(clashes)) => <ClashReport
+          clashes={clashes}
+          kept={member.id}
+          duplicate={duplicate.id}
+        />
+        else => <p class="alert danger" role="alert">
+          "That member has been changed or removed in another tab. Choose again."
+        </p>
       }
-      <footer>
-        <button type="button" on.click={on.close()}>"Cancel"</button>
-        <button class="primary" disabled={@proposal is not some(:ready(_))}>"Save"</button>
-      </footer>
-    </form>
-  </dialog.AlertDialog>
+    } else {
+      <MemberPicker except={member.id} on.pick={choose(value)}/>
+    }
+  </FormDialog>
 }
 
 // Tells apart two records that have the same name and constituency.

@@ -1,7 +1,7 @@
 import ../rules/heading { heading_of }
 import ../rules/register { Color, Party, unused_id }
 import ../state
-import ./form_dialog { FormDialog }
+import ./record_dialog { RecordDialog }
 
 // With no `party`, it adds one.
 pub view PartyDialog(party: Party?, on.close) {
@@ -20,7 +20,7 @@ pub view PartyDialog(party: Party?, on.close) {
     if state.save(:remove_party(removed.id), "Removed {removed.name}.", seen: @seen) { on.close() }
   }
 
-  <FormDialog
+  <RecordDialog
     noun="party"
     is_new={party is none}
     can_save={not @name.is_blank()}
@@ -42,5 +42,5 @@ pub view PartyDialog(party: Party?, on.close) {
         />
       }
     </fieldset>
-  </FormDialog>
+  </RecordDialog>
 }

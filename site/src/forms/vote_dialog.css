@@ -1,3 +1,4 @@
+.vote { width: min(56rem, 100vw - 1.5rem); max-width: none; }
 .fields { display: flex; flex-wrap: wrap; gap: 0.75rem; }
 .fields label { flex: 1 1 10rem; }
 .total { margin: 0; }

@@ -9,8 +9,8 @@ import ../rules/tally { Choice }
 import ../rules/vote_draft { VoteDraft }
 import ../state
 import ../words { outcome, party_name, position_text, tally_text }
-import ./form_dialog { FormDialog }
 import ./meaning { meaning }
+import ./record_dialog { RecordDialog }
 
 const ballots: List<Choice?> = [Choice.aye, Choice.no, Choice.abstain, none]
 
@@ -67,10 +67,11 @@ pub view VoteDialog(initial: VoteDraft, on.close) {
     }
   }
 
-  <FormDialog
+  <RecordDialog
+    class="vote"
     noun="vote"
     is_new={initial.id is none}
-    is_wide={true}
+    is_long={true}
     has_entries={@draft.entered.size > 0}
     can_save={@vote is not none and not @draft.question.is_blank()}
     on.save={save()}
@@ -107,7 +108,7 @@ pub view VoteDialog(initial: VoteDraft, on.close) {
     } else {
       <p class="empty">"Choose a date, to see who could attend."</p>
     }
-  </FormDialog>
+  </RecordDialog>
 }
 
 view BallotSheet(division: Division, edit entered: Map<Int, Choice?>) {
