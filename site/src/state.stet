@@ -4,9 +4,9 @@ import extra/undo { History }
 import widgets/toasts
 import ./rules/analysis { analyze }
 import ./rules/change { Change }
-import ./rules/heading { Heading }
-import ./rules/meant { Meant, changed_as_meant }
 import ./rules/register { Register }
+import ./rules/seen/saving { changed_as_seen }
+import ./rules/seen/seen { Seen }
 import ./sample/sample { vellmark }
 
 pub const storage_key = "register"
@@ -33,17 +33,9 @@ fn warn_unsaved() {
 }
 
 // Makes the change and says `done`, or else says why it can't be made and returns false. A form
-// that edits or removes a record passes the heading that it was opened with, and one that refers to
-// members, bills or parties passes those that it means.
-pub fn save(
-  change: Change,
-  done: Str,
-  seen: Heading? = none,
-  meant: Meant = Meant(),
-) -> ignorable Bool {
-  before = @saved.change(
-    it => replace(edit it, changed_as_meant(it, change, seen, meant))
-  ) catch refused {
+// calls it through `form_about`, which keeps `seen`.
+pub fn save(change: Change, done: Str, seen: Seen) -> Bool {
+  before = @saved.change(it => replace(edit it, changed_as_seen(it, change, seen))) catch refused {
     toasts.show(refused.message, kind: :warning)
     return false
   }

@@ -1,23 +1,23 @@
-import ../rules/heading { heading_of }
 import ../rules/register { Bill, unused_id }
 import ../state
+import ./form_about { form_about }
 import ./record_dialog { RecordDialog }
 
 // With no `bill`, it adds one.
 pub view BillDialog(bill: Bill?, on.close) {
   var title = bill?.title else ""
   var summary = bill?.summary else ""
-  var seen = if bill is some(it) { heading_of(state.register, :bill(it.id)) } else { none }
+  live form = form_about(:bill(bill?.id))
 
   fn save() {
     id = bill?.id else unused_id(state.register.bills)
     entered = Bill { id, title: @title.trim(), summary: @summary.trim() }
-    if state.save(:put_bill(entered), "Saved {entered.title}.", seen: @seen) { on.close() }
+    if @form.save(:put_bill(entered), "Saved {entered.title}.") { on.close() }
   }
 
   fn remove() {
     removed = bill else return
-    if state.save(:remove_bill(removed.id), "Removed {removed.title}.", seen: @seen) { on.close() }
+    if @form.save(:remove_bill(removed.id), "Removed {removed.title}.") { on.close() }
   }
 
   <RecordDialog

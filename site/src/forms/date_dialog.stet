@@ -3,28 +3,27 @@
 import ../parts/timeline { Timeline, TimelineKey }
 import ../rules/analysis { Analysis, analyze }
 import ../rules/date_draft { DateDraft, Proposal }
-import ../rules/meant { advised }
 import ../state
 import ./day_slider { DaySlider }
 import ./fields { PartyField }
+import ./form_about { form_about }
 import ./form_dialog { FormDialog }
 import ./impact_report { ImpactReport }
-import ./meaning { meaning }
 
 pub view DateDialog(initial: DateDraft, on.close) {
   var draft = initial
   var name: Text = state.register.members[initial.member].name
-  live watch = meaning(@draft.subjects())
+  live form = form_about(@draft.topic())
 
   // If nobody has the member's number, the draft's own refusal says so.
   live doubt = if state.register.members.has(initial.member) {
-    @watch.meant.first_doubt(state.register)
+    @form.seen.first_doubt(state.register)
   } else {
     none
   }
 
-  live proposal: Proposal = if @doubt is some(reason) {
-    :refused(advised(reason))
+  live proposal: Proposal = if @doubt is some(doubt) {
+    :refused(doubt.refusal())
   } else {
     @draft.propose(state.register)
   }
@@ -49,7 +48,7 @@ pub view DateDialog(initial: DateDraft, on.close) {
 
   fn save() {
     :ready(change, _) = @proposal else return
-    if state.save(change, "Saved.", meant: @watch.meant) { on.close() }
+    if @form.save(change, "Saved.") { on.close() }
   }
 
   title = "{@verb} a {initial.kind.name}"

@@ -7,6 +7,7 @@ import ../importing/examples { example_of }
 import ../importing/proposal { Proposal, propose }
 import ../importing/sheet { Kind }
 import ../state
+import ./form_about { form_about }
 import ./form_dialog { FormDialog }
 import ./import_report { ImportReport, ProblemList }
 
@@ -22,6 +23,7 @@ pub view ImportButton() {
 
 view ImportDialog(on.close) {
   var chosen: Chosen? = none
+  live form = form_about(:whole_register)
   live proposal: Proposal? = if @chosen is some(file) and file.text is some(text) {
     propose(text, state.register)
   } else {
@@ -40,7 +42,7 @@ view ImportDialog(on.close) {
 
   fn save() {
     some(:ready(preview)) = @proposal else return
-    if state.save(:apply_import(preview.outcome), "Imported the {preview.kind.label}.") {
+    if @form.save(:apply_import(preview.outcome), "Imported the {preview.kind.label}.") {
       on.close()
     }
   }

@@ -1,12 +1,10 @@
 import router
 import time { Date }
-import ../rules/heading { heading_of }
-import ../rules/meant { Subject }
 import ../rules/member { Member, newcomer }
 import ../rules/register { unused_id }
 import ../state
 import ./fields { PartyField }
-import ./meaning { meaning }
+import ./form_about { form_about }
 import ./record_dialog { RecordDialog }
 
 // With no `member`, it adds one. An existing member's dates have a dialog of their own.
@@ -14,17 +12,11 @@ pub view MemberDialog(member: Member?, on.close) {
   var name = member?.name else ""
   var constituency = member?.constituency else ""
   var party: Int? = state.register.parties.keys().first()
-  var seen = if member is some(it) { heading_of(state.register, :member(it.id)) } else { none }
 
   // There's no default, since a wrong guess would blame them for votes before their time.
   var seated: Date? = none
-  live subject: Subject? = if member is some(it) {
-    Subject.member(it.id)
-  } else {
-    @party.map(id => Subject.party(id))
-  }
-
-  live watch = meaning([@subject].filter_map(it => it))
+  live form =
+    form_about(if member is some(it) { :member(it.id) } else { :new_member(none, [@party]) })
 
   fn add() {
     id = unused_id(state.register.members)
@@ -33,28 +25,17 @@ pub view MemberDialog(member: Member?, on.close) {
       constituency: @constituency.trim(),
     }
 
-    if state.save(:put_member(added), "Added {added.name}.", meant: @watch.meant) {
-      router.push("/members/{id}")
-    }
+    if @form.save(:put_member(added), "Added {added.name}.") { router.push("/members/{id}") }
   }
 
   fn rename(id: Int) {
-    if state.save(
-      :rename_member(id, @name.trim(), @constituency.trim()),
-      "Saved.",
-      seen: @seen,
-      meant: @watch.meant,
-    ) {
-      on.close()
-    }
+    if @form.save(:rename_member(id, @name.trim(), @constituency.trim()), "Saved.") { on.close() }
   }
 
   fn remove() {
     removed = member else return
     done = "Removed {removed.name} and their ballots."
-    if state.save(:remove_member(removed.id), done, seen: @seen, meant: @watch.meant) {
-      router.replace("/members")
-    }
+    if @form.save(:remove_member(removed.id), done) { router.replace("/members") }
   }
 
   <RecordDialog

@@ -2,15 +2,14 @@
 import icons { Icon }
 import text_search
 import widgets/combobox
-import ../rules/heading { Heading }
-import ../rules/meant { Meant, Subject, advised }
 import ../rules/member { Member }
 import ../rules/merger { Clashes, Merger, merger_of }
 import ../rules/register { Register }
+import ../rules/seen/seen { Seen }
 import ../state
 import ../words { member_name, party_name, period_text }
+import ./form_about { form_about }
 import ./form_dialog { FormDialog }
-import ./meaning { meaning }
 import ./merge_report { ClashReport, MergeReport }
 
 pub view MergeButton(member: Member) {
@@ -22,33 +21,31 @@ pub view MergeButton(member: Member) {
   }
 }
 
-// `seen` is the duplicate's heading when they were chosen.
-data Chosen { id: Int, name: Text, seen: Heading }
+data Chosen { id: Int, name: Text }
 
 // It's `overtaken` if another tab has renamed or removed either member, whose id may by now be
 // someone else's.
 type Proposal = overtaken | refused(Clashes) | ready(Merger)
 
-fn propose(register: Register, kept: Int, duplicate: Int, meant: Meant) -> Proposal {
-  if meant.first_doubt(register) is not none { return :overtaken }
+fn propose(register: Register, kept: Int, duplicate: Int, seen: Seen) -> Proposal {
+  if seen.first_doubt(register) is not none { return :overtaken }
   Proposal.ready(merger_of(register, kept, duplicate)) catch clashes { :refused(clashes) }
 }
 
 view MergeDialog(member: Member, on.close) {
   var chosen: Chosen? = none
-  live watch = meaning([some(member.id), @chosen?.id].filter_map(id => Subject.member(try id)))
+  live form = form_about(:merge(member.id, @chosen?.id))
   live proposal: Proposal? =
-    @chosen.map(it => propose(state.register, member.id, it.id, @watch.meant))
+    @chosen.map(it => propose(state.register, member.id, it.id, @form.seen))
 
   fn choose(duplicate: Member) {
-    seen = Heading.member(duplicate.name, duplicate.constituency)
-    @chosen = Chosen { id: duplicate.id, name: member_name(duplicate), seen }
+    @chosen = Chosen { id: duplicate.id, name: member_name(duplicate) }
   }
 
   fn save() {
     (some(duplicate), some(:ready(merger))) = (@chosen, @proposal) else return
     done = "Merged {duplicate.name} into {member_name(member)}."
-    if state.save(:merge(merger), done, seen: duplicate.seen, meant: @watch.meant) { on.close() }
+    if @form.save(:merge(merger), done) { on.close() }
   }
 
   <FormDialog
@@ -65,8 +62,8 @@ view MergeDialog(member: Member, on.close) {
       "{member_name(member)} stays, and takes over the duplicate's terms, leaves, party "
       "memberships and ballots. The duplicate is removed. Nothing is saved until you say so."
     </p>
-    if @watch.meant.doubt(:member(member.id), state.register) is some(reason) {
-      <p class="alert danger" role="alert">{advised(reason)}</p>
+    if @form.seen.doubt(:member(member.id), state.register) is some(doubt) {
+      <p class="alert danger" role="alert">{doubt.refusal()}</p>
     } else if @chosen is some(duplicate) {
       <div class="row">
         <span class="chosen">"Duplicate: "<b>{duplicate.name}</b></span>

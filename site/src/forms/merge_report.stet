@@ -12,7 +12,9 @@ import ../rules/overrun { Overrun }
 import ../rules/share { Share }
 import ../rules/vote { Vote }
 import ../state
-import ../words { dated_vote_title, fraction, member_name, party_name, percent, rank_text, result_text }
+import ../words {
+  dated_vote_title, fraction, member_name, party_name, percent, rank_text, result_text,
+}
 
 pub view MergeReport(merger: Merger) {
   live after = analyze(merger.after)

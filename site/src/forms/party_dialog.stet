@@ -1,23 +1,23 @@
-import ../rules/heading { heading_of }
 import ../rules/register { Color, Party, unused_id }
 import ../state
+import ./form_about { form_about }
 import ./record_dialog { RecordDialog }
 
 // With no `party`, it adds one.
 pub view PartyDialog(party: Party?, on.close) {
   var name = party?.name else ""
   var color = party?.color else state.register.unused_color()
-  var seen = if party is some(it) { heading_of(state.register, :party(it.id)) } else { none }
+  live form = form_about(:party(party?.id))
 
   fn save() {
     id = party?.id else unused_id(state.register.parties)
     entered = Party { id, name: @name.trim(), color: @color }
-    if state.save(:put_party(entered), "Saved {entered.name}.", seen: @seen) { on.close() }
+    if @form.save(:put_party(entered), "Saved {entered.name}.") { on.close() }
   }
 
   fn remove() {
     removed = party else return
-    if state.save(:remove_party(removed.id), "Removed {removed.name}.", seen: @seen) { on.close() }
+    if @form.save(:remove_party(removed.id), "Removed {removed.name}.") { on.close() }
   }
 
   <RecordDialog

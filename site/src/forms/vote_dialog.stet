@@ -3,13 +3,12 @@ import router
 import widgets/dialog
 import ../parts/labels { PartyLabel, party_class }
 import ../rules/division { Bench, Division, division_of }
-import ../rules/heading { heading_of }
-import ../rules/meant { Stray, subjects_of }
+import ../rules/seen/stray_ballots { Stray, stray_ballots }
 import ../rules/tally { Choice }
 import ../rules/vote_draft { VoteDraft }
 import ../state
 import ../words { outcome, party_name, position_text, tally_text }
-import ./meaning { meaning }
+import ./form_about { form_about }
 import ./record_dialog { RecordDialog }
 
 const ballots: List<Choice?> = [Choice.aye, Choice.no, Choice.abstain, none]
@@ -26,16 +25,12 @@ fn without(take draft: VoteDraft, strays: [Stray]) -> VoteDraft {
 
 pub view VoteDialog(initial: VoteDraft, on.close) {
   var draft = initial
-  var seen = if initial.id is some(id) { heading_of(state.register, :vote(id)) } else { none }
-  live watch = meaning(subjects_of(:enter_vote(@draft), state.register))
-  live strays = @watch.meant.strays(@draft, state.register)
+  live form = form_about(:vote_draft(@draft))
+  live strays = stray_ballots(@form.seen, @draft, state.register)
   live vote = without(@draft, @strays).vote(state.register)
 
   fn save() {
-    if not state.save(:enter_vote(@draft), "Saved the vote.", seen: @seen, meant: @watch.meant) {
-      return
-    }
-
+    if not @form.save(:enter_vote(@draft), "Saved the vote.") { return }
     on.close()
     if initial.id is none and state.register.votes.keys().last() is some(added) {
       router.push("/votes/{added}")
@@ -43,14 +38,8 @@ pub view VoteDialog(initial: VoteDraft, on.close) {
   }
 
   fn remove() {
-    if state.save(
-      :remove_vote(initial.id else return),
-      "Removed the vote.",
-      seen: @seen,
-      meant: @watch.meant,
-    ) {
-      router.replace("/votes")
-    }
+    id = initial.id else return
+    if @form.save(:remove_vote(id), "Removed the vote.") { router.replace("/votes") }
   }
 
   action cancel() {
@@ -92,7 +81,7 @@ pub view VoteDialog(initial: VoteDraft, on.close) {
     </div>
     for stray in @strays {
       <p class="alert danger" role="alert">
-        "{stray.reason} "
+        "{stray.doubt.reason()} "
         <button
           type="button"
           class="link"

@@ -1,13 +1,11 @@
 // Every way of changing the register. A change is a value, so it can be tried on a copy first.
-import ./heading { Heading, Record, heading_of }
 import ./import_result { ImportResult }
 import ./member { Member }
 import ./merger { Merger }
 import ./name { Name }
-import ./register {
-  Bill, Minimum, Party, Refusal, Register, drops_ballots, others_stay, sets, unused_id,
-}
+import ./register { Bill, Minimum, Party, Refusal, Register, drops_ballots, others_stay, sets }
 import ./revision { DateError, Revision, revised }
+import ./seen/doubt { overtaken }
 import ./vote_draft { VoteDraft }
 
 pub type Change =
@@ -28,28 +26,13 @@ pub type Change =
 
 pub data Refused { message: Text }
 
-// The record that the change adds, saves over or removes. A revision checks its own old entry.
-fn Change.record(self, register: Register) -> Record? {
+// Whether the change holds a whole new register, which was worked out from some other one.
+fn Change.is_stale(self, register: Register) -> Bool {
   match self {
-    :put_member(member) => :member(member.id)
-    :rename_member(id, _, _) | :remove_member(id) => :member(id)
-    :merge(merger) => :member(merger.duplicate)
-    :put_party(party) => :party(party.id)
-    :remove_party(id) => :party(id)
-    :put_bill(bill) => :bill(bill.id)
-    :remove_bill(id) => :bill(id)
-    :enter_vote(draft) => :vote(draft.id else unused_id(register.votes))
-    :remove_vote(id) => :vote(id)
-    :configure(_, _) => :settings
-    :revise(_, _) | :replace(_) | :apply_import(_) => none
+    :apply_import(outcome) => outcome.before != register
+    :merge(merger) => merger.before != register
+    else => false
   }
-}
-
-fn Change.is_overtaken(self, register: Register, seen: Heading?) -> Bool {
-  // An import has no one heading. Its preview saw the whole register.
-  if self is :apply_import(outcome) { return seen is not none or outcome.before != register }
-  if self is :merge(merger) and merger.before != register { return true }
-  @record(register) is some(record) and heading_of(register, record) != seen
 }
 
 spec fn Change.sets_members(self, was: Map<Int, Member>, now: Map<Int, Member>) -> Bool {
@@ -120,45 +103,11 @@ pub spec fn Change.fits(self, register: Register) -> Bool {
   }
 }
 
-proof fn keeps_headings(register: Register, outcome: ImportResult) {
-  require outcome.before == register
-  claim every record: Record {
-    heading_of(register, record) is none
-      or heading_of(outcome.after, record) == heading_of(register, record)
-  }
-
-  prove every id, it in register.members { outcome.before.members.get(id) == it }
-  prove every id, it in register.parties { outcome.before.parties.get(id) == it }
-  prove every id, it in register.bills { outcome.before.bills.get(id) == it }
-  prove every id, it in register.votes { outcome.before.votes.get(id) == it }
-}
-
-proof fn keeps_other_headings(register: Register, merger: Merger) {
-  require merger.before == register
-  claim every record: Record {
-    record == :member(merger.duplicate)
-      or heading_of(merger.after, record) == heading_of(register, record)
-  }
-
-  prove every id: Int { merger.before.members.get(id) == register.members.get(id) }
-  prove every id: Int { merger.before.parties.get(id) == register.parties.get(id) }
-  prove every id: Int { merger.before.bills.get(id) == register.bills.get(id) }
-  prove every id: Int { merger.before.votes.get(id) == register.votes.get(id) }
-}
-
 // Returns the register with the change made, or fails with a sentence that says why it can't be.
-// `seen` is the record's heading when its form was opened, or none for a new record.
-pub fn changed(register: Register, change: Change, seen: Heading? = none) -> Register {
-  claim succeeds == (change.fits(register) and not change.is_overtaken(register, seen))
+// A form's save goes through seen/saving.stet first.
+pub fn changed(register: Register, change: Change) -> Register {
+  claim succeeds == (change.fits(register) and not change.is_stale(register))
   claim if succeeds { change.turns(register, result) }
-
-  // Nobody saves over, or removes, a heading that they haven't seen.
-  claim if succeeds and change is not :replace(_) {
-    every record: Record {
-      was = heading_of(register, record)
-      was == seen or heading_of(result, record) == was
-    }
-  }
 
   // A correction changes one member's dates. Every other member, and every vote, is left alone.
   claim if succeeds and change is :revise(id, revision) {
@@ -167,17 +116,7 @@ pub fn changed(register: Register, change: Change, seen: Heading? = none) -> Reg
       and identical(result.members[id], revised(register.members[id], revision))
   }
 
-  if change.is_overtaken(register, seen) {
-    fail Refused { message: "This has been changed in another tab. Close it and open it again." }
-  }
-
-  if change is :apply_import(outcome) {
-    proof keeps_headings(register, outcome)
-  }
-
-  if change is :merge(merger) {
-    proof keeps_other_headings(register, merger)
-  }
+  if change.is_stale(register) { fail Refused { message: overtaken } }
 
   var next = register
   make(edit next, change) catch e {

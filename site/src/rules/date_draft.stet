@@ -1,12 +1,12 @@
 // A term, a leave or a membership while it's being filled in.
 import time { Date }
 import ../rules/change { Change, Refused, changed }
-import ../rules/meant { Subject, party_subject }
 import ../rules/member { Leave }
 import ../rules/party_history { Membership }
 import ../rules/period { Period }
 import ../rules/register { Register }
 import ../rules/revision { Entry, Revision }
+import ./seen/topic { Topic }
 
 pub type Kind = membership | leave | term
 
@@ -58,10 +58,8 @@ pub fn draft_of(member: Int, entry: Entry) -> DateDraft {
   }
 }
 
-// The member comes first, and then the parties of the old membership and the new.
-pub fn DateDraft.subjects(self) -> List<Subject> {
-  chosen = if @kind == :membership { @party.map(id => Subject.party(id)) } else { none }
-  [Subject.member(@member)] + [party_subject(@original), chosen].filter_map(it => it)
+pub fn DateDraft.topic(self) -> Topic {
+  :dates(@member, @original, if @kind == :membership { @party } else { none })
 }
 
 fn DateDraft.entry(self, first: Date) -> Entry {

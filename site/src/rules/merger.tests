@@ -1,8 +1,10 @@
 import ../testing/builders { days, jan, member_of, register_of, vote_on }
-import ./change { Refused, changed }
-import ./heading { heading_of }
+import ./change { Change, Refused }
 import ./member { Leave }
 import ./model { Person, parliament_of }
+import ./seen/saving { changed_as_seen }
+import ./seen/seen { Seen }
+import ./seen/topic { records_of }
 import ./tally { Choice }
 
 fn three(votes: [Vote]) -> Register {
@@ -57,10 +59,15 @@ test "a ballot that's set aside can clash too, since it counts in the result" {
 test "a merge is saved only to the register that it was previewed on, and over the name that was seen" {
   register = three([vote_on(5, "Y-N")])
   merger = merger_of(register, 0, 1)
-  seen = heading_of(register, :member(1))
-  expect changed(register, :merge(merger), seen: seen) == merger.after
-  expect changed(three([vote_on(5, "Y-Y")]), :merge(merger), seen: seen) fails Refused { .. }
-  expect changed(register, :merge(merger), seen: :member("Another", "")) fails Refused { .. }
+  change = Change.merge(merger)
+  records = records_of(change, register)
+  seen = Seen().following(records, register)
+  expect changed_as_seen(register, change, seen) == merger.after
+  expect changed_as_seen(three([vote_on(5, "Y-Y")]), change, seen) fails Refused { .. }
+
+  var renamed = copy register
+  renamed.put_member(Member { ..register.members[1], name: "Another" })
+  expect changed_as_seen(register, change, Seen().following(records, renamed)) fails Refused { .. }
 }
 
 // Someone who's entered twice has each ballot under one of their records, or under both.

@@ -6,6 +6,11 @@ import ./period { Period }
 
 pub type Entry = term(Period) | leave(Leave) | membership(Membership)
 
+// Returns none unless the entry is a membership of a party.
+pub fn party_of(entry: Entry?) -> Int? {
+  if entry is some(:membership(it)) { it.party } else { none }
+}
+
 // `before` is none for a new entry, and `after` is none for one that's removed. The old entry is
 // found by its value, so a revision that another tab has overtaken can't land on the wrong one.
 pub data Revision { before: Entry?, after: Entry? }

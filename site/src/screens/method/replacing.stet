@@ -3,6 +3,7 @@ import browser
 import icons { Icon }
 import uploads
 import widgets/dialog
+import ../../forms/form_about { form_about }
 import ../../register_file { read_register }
 import ../../rules/register { Register }
 import ../../sample/sample { vellmark }
@@ -43,6 +44,8 @@ pub view StartOverButtons(on.offer: Register) {
 }
 
 pub view ReplaceDialog(next: Register, on.close) {
+  live form = form_about(:whole_register)
+
   <dialog.AlertDialog class="confirm" aria-label="Replace the register" on.close={on.close()}>
     <h2>"Replace the register?"</h2>
     <p>
@@ -55,7 +58,7 @@ pub view ReplaceDialog(next: Register, on.close) {
       <button on.click={on.close()}>"Cancel"</button>
       <button
         class="danger"
-        on.click={if state.save(:replace(next), "Opened {next.name}.") { on.close() }}
+        on.click={if @form.save(:replace(next), "Opened {next.name}.") { on.close() }}
       >
         "Replace"
       </button>

@@ -8,8 +8,7 @@ import ../../unreadable
 
 pub view UnreadableFiles(...div) {
   var texts = List<Text>()
-  live other_tabs =
-    storage.watch(state.storage_key, on.outside_change: @texts = unreadable.texts())
+  live other_tabs = storage.watch(state.storage_key, on.outside_change: @texts = unreadable.texts())
 
   task look {
     restart on state.is_unreadable
