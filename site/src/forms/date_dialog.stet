@@ -2,7 +2,7 @@
 // saved.
 import ../parts/timeline { Timeline, TimelineKey }
 import ../rules/analysis { Analysis, analyze }
-import ../rules/date_draft { DateDraft, Proposal }
+import ../rules/date_draft { DateDraft, Kind }
 import ../state
 import ./day_slider { DaySlider }
 import ./fields { PartyField }
@@ -14,29 +14,11 @@ pub view DateDialog(initial: DateDraft, on.close) {
   var draft = initial
   var name: Text = state.register.members[initial.member].name
   live form = form_about(@draft.topic())
+  live proposal = @draft.propose_as_seen(state.register, @form.seen)
 
-  // If nobody has the member's number, the draft's own refusal says so.
-  live doubt = if state.register.members.has(initial.member) {
-    @form.seen.first_doubt(state.register)
-  } else {
-    none
-  }
-
-  live proposal: Proposal = if @doubt is some(doubt) {
-    :refused(doubt.refusal())
-  } else {
-    @draft.propose(state.register)
-  }
-
-  live is_ready = @proposal is :ready(_, _)
-
-  // A reason changes no figure, so the preview mustn't be worked out again at each of its letters.
-  live dates = DateDraft { ..@draft, reason: initial.reason }
-  live preview: Analysis? = if @dates.propose(state.register) is :ready(_, register) {
-    analyze(register)
-  } else {
-    none
-  }
+  // These are two steps so that the slow one is skipped while only a leave's reason changes.
+  live previewed = @proposal.previewed()
+  live preview: Analysis? = @previewed.map(analyze)
 
   live verb = if @draft.is_removed {
     "Remove"
@@ -51,13 +33,14 @@ pub view DateDialog(initial: DateDraft, on.close) {
     if @form.save(change, "Saved.") { on.close() }
   }
 
+  analysis = @preview else state.analysis
   title = "{@verb} a {initial.kind.name}"
   remove_label = if @draft.is_removed { "Keep it" } else { "Remove…" }
 
   <FormDialog
     class="dates"
     label={title}
-    can_save={@is_ready}
+    can_save={@proposal is :ready(_, _)}
     asks_before_leaving={@draft != initial}
     save_label={if @draft.is_removed { "Remove" } else { "Save" }}
     remove_label={if initial.original is none { none } else { remove_label }}
@@ -68,31 +51,25 @@ pub view DateDialog(initial: DateDraft, on.close) {
     <hgroup><p>{@name}</p><h2>{title}</h2></hgroup>
     <div class="body">
       <DateFields draft={edit @draft}/>
-      if @doubt is none {
-        <TimelinePreview
-          analysis={@preview else state.analysis}
-          initial={initial}
-          draft={edit @draft}
-        />
+      if @proposal is not :overtaken(_) {
+        <TimelinePreview analysis={analysis} initial={initial} draft={edit @draft}/>
       }
       <div>
-        if @proposal is :refused(message) {
-          <p class="alert danger" role="alert">{message}</p>
-        } else if @is_ready {
-          <ImpactReport member={initial.member} after={@preview else state.analysis}/>
-        } else {
-          <p class="empty">
-            if initial.kind == :membership {
-              "Drag the slider, or choose a date, "
-            } else {
-              "Choose a date "
-            }
-            "to see whose figures would change. Nothing is saved until you say so."
-          </p>
+        match @proposal {
+          :overtaken(why) | :refused(why) => <p class="alert danger" role="alert">{why}</p>
+          :ready(_, _) => <ImpactReport member={initial.member} after={analysis}/>
+          :unfinished => <Prompt kind={initial.kind}/>
         }
       </div>
     </div>
   </FormDialog>
+}
+
+view Prompt(kind: Kind) {
+  <p class="empty">
+    if kind == :membership { "Drag the slider, or choose a date, " } else { "Choose a date " }
+    "to see whose figures would change. Nothing is saved until you say so."
+  </p>
 }
 
 view DateFields(edit draft: DateDraft) {

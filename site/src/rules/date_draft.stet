@@ -6,6 +6,8 @@ import ../rules/party_history { Membership }
 import ../rules/period { Period }
 import ../rules/register { Register }
 import ../rules/revision { Entry, Revision }
+import ./member { Member }
+import ./seen/seen { Seen }
 import ./seen/topic { Topic }
 
 pub type Kind = membership | leave | term
@@ -73,8 +75,12 @@ fn DateDraft.entry(self, first: Date) -> Entry {
 }
 
 // What saving the draft would do. It's `unfinished` until it has a first day, and differs from the
-// original.
-pub type Proposal = unfinished | refused(Text) | ready(change: Change, register: Register)
+// original. It's `overtaken` if another tab has changed whom, or which party, it's about.
+pub type Proposal =
+  | unfinished
+  | overtaken(Text)
+  | refused(Text)
+  | ready(change: Change, register: Register)
 
 pub fn DateDraft.propose(self, register: Register) -> Proposal {
   // The change is what was filled in, and the preview is the register with just that change made.
@@ -108,4 +114,36 @@ pub fn DateDraft.propose(self, register: Register) -> Proposal {
   } catch refused {
     :refused(refused.message)
   }
+}
+
+// Proposes the draft of a form that has seen this much. If nobody has the member's number any more,
+// `propose` says so in its own words.
+pub fn DateDraft.propose_as_seen(self, register: Register, seen: Seen) -> Proposal {
+  claim result is :overtaken(_) or identical(result, @propose(register))
+
+  if register.members.has(@member) and seen.first_doubt(register) is some(doubt) {
+    return :overtaken(doubt.refusal())
+  }
+
+  @propose(register)
+}
+
+// Returns the register whose figures are previewed, or none if they can't differ from today's. A
+// reason changes no figure, so it's left out, and the answer stays the same while one is typed.
+pub fn Proposal.previewed(self) -> Register? {
+  claim if self is :ready(:revise(_, revision), register) and revision.after is not some(:leave(_)) {
+    identical(result, some(register))
+  }
+
+  :ready(:revise(id, revision), register) = self else return none
+  some(:leave(leave)) = revision.after else return register
+  if revision.before is some(:leave(was)) and was.period == leave.period { return none }
+  without_reasons(register, id)
+}
+
+fn without_reasons(take register: Register, id: Int) -> Register {
+  member = register.members[id]
+  leaves = member.leaves.map(it => Leave { period: it.period })
+  register.put_member(Member { ..member, leaves }) catch _ { panic("their parties are the same") }
+  register
 }
