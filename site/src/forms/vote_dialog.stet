@@ -32,6 +32,9 @@ pub view VoteDialog(initial: VoteDraft, on.close) {
   fn save() {
     if not @form.save(:enter_vote(@draft), "Saved the vote.") { return }
     on.close()
+
+    // A new vote gets its number as it's saved, since another tab may have just taken the next.
+    // `changed` claims that it's then the last, and no other tab is heard until this handler ends.
     if initial.id is none and state.register.votes.keys().last() is some(added) {
       router.push("/votes/{added}")
     }

@@ -116,6 +116,11 @@ pub fn changed(register: Register, change: Change) -> Register {
       and identical(result.members[id], revised(register.members[id], revision))
   }
 
+  // A new vote is the last in the register, whatever its number or its date.
+  claim if succeeds and change is :enter_vote(draft) and draft.vote(register) is some(vote) {
+    draft.id is not none or result.votes.keys().last() == vote.id
+  }
+
   if change.is_stale(register) { fail Refused { message: overtaken } }
 
   var next = register
