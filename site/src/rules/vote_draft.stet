@@ -37,6 +37,7 @@ spec fn VoteDraft.ballot_of(
 pub fn VoteDraft.vote(self, register: Register) -> Vote? {
   claim (result is none) == (@day is none)
   claim if result is some(it) { it.bill == @bill and it.day == @day }
+  claim if result is some(it) and @id is none { it.id == unused_id(register.votes) }
 
   // A new vote never takes the place of another.
   claim if result is some(it) {

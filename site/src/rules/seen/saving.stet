@@ -39,6 +39,39 @@ proof fn merge_keeps_other_details(register: Register, merger: Merger) {
   prove every id: Int { merger.before.votes.get(id) == register.votes.get(id) }
 }
 
+// No change but a replacement alters the details of a record that it doesn't say it edits.
+proof fn edits_one_record(register: Register, change: Change, next: Register) {
+  require change.turns(register, next)
+  claim if change is not :replace(_) {
+    every record: RecordId {
+      keeps_details(register, next, record)
+        or if change is :apply_import(_) {
+          snapshot_of(register, record) is none
+        } else {
+          records_of(change, register).edited == record
+        }
+    }
+  }
+
+  if change is :apply_import(outcome) { import_keeps_details(register, outcome) }
+  if change is :merge(merger) { merge_keeps_other_details(register, merger) }
+  if change is :enter_vote(draft) and draft.vote(register) is some(vote) {
+    prove records_of(change, register).edited == :vote(vote.id)
+  }
+}
+
+// Nor does it alter anything about a member whom it doesn't name, unless it puts in that member.
+proof fn spares_unnamed_members(register: Register, change: Change, next: Register) {
+  require change.turns(register, next)
+  claim if change is not :replace(_) {
+    every id, member in register.members {
+      next.members.get(id) == member
+        or records_of(change, register).named.has(:member(id))
+        or (change is :put_member(it) and it.id == id)
+    }
+  }
+}
+
 // Returns the register with the change made, or fails with a sentence that says why it can't be.
 pub fn changed_as_seen(register: Register, change: Change, seen: Seen) -> Register {
   spec needed = records_of(change, register)
@@ -114,13 +147,7 @@ pub fn changed_as_seen(register: Register, change: Change, seen: Seen) -> Regist
   }
 
   next = changed(register, change)
-  if change is :apply_import(outcome) {
-    proof import_keeps_details(register, outcome)
-  }
-
-  if change is :merge(merger) {
-    proof merge_keeps_other_details(register, merger)
-  }
-
+  proof edits_one_record(register, change, next)
+  proof spares_unnamed_members(register, change, next)
   next
 }
