@@ -4,7 +4,7 @@ import ../rules/change { Change, Refused, changed }
 import ../rules/member { Leave }
 import ../rules/party_history { Membership }
 import ../rules/period { Period }
-import ../rules/register { Register }
+import ../rules/register { Register, others_stay }
 import ../rules/revision { Entry, Revision }
 import ./member { Member }
 import ./seen/seen { Seen }
@@ -128,11 +128,27 @@ pub fn DateDraft.propose_as_seen(self, register: Register, seen: Seen) -> Propos
   @propose(register)
 }
 
+// Whether the registers are the same, but for the reasons of this member's leaves.
+spec fn differ_only_in_reasons(a: Register, b: Register, id: Int) -> Bool {
+  (one, other) = (a.members[id], b.members[id])
+  a.minimum == b.minimum
+    and identical(a.parties, b.parties)
+    and identical(a.bills, b.bills)
+    and identical(a.votes, b.votes)
+    and others_stay(a.members, b.members, id)
+    and identical(other, Member { ..one, leaves: other.leaves })
+    and one.leaves.map(it => it.period) == other.leaves.map(it => it.period)
+}
+
 // Returns the register whose figures are previewed, or none if they can't differ from today's. A
 // reason changes no figure, so it's left out, and the answer stays the same while one is typed.
 pub fn Proposal.previewed(self) -> Register? {
-  claim if self is :ready(:revise(_, revision), register) and revision.after is not some(:leave(_)) {
-    identical(result, some(register))
+  claim if self is :ready(:revise(id, revision), register) {
+    match (revision.after, result) {
+      (some(:leave(_)), some(shown)) => differ_only_in_reasons(register, shown, id)
+      (some(:leave(now)), none) => revision.before is some(:leave(was)) and was.period == now.period
+      else => identical(result, some(register))
+    }
   }
 
   :ready(:revise(id, revision), register) = self else return none
