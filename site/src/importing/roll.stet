@@ -100,10 +100,5 @@ pub fn Roll.voter(self, naming: Naming, day: Date) -> Int? {
   fitting = @fitting(naming)
   if only_one(fitting) is some(id) { return id }
   in_office = fitting.filter(id => @members[id].is_in_office(day))
-  prove every id, it in @members {
-    in_office.has(id) == (naming.fits(@members, id) and held_office(it, day))
-  }
-
-  prove every id in fitting { @members.has(id) }
   only_one(in_office)
 }

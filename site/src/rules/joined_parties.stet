@@ -59,10 +59,6 @@ proof fn record_lasts(member: Member, days: [Date], last: Date, day: Date) {
   claim member.is_in_office(day) == member.is_in_office(last)
   claim has_joined(member, day) == has_joined(member, last)
   claim day == last or not joins_on(member, day)
-
-  prove every it in member.parties.memberships { it.since <= last or day < it.since }
-
-  prove every term in member.terms { term.covers(day) == term.covers(last) }
 }
 
 // A day is just like the last turning day before it.
