@@ -80,7 +80,7 @@ pub fn Seen.doubt(self, record: RecordId, register: Register) -> Doubt? {
   if sighting.fate(record, register) == :lost { :lost(sighting.snapshot.name()) } else { none }
 }
 
-// This suits a form whose records are all named ones.
+// Lets a preview refuse before anyone tries to save. It covers every record that's been seen.
 pub fn Seen.first_doubt(self, register: Register) -> Doubt? {
   @sightings.keys().filter_map(record => @doubt(record, register)).first()
 }
